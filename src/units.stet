@@ -1,0 +1,17 @@
+// The quantities of oil analysis. Each is an exact decimal, so a value that equals a limit is never
+// taken to be above it.
+
+// Parts per million. A difference may be negative, and an estimate may pass a million.
+pub type Concentration = Decimal(2)
+
+// A concentration that oil can really have.
+pub type Ppm = Concentration where 0 <= it <= 1_000_000
+
+// A million hours is over a century of running without a stop.
+pub type Hours = Decimal(2) where 0 <= it <= 1_000_000
+
+// An amount of oil, in any unit, as long as one machine keeps to the same one.
+pub type Volume = Decimal(2) where 0 < it <= 1_000_000
+
+// Concentrations by the name of the substance.
+pub type Readings = Map<Text, Ppm>
