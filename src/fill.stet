@@ -3,7 +3,7 @@
 //
 // The sump is taken to be well mixed. A top-up replaces lost oil, which took its share of every
 // substance with it. Wear is taken to be steady over the hours that are being measured.
-import ./units { Concentration, Hours, Ppm, Readings, Volume }
+import ./units { Concentration, Hours, Interval, Ppm, Rate, Readings, Volume }
 
 pub data Oil { name: Text, contents: Readings = Map() }
 
@@ -12,22 +12,44 @@ fn Oil.content(self, substance: Str) -> Ppm { @contents.get(substance) else 0 }
 
 data TopUp { hours: Hours, amount: Volume, oil: Oil }
 
+// A known concentration, from which wear can be measured.
+data Mark { hours: Hours, ppm: Ppm, top_ups_before: Size, is_fresh_oil: Bool }
+
 pub type Fill {
   pub readonly capacity: Volume,
   pub readonly oil: Oil,
   pub readonly started: Hours,
+  pub readonly started_fresh: Bool,  // false if the oil was already in use when the records began
   top_ups: List<TopUp> = [],
+  marks: Map<Text, List<Mark>> = Map(),
 }
+  claim every _, list in @marks {
+    every mark in list { mark.hours >= @started }
+  }
 
 pub data Measurement {
   reading: Ppm,              // as the laboratory gave it
   fresh: Ppm,                // what the fill and its top-ups brought with them
   corrected: Concentration,  // what the machine added, including what top-ups thinned away
   undiluted: Concentration,  // the reading, with what top-ups thinned away put back
+  wear: Wear?,               // none if this oil has no known concentration from long enough ago
 }
 
-pub fn Fill.new(capacity: Volume, take oil: Oil, started: Hours) -> Fill {
-  Fill { capacity, oil, started }
+pub data Wear {
+  since: Hours,
+  is_since_change: Bool,  // whether it's measured from the fresh oil or from a sample
+  gain: Concentration,    // how far the reading is above what it would be with no wear
+  hours_kept: Hours,      // how many hours' worth of wear the top-ups left in the sump
+  rate: Rate,
+}
+
+pub fn Fill.new(
+  capacity: Volume,
+  take oil: Oil,
+  started: Hours,
+  started_fresh: Bool = true,
+) -> Fill {
+  Fill { capacity, oil, started, started_fresh }
 }
 
 // Top-ups and samples have to come in the order of their hours.
@@ -37,8 +59,26 @@ pub fn Fill.top_up(edit self, hours: Hours, amount: Volume, take oil: Oil) {
   @top_ups.push(TopUp { hours, amount, oil })
 }
 
-pub fn Fill.measure(self, substance: Str, reading: Ppm, hours: Hours) -> Measurement {
+// Lets later samples of this oil measure their wear from this reading.
+pub fn Fill.mark(edit self, substance: Str, reading: Ppm, hours: Hours) {
+  require hours >= @started
+
+  mark = Mark { hours, ppm: reading, top_ups_before: @top_ups.size, is_fresh_oil: false }
+  @marks.get_or_insert(substance, []).push(mark)
+}
+
+// Wear is measured over at least `shortest`, since the laboratory's scatter would swamp it in less.
+pub fn Fill.measure(
+  self,
+  substance: Str,
+  reading: Ppm,
+  hours: Hours,
+  shortest: Interval,
+) -> Measurement {
   claim result.reading == reading
+
+  // Wear is never measured from before this oil went in.
+  claim if result.wear is some(wear) { @started <= wear.since <= hours - shortest }
 
   // Correcting for dilution never lowers a figure.
   claim result.undiluted >= reading
@@ -61,6 +101,34 @@ pub fn Fill.measure(self, substance: Str, reading: Ppm, hours: Hours) -> Measure
     fresh,
     corrected: Concentration.units(corrected),
     undiluted: Concentration.units(reading.units + corrected - added),
+    wear: @latest_mark(substance, hours, shortest)
+      .map(mark => @wear(substance, mark, reading, hours)),
+  }
+}
+
+fn Fill.latest_mark(self, substance: Str, hours: Hours, shortest: Interval) -> Mark? {
+  claim if result is some(mark) { @started <= mark.hours <= hours - shortest }
+
+  cutoff = hours - shortest
+  if @marks.get(substance) is some(marks)
+      and marks.last_where(m => m.hours <= cutoff) is some(mark) {
+    return mark
+  }
+
+  if not @started_fresh or @started > cutoff { return none }
+  Mark { hours: @started, ppm: @oil.content(substance), top_ups_before: 0, is_fresh_oil: true }
+}
+
+fn Fill.wear(self, substance: Str, mark: Mark, reading: Ppm, hours: Hours) -> Wear {
+  top_ups = @top_ups[mark.top_ups_before..]
+  gain = reading - diluted(mark.ppm, substance, top_ups, @capacity)
+  kept = hours_kept(mark.hours, hours, top_ups, @capacity)
+  Wear {
+    since: mark.hours,
+    is_since_change: mark.is_fresh_oil,
+    gain,
+    hours_kept: Hours.units(divide_rounded(kept, fine)),
+    rate: Rate.units(divide_rounded(gain.units * Hours(100).units * fine, kept)),
   }
 }
 

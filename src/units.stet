@@ -7,8 +7,13 @@ pub type Concentration = Decimal(2)
 // A concentration that oil can really have.
 pub type Ppm = Concentration where 0 <= it <= 1_000_000
 
+// Parts per million in 100 hours of running.
+pub type Rate = Decimal(2)
+
 // A million hours is over a century of running without a stop.
 pub type Hours = Decimal(2) where 0 <= it <= 1_000_000
+
+pub type Interval = Hours where it > 0
 
 // An amount of oil, in any unit, as long as one machine keeps to the same one.
 pub type Volume = Decimal(2) where 0 < it <= 1_000_000
