@@ -1,0 +1,68 @@
+// Compares a substance's wear rate with the rates that the same machine had before.
+import ./fill { Measurement, Wear }
+import ./units { Concentration, Hours, Interval, Ppm, Rate }
+
+pub type Factor = Decimal(2) where 1 <= it <= 1000
+
+pub data Sensitivity {
+  jump: Factor = 2,         // a rate is rising if it's more than this many times the usual one
+  scatter: Ppm = 5,         // how far off a small reading may be. A large one may be off by a tenth
+  shortest: Interval = 20,  // the least running that a rate is measured over
+}
+
+pub type Trend =
+  | unknown  // there's no rate, or no usual rate to compare it with
+  | steady
+  | unclear  // the rate is high, but scatter could explain it
+  | rising
+  | still_rising  // and it hasn't been steady since the last time that it was rising
+  | fell          // the reading dropped by more than top-ups and scatter can explain
+
+// A high reading that's in doubt mustn't be the start of the next rate. Measuring from the reading
+// before it lets a resample confirm or clear it, and lets small steps add up until they show.
+pub fn Trend.is_in_doubt(self) -> Bool { self is :unclear | :rising | :still_rising }
+
+// What one machine has shown of one substance. It holds no concentrations, so it can outlast an oil
+// change.
+pub type History { sorted_rates: List<Rate> = [], was_rising: Bool = false }
+
+pub fn History.new() -> History { History {} }
+
+// The median of the healthy rates, or the lower of the middle two.
+pub fn History.usual(self) -> Rate? {
+  if @sorted_rates.is_empty() { none } else { @sorted_rates[(@sorted_rates.size - 1) / 2] }
+}
+
+pub fn History.trend(self, measurement: Measurement, sensitivity: Sensitivity) -> Trend {
+  wear = measurement.wear else return :unknown
+  scatter = max(sensitivity.scatter, measurement.reading.div(10, :down))
+  if not wear.is_since_change and wear.gain < -scatter { return :fell }
+
+  usual = @usual() else return :unknown
+  if not is_jump(wear.rate, usual, sensitivity.jump) { return :steady }
+  if not is_beyond_scatter(wear, usual, scatter) { return :unclear }
+  if @was_rising { :still_rising } else { :rising }
+}
+
+fn is_jump(rate: Rate, usual: Rate, jump: Factor) -> Bool {
+  i128(rate.units) * Factor(1).units > i128(usual.units) * jump.units
+}
+
+// Whether the reading is more than `scatter` above where the usual rate would have taken it.
+fn is_beyond_scatter(wear: Wear, usual: Rate, scatter: Concentration) -> Bool {
+  i128((wear.gain - scatter).units) * Hours(100).units > i128(usual.units) * wear.hours_kept.units
+}
+
+pub fn History.note_trend(edit self, trend: Trend) {
+  match trend {
+    :rising | :still_rising => @was_rising = true
+    :steady | :fell => @was_rising = false
+    :unknown | :unclear => {}
+  }
+}
+
+pub fn History.add_healthy_rate(edit self, rate: Rate) {
+  // Scatter can make a measured rate negative, but a machine doesn't take metal back.
+  real_rate = max(rate, 0)
+  @sorted_rates.insert(@sorted_rates.partition_point(each => each <= real_rate), real_rate)
+}
