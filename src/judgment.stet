@@ -1,0 +1,95 @@
+// Turns the evidence from one sample into a verdict. Nothing here can see any other sample.
+import ./fill { Measurement }
+import ./profile { Action, Limit, Profile, RateLimit, Verdict }
+import ./trend { Trend }
+import ./units { Ppm, Rate }
+
+// What one sample shows of one substance.
+pub data Evidence { measurement: Measurement, usual: Rate?, trend: Trend }
+
+pub type Reason =
+  | over_limit(Ppm)
+  | over_limit_undiluted(Ppm)  // only top-ups keep the reading within the limit
+  | over_rate_limit(Rate)
+  | rising
+  | still_rising
+  | fell
+  | not_measured
+
+pub data Finding { substance: Text, reason: Reason, action: Action }
+
+pub data Judgment { verdict: Verdict, findings: List<Finding>, evidence: Map<Text, Evidence> }
+
+pub fn judge(profile: Profile, take evidence: Map<Text, Evidence>) -> Judgment {
+  claim identical(result.evidence, old evidence)
+  claim result.respects_limits(profile)
+  claim result.reports_gaps(profile)
+  claim result.follows_from_reasons()
+
+  findings = profile.limits.filter_map(limit => limit_finding(limit, evidence))
+    + profile.rate_limits.filter_map(limit => rate_finding(limit, evidence))
+    + profile.watched().keys().filter_map(substance => watch_finding(substance, evidence))
+  verdict = most_serious(findings.map(finding => finding.action))
+  Judgment { verdict, findings, evidence }
+}
+
+// A reading above a limit gets at least the limit's action, whatever else the evidence says.
+pub spec fn Judgment.respects_limits(self, profile: Profile) -> Bool {
+  every limit in profile.limits {
+    if @evidence.get(limit.substance) is some(shown) {
+      (if shown.measurement.reading > limit.ppm { @verdict.severity >= limit.action.severity })
+        and (if shown.measurement.undiluted > limit.ppm { @verdict != :normal })
+    }
+  }
+}
+
+// A normal sample has a reading for everything that's watched.
+pub spec fn Judgment.reports_gaps(self, profile: Profile) -> Bool {
+  if @verdict == :normal {
+    (every limit in profile.limits { @evidence.has(limit.substance) })
+      and (every limit in profile.rate_limits { @evidence.has(limit.substance) })
+      and (every substance in profile.also_watched { @evidence.has(substance) })
+  }
+}
+
+// No reason calls for more than the verdict, and unless that's normal, one calls for just that.
+pub spec fn Judgment.follows_from_reasons(self) -> Bool {
+  (every finding in @findings { finding.action.severity <= @verdict.severity })
+    and (@verdict == :normal or any finding in @findings { finding.action == @verdict })
+}
+
+fn limit_finding(limit: Limit, evidence: Map<Text, Evidence>) -> Finding? {
+  measurement = (try evidence.get(limit.substance)).measurement
+  substance = limit.substance
+  if measurement.reading > limit.ppm {
+    Finding { substance, reason: :over_limit(limit.ppm), action: limit.action }
+  } else if measurement.undiluted > limit.ppm {
+    Finding { substance, reason: :over_limit_undiluted(limit.ppm), action: :resample }
+  } else {
+    none
+  }
+}
+
+fn rate_finding(limit: RateLimit, evidence: Map<Text, Evidence>) -> Finding? {
+  wear = try (try evidence.get(limit.substance)).measurement.wear
+  if wear.rate <= limit.rate { return none }
+  Finding { substance: limit.substance, reason: :over_rate_limit(limit.rate), action: limit.action }
+}
+
+fn watch_finding(substance: Str, evidence: Map<Text, Evidence>) -> Finding? {
+  shown = evidence.get(substance)
+    else return Finding { substance, reason: :not_measured, action: :resample }
+  match shown.trend {
+    :rising => Finding { substance, reason: :rising, action: :resample }
+    :still_rising => Finding { substance, reason: :still_rising, action: :inspect }
+    :fell => Finding { substance, reason: :fell, action: :resample }
+    :unknown | :steady | :unclear => none
+  }
+}
+
+fn most_serious(actions: [Action]) -> Verdict {
+  claim every action in actions { action.severity <= result.severity }
+  claim result == :normal or any action in actions { action == result }
+
+  actions.max_by(action => action.severity) else :normal
+}

@@ -1,0 +1,39 @@
+// What's supplied for a machine: its sump, its limits and its warning patterns.
+import ./trend { Sensitivity }
+import ./units { Ppm, Rate, Volume }
+
+pub table Verdict | severity: Int | words: Str {
+  normal          | 0             | "normal"
+  resample        | 1             | "resample"
+  change_oil      | 2             | "change oil"
+  inspect         | 3             | "inspect"
+}
+
+// What a limit or a pattern calls for.
+pub type Action = Verdict where it is not :normal
+
+// A substance may have several limits, such as one for changing the oil and a higher one for
+// inspecting.
+pub data Limit { substance: Text, ppm: Ppm, action: Action }
+pub data RateLimit { substance: Text, rate: Rate, action: Action }
+
+pub data Profile {
+  capacity: Volume,
+  limits: List<Limit> = [],
+  rate_limits: List<RateLimit> = [],
+  also_watched: List<Text> = [],  // substances that are judged by their trend alone
+  sensitivity: Sensitivity = Sensitivity {},
+}
+
+// The substances that are judged. A laboratory also reports additives, which say nothing of wear.
+pub fn Profile.watched(self) -> Set<Text> {
+  claim every limit in @limits { result.has(limit.substance) }
+  claim every limit in @rate_limits { result.has(limit.substance) }
+  claim every substance in @also_watched { result.has(substance) }
+
+  var watched = Set<Text>()
+  for limit in @limits { watched.add(limit.substance) }
+  for limit in @rate_limits { watched.add(limit.substance) }
+  for substance in @also_watched { watched.add(substance) }
+  watched
+}
