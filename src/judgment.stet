@@ -1,6 +1,6 @@
 // Turns the evidence from one sample into a verdict. Nothing here can see any other sample.
 import ./fill { Measurement }
-import ./profile { Action, Limit, Profile, RateLimit, Verdict }
+import ./profile { Action, Limit, Pattern, Profile, RateLimit, Sign, Verdict }
 import ./trend { Trend }
 import ./units { Ppm, Rate }
 
@@ -18,19 +18,27 @@ pub type Reason =
 
 pub data Finding { substance: Text, reason: Reason, action: Action }
 
-pub data Judgment { verdict: Verdict, findings: List<Finding>, evidence: Map<Text, Evidence> }
+pub data Judgment {
+  verdict: Verdict,
+  causes: List<Pattern>,  // the patterns whose signs all appear in `evidence`
+  findings: List<Finding>,
+  evidence: Map<Text, Evidence>,
+}
 
 pub fn judge(profile: Profile, take evidence: Map<Text, Evidence>) -> Judgment {
   claim identical(result.evidence, old evidence)
   claim result.respects_limits(profile)
+  claim result.names_causes_rightly(profile)
   claim result.reports_gaps(profile)
   claim result.follows_from_reasons()
 
   findings = profile.limits.filter_map(limit => limit_finding(limit, evidence))
     + profile.rate_limits.filter_map(limit => rate_finding(limit, evidence))
     + profile.watched().keys().filter_map(substance => watch_finding(substance, evidence))
-  verdict = most_serious(findings.map(finding => finding.action))
-  Judgment { verdict, findings, evidence }
+  causes = profile.patterns.filter(pattern => pattern.signs.all(sign => appears(sign, evidence)))
+  verdict =
+    most_serious(findings.map(finding => finding.action) + causes.map(cause => cause.action))
+  Judgment { verdict, causes, findings, evidence }
 }
 
 // A reading above a limit gets at least the limit's action, whatever else the evidence says.
@@ -43,11 +51,33 @@ pub spec fn Judgment.respects_limits(self, profile: Profile) -> Bool {
   }
 }
 
+// The causes are just those of the machine's patterns whose signs are all in this sample.
+pub spec fn Judgment.names_causes_rightly(self, profile: Profile) -> Bool {
+  (every cause in @causes { profile.patterns.has(cause) and @shows_all(cause.signs) })
+    and (every pattern in profile.patterns {
+      if @shows_all(pattern.signs) { @causes.has(pattern) }
+    })
+}
+
+spec fn Judgment.shows_all(self, signs: [Sign]) -> Bool {
+  every sign in signs {
+    @evidence.get(sign.substance) is some(shown) and match sign.condition {
+      :over(level) => shown.measurement.corrected > level
+      :under(level) => shown.measurement.corrected < level
+      :faster_than(rate) => shown.measurement.wear is some(wear) and wear.rate > rate
+      :rising => shown.trend == :rising or shown.trend == :still_rising
+    }
+  }
+}
+
 // A normal sample has a reading for everything that's watched.
 pub spec fn Judgment.reports_gaps(self, profile: Profile) -> Bool {
   if @verdict == :normal {
     (every limit in profile.limits { @evidence.has(limit.substance) })
       and (every limit in profile.rate_limits { @evidence.has(limit.substance) })
+      and (every pattern in profile.patterns {
+        every sign in pattern.signs { @evidence.has(sign.substance) }
+      })
       and (every substance in profile.also_watched { @evidence.has(substance) })
   }
 }
@@ -55,7 +85,10 @@ pub spec fn Judgment.reports_gaps(self, profile: Profile) -> Bool {
 // No reason calls for more than the verdict, and unless that's normal, one calls for just that.
 pub spec fn Judgment.follows_from_reasons(self) -> Bool {
   (every finding in @findings { finding.action.severity <= @verdict.severity })
-    and (@verdict == :normal or any finding in @findings { finding.action == @verdict })
+    and (every cause in @causes { cause.action.severity <= @verdict.severity })
+    and (@verdict == :normal
+      or (any finding in @findings { finding.action == @verdict })
+      or (any cause in @causes { cause.action == @verdict }))
 }
 
 fn limit_finding(limit: Limit, evidence: Map<Text, Evidence>) -> Finding? {
@@ -84,6 +117,16 @@ fn watch_finding(substance: Str, evidence: Map<Text, Evidence>) -> Finding? {
     :still_rising => Finding { substance, reason: :still_rising, action: :inspect }
     :fell => Finding { substance, reason: :fell, action: :resample }
     :unknown | :steady | :unclear => none
+  }
+}
+
+fn appears(sign: Sign, evidence: Map<Text, Evidence>) -> Bool {
+  shown = evidence.get(sign.substance) else return false
+  match sign.condition {
+    :over(level) => shown.measurement.corrected > level
+    :under(level) => shown.measurement.corrected < level
+    :faster_than(rate) => shown.measurement.wear is some(wear) and wear.rate > rate
+    :rising => shown.trend is :rising | :still_rising
   }
 }
 

@@ -1,4 +1,5 @@
 import ./fill { Wear }
+import ./profile { Condition }
 import ./units { Concentration }
 
 // Evidence from oil that has run 100 hours, and had none of the substance when it was fresh.
@@ -57,4 +58,38 @@ test "a watched substance is judged by its trend" {
 test "a watched substance that wasn't measured calls for a resample, once" {
   expect judge(two_limits, Map()).findings
     == [Finding { substance: "iron", reason: :not_measured, action: :resample }]
+}
+
+// A machine that's to be inspected if silicon is over 10 and iron meets this condition.
+fn with_pattern(iron: Condition) -> Profile {
+  signs: List<Sign> = [
+    Sign { substance: "silicon", condition: :over(10) },
+    Sign { substance: "iron", condition: iron },
+  ]
+  Profile { capacity: 20, patterns: [Pattern { cause: "dirt", signs, action: :inspect }] }
+}
+
+fn is_named(condition: Condition, iron: Evidence, silicon: Ppm = 11) -> Bool {
+  evidence: Map<Text, Evidence> = Map.of_pairs([("silicon", shown(silicon)), ("iron", iron)])
+  judgment = judge(with_pattern(condition), evidence)
+  expect (judgment.verdict == :inspect) == (judgment.causes.size == 1)
+  judgment.causes.size == 1
+}
+
+test "a cause needs every one of its signs" {
+  expect is_named(:over(20), shown(21))
+  expect not is_named(:over(20), shown(20))
+  expect not is_named(:over(20), shown(900), silicon: 10)
+}
+
+test "each kind of sign" {
+  expect is_named(:over(20), shown(15, thinned: 6))
+  expect is_named(:under(20), shown(19.99)) and not is_named(:under(20), shown(20))
+  expect is_named(:faster_than(20), shown(21)) and not is_named(:faster_than(20), shown(20))
+  expect is_named(:rising, shown(20, :rising)) and not is_named(:rising, shown(20, :unclear))
+}
+
+test "a substance that wasn't measured is no sign, not even of being low" {
+  judgment = judge(with_pattern(:under(20)), Map.of_pairs([("silicon", shown(50))]))
+  expect judgment.causes.is_empty() and judgment.verdict == :resample
 }

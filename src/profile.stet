@@ -17,10 +17,21 @@ pub type Action = Verdict where it is not :normal
 pub data Limit { substance: Text, ppm: Ppm, action: Action }
 pub data RateLimit { substance: Text, rate: Rate, action: Action }
 
+// `over` and `under` are about the corrected concentration, so a fresh oil's additives don't count.
+pub type Condition = over(Ppm) | under(Ppm) | faster_than(Rate) | rising
+
+pub data Sign { substance: Text, condition: Condition }
+
+// With no signs, a pattern would name its cause in every sample.
+pub type Signs = List<Sign> where it.size > 0
+
+pub data Pattern { cause: Text, signs: Signs, action: Action }
+
 pub data Profile {
   capacity: Volume,
   limits: List<Limit> = [],
   rate_limits: List<RateLimit> = [],
+  patterns: List<Pattern> = [],
   also_watched: List<Text> = [],  // substances that are judged by their trend alone
   sensitivity: Sensitivity = Sensitivity {},
 }
@@ -29,11 +40,19 @@ pub data Profile {
 pub fn Profile.watched(self) -> Set<Text> {
   claim every limit in @limits { result.has(limit.substance) }
   claim every limit in @rate_limits { result.has(limit.substance) }
+  claim every pattern in @patterns {
+    every sign in pattern.signs { result.has(sign.substance) }
+  }
+
   claim every substance in @also_watched { result.has(substance) }
 
   var watched = Set<Text>()
   for limit in @limits { watched.add(limit.substance) }
   for limit in @rate_limits { watched.add(limit.substance) }
+  for pattern in @patterns {
+    for sign in pattern.signs { watched.add(sign.substance) }
+  }
+
   for substance in @also_watched { watched.add(substance) }
   watched
 }
