@@ -41,6 +41,13 @@ pub fn judge(profile: Profile, take evidence: Map<Text, Evidence>) -> Judgment {
   Judgment { verdict, causes, findings, evidence }
 }
 
+// Whether anything casts doubt on this substance's wear rate.
+pub fn Judgment.suspects(self, substance: Str) -> Bool {
+  (@evidence.get(substance) is some(shown) and shown.trend is not :unknown | :steady)
+    or @findings.any(finding => finding.substance == substance)
+    or @causes.any(cause => cause.signs.any(sign => sign.substance == substance))
+}
+
 // A reading above a limit gets at least the limit's action, whatever else the evidence says.
 pub spec fn Judgment.respects_limits(self, profile: Profile) -> Bool {
   every limit in profile.limits {

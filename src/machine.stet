@@ -1,0 +1,145 @@
+// The library's entry point. Tell a Machine what happened to it, in order, and it judges each
+// sample. A tractor's engine and its hydraulics have their own oil, so they're two Machines.
+import time
+import ./fill { Fill, Oil }
+import ./judgment { Evidence, Judgment, judge }
+import ./profile { Profile }
+import ./trend { History }
+import ./units { Hours, Ppm, Readings, Volume }
+
+// When something happened, by the calendar and by the hour meter.
+pub data Stamp { date: time.Date, hours: Hours }
+
+pub table Refusal  | message: Str {
+  date_goes_back   | "the date is before the previous entry's"
+  meter_goes_back  | "the hour meter reads less than in the previous entry"
+  meter_too_fast   | "the hour meter gained more than 24 hours a day since the previous entry"
+  top_up_too_large | "a top-up has to be less than the sump holds, or else it's an oil change"
+}
+
+pub type Machine {
+  pub readonly profile: Profile,
+  pub readonly fill: Fill,
+  pub readonly latest: Stamp,
+  histories: Map<Text, History> = Map(),
+}
+
+// Starts the records of a machine whose oil is of unknown age. If it's fresh, call `change_oil`
+// next.
+pub fn Machine.new(take profile: Profile, take oil: Oil, start: Stamp) -> Machine {
+  fill = Fill.new(profile.capacity, oil, start.hours, started_fresh: false)
+  Machine { profile, fill, latest: start }
+}
+
+pub fn Machine.change_oil(edit self, when: Stamp, oil: Oil) {
+  claim succeeds == can_follow(old @latest, when)
+  claim if fails { identical(self, old self) }
+
+  // No concentration is left of the old oil, so none can be compared with the new.
+  claim if succeeds {
+    identical(@fill, Fill.new(@profile.capacity, oil, when.hours))
+  }
+
+  check_order(@latest, when)
+  @latest = when
+  @fill = Fill.new(@profile.capacity, oil, when.hours)
+}
+
+pub fn Machine.top_up(edit self, when: Stamp, amount: Volume, take oil: Oil) {
+  claim succeeds == (can_follow(old @latest, when) and amount < @fill.capacity)
+  claim if fails { identical(self, old self) }
+  claim @fill.started == old @fill.started
+
+  check_order(@latest, when)
+  if amount >= @fill.capacity { fail Refusal.top_up_too_large }
+  @latest = when
+  @fill.top_up(when.hours, amount, oil)
+}
+
+// Judges a sample, and adds it to the machine's history.
+pub fn Machine.add_sample(edit self, when: Stamp, readings: Readings) -> Judgment {
+  claim succeeds == can_follow(old @latest, when)
+  claim if fails { identical(self, old self) }
+  claim @fill.started == old @fill.started
+
+  // The evidence is this sample's readings, all of them, measured against this fill alone.
+  claim if succeeds {
+    every substance, _ in result.evidence { readings.has(substance) }
+  }
+
+  claim if succeeds {
+    every substance, reading in readings {
+      result.evidence.get(substance) is some(shown) and shown.measurement.reading == reading
+    }
+  }
+
+  claim if succeeds {
+    every substance, shown in result.evidence {
+      shown.measurement == (old @fill).measure(
+        substance, shown.measurement.reading, when.hours, @profile.sensitivity.shortest,
+      )
+    }
+  }
+
+  // A machine with a reading above one of its limits is never called normal.
+  claim if succeeds {
+    every limit in @profile.limits {
+      if readings.get(limit.substance) is some(reading) and reading > limit.ppm {
+        result.verdict != :normal
+      }
+    }
+  }
+
+  claim if succeeds { result.respects_limits(@profile) }
+  claim if succeeds { result.names_causes_rightly(@profile) }
+  claim if succeeds { result.reports_gaps(@profile) }
+  claim if succeeds { result.follows_from_reasons() }
+
+  check_order(@latest, when)
+  var evidence = Map<Text, Evidence>()
+  for substance, reading in readings {
+    evidence[substance] = @evidence(substance, reading, when.hours)
+  }
+
+  judgment = judge(@profile, evidence)
+
+  @latest = when
+  for substance, shown in judgment.evidence {
+    if not shown.trend.is_in_doubt() {
+      @fill.mark(substance, shown.measurement.reading, when.hours)
+    }
+
+    edit history = @histories.get_or_insert(substance, History.new())
+    history.note_trend(shown.trend)
+
+    // If suspect rates counted, a failure that went on long enough would become the usual.
+    if shown.measurement.wear is some(wear) and not judgment.suspects(substance) {
+      history.add_healthy_rate(wear.rate)
+    }
+  }
+
+  judgment
+}
+
+fn Machine.evidence(self, substance: Str, reading: Ppm, hours: Hours) -> Evidence {
+  measurement = @fill.measure(substance, reading, hours, @profile.sensitivity.shortest)
+  history = @histories.get(substance) else History.new()
+  Evidence {
+    measurement,
+    usual: history.usual(),
+    trend: history.trend(measurement, @profile.sensitivity),
+  }
+}
+
+// An extra digit in the hours would make any wear look gentle, so the calendar has to allow them.
+fn check_order(previous: Stamp, next: Stamp) {
+  if next.date < previous.date { fail Refusal.date_goes_back }
+  if next.hours < previous.hours { fail Refusal.meter_goes_back }
+  days = time.days_between(previous.date, next.date) + 1
+  if next.hours - previous.hours > Hours(24) * days { fail Refusal.meter_too_fast }
+}
+
+spec fn can_follow(previous: Stamp, next: Stamp) -> Bool {
+  days = next.date.day_number() - previous.date.day_number()
+  previous.date <= next.date and 0 <= next.hours.units - previous.hours.units <= 2400 * (days + 1)
+}

@@ -1,0 +1,95 @@
+import ./profile { Limit, Pattern, Sign, Verdict }
+
+const plain = Oil { name: "plain" }
+
+const engine = Profile {
+  capacity: 20,
+  limits: [Limit { substance: "iron", ppm: 100, action: :change_oil }],
+}
+
+// A machine that runs an hour a day.
+fn at(hours: Int) -> Stamp {
+  date = time.Date.of(2020, 1, 1)?.plus_days(hours) else panic("that's a date")
+  Stamp { date, hours: Hours(hours) }
+}
+
+fn freshly_changed(profile: Profile = engine) -> Machine {
+  var machine = Machine.new(profile, plain, at(0))
+  machine.change_oil(at(0), plain)
+  machine
+}
+
+fn Machine.iron(edit self, hours: Int, reading: Ppm) -> Verdict {
+  @add_sample(at(hours), Map.of_pairs([("iron", reading)])).verdict
+}
+
+test "a gentle trend doesn't excuse a reading above the limit" {
+  var machine = freshly_changed()
+  for step in 1..=10 { expect machine.iron(step * 100, Ppm(step * 10)) == :normal }
+  expect machine.iron(1100, 101) == :change_oil
+}
+
+test "an oil change neither looks like a fall nor hides a rise" {
+  var machine = freshly_changed()
+  expect machine.iron(500, 50) == :normal
+  machine.change_oil(at(500), plain)
+  expect machine.iron(600, 10) == :normal
+  machine.change_oil(at(600), plain)
+
+  // This is the same reading again, in a quarter of the hours.
+  expect machine.iron(625, 10) == :resample
+}
+
+test "a resample confirms a jump or clears it" {
+  (reading, verdict) = each((Ppm(62), Verdict.inspect), (Ppm(23), Verdict.normal))
+  var machine = freshly_changed()
+  expect machine.iron(100, 10) == :normal
+  expect machine.iron(200, 60) == :resample
+  expect machine.iron(each(200, 205, 230), reading) == verdict
+}
+
+test "a failure that goes on never becomes the usual" {
+  var machine = freshly_changed()
+  _ = machine.iron(100, 10)
+  for fill in 1..=10 {
+    machine.change_oil(at(fill * 100), plain)
+    expect machine.iron(fill * 100 + 100, 40) == if fill == 1 { :resample } else { :inspect }
+  }
+}
+
+test "steps that are each within the scatter add up until they show" {
+  var machine = freshly_changed()
+  _ = machine.iron(100, 5)
+  expect machine.iron(120, 9) == :normal
+  expect machine.iron(140, 13) == :resample
+}
+
+test "after an oil change that wasn't entered, wear is measured from the lower reading" {
+  var machine = freshly_changed()
+  _ = machine.iron(600, 60)
+  expect machine.iron(700, 10) == :resample
+  expect machine.iron(800, 70) == :resample
+}
+
+test "signs from different samples don't add up to a cause" {
+  signs: List<Sign> = [
+    Sign { substance: "sodium", condition: :over(20) },
+    Sign { substance: "potassium", condition: :over(20) },
+  ]
+  coolant = Pattern { cause: "coolant", signs, action: :inspect }
+  var machine = freshly_changed(Profile { capacity: 20, patterns: [coolant] })
+  expect machine.add_sample(at(100), Map.of_pairs([("sodium", 50)])).causes == []
+  expect machine.add_sample(at(100), Map.of_pairs([("potassium", 50)])).causes == []
+  expect machine.add_sample(at(100), Map.of_pairs([("sodium", 50), ("potassium", 50)])).causes
+    == [coolant]
+}
+
+test "entries that can't be true are refused" {
+  var machine = freshly_changed()
+  _ = machine.iron(100, 10)
+  expect machine.change_oil(Stamp { ..at(99), hours: 100 }, plain) fails :date_goes_back
+  expect machine.change_oil(Stamp { ..at(101), hours: 99.9 }, plain) fails :meter_goes_back
+  expect machine.change_oil(Stamp { ..at(101), hours: 148.1 }, plain) fails :meter_too_fast
+  expect machine.top_up(at(101), 20, plain) fails :top_up_too_large
+  machine.top_up(Stamp { ..at(101), hours: 148 }, 19.99, plain)
+}
