@@ -1,8 +1,6 @@
 // Compares a substance's wear rate with the rates that the same machine had before.
 import ./fill { Measurement, Wear }
-import ./units { Concentration, Hours, Interval, Ppm, Rate }
-
-pub type Factor = Decimal(2) where 1 <= it <= 1000
+import ./units { Concentration, Factor, Hours, Interval, Ppm, Rate }
 
 pub data Sensitivity {
   jump: Factor = 2,         // a rate is rising if it's more than this many times the usual one

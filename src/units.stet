@@ -10,13 +10,19 @@ pub type Ppm = Concentration where 0 <= it <= 1_000_000
 // Parts per million in 100 hours of running.
 pub type Rate = Decimal(2)
 
+pub type Time = Decimal(2)
+
 // A million hours is over a century of running without a stop.
-pub type Hours = Decimal(2) where 0 <= it <= 1_000_000
+pub type Hours = Time where 0 <= it <= 1_000_000
 
 pub type Interval = Hours where it > 0
 
 // An amount of oil, in any unit, as long as one machine keeps to the same one.
-pub type Volume = Decimal(2) where 0 < it <= 1_000_000
+pub type Amount = Decimal(2)
+pub type Volume = Amount where 0 < it <= 1_000_000
+
+pub type Ratio = Decimal(2)
+pub type Factor = Ratio where 1 <= it <= 1000
 
 // Concentrations by the name of the substance.
 pub type Readings = Map<Text, Ppm>
