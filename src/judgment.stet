@@ -23,6 +23,7 @@ pub data Judgment {
   causes: List<Pattern>,  // the patterns whose signs all appear in `evidence`
   findings: List<Finding>,
   evidence: Map<Text, Evidence>,
+  watched: Set<Text>,  // Evidence about any other substance had no part in the verdict.
 }
 
 pub fn judge(profile: Profile, take evidence: Map<Text, Evidence>) -> Judgment {
@@ -32,13 +33,14 @@ pub fn judge(profile: Profile, take evidence: Map<Text, Evidence>) -> Judgment {
   claim result.reports_gaps(profile)
   claim result.follows_from_reasons()
 
+  watched = profile.watched()
   findings = profile.limits.filter_map(limit => limit_finding(limit, evidence))
     + profile.rate_limits.filter_map(limit => rate_finding(limit, evidence))
-    + profile.watched().keys().filter_map(substance => watch_finding(substance, evidence))
+    + watched.keys().filter_map(substance => watch_finding(substance, evidence))
   causes = profile.patterns.filter(pattern => pattern.signs.all(sign => appears(sign, evidence)))
   verdict =
     most_serious(findings.map(finding => finding.action) + causes.map(cause => cause.action))
-  Judgment { verdict, causes, findings, evidence }
+  Judgment { verdict, causes, findings, evidence, watched }
 }
 
 // Whether anything casts doubt on this substance's wear rate.

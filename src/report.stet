@@ -1,0 +1,141 @@
+// Puts verdicts and their evidence into words.
+import printf
+import unicode
+import ./judgment { Evidence, Finding, Judgment }
+import ./logbook { JudgedSample, Review }
+import ./machine { Stamp }
+import ./profile { Sign }
+import ./trend { Trend }
+import ./units { Rate }
+
+pub type Scope = latest_sample | every_sample
+
+pub fn text(reviews: [Review], scope: Scope) -> Text {
+  reviews.flat_map(review => sections(review, scope)).join("\n")
+}
+
+fn sections(review: Review, scope: Scope) -> List<Text> {
+  if review.samples.is_empty() { return [as_text(["{review.name}: no samples yet"])] }
+  samples = if scope == :every_sample { review.samples[..] } else { review.samples.last_items(1) }
+  var texts = samples.map(sample => as_text(sample_lines(review.name, sample)))
+  if review.changed_since is some(when) {
+    texts.push(as_text(["  The oil has been changed since, on {stamp(when)}."]))
+  }
+
+  texts
+}
+
+// Names come from the logbook, so they may hold anything.
+fn as_text(lines: [Text]) -> Text {
+  lines.map(line => printf.replace_control_chars(line) + "\n").join("")
+}
+
+fn sample_lines(name: Str, sample: JudgedSample) -> List<Text> {
+  judgment = sample.judgment
+  age = match sample.changed {
+    some(changed) => "with {number(sample.when.hours - changed.hours)} h on the oil"
+    none => "with oil of unknown age"
+  }
+
+  var lines: List<Text> = [
+    "{name}: {judgment.verdict.words.upper_ascii()}",
+    "  Sampled on {stamp(sample.when)}, {age}.",
+  ]
+  for cause in judgment.causes.sorted_by(each_cause => -each_cause.action.severity) {
+    lines.push("  - Suspected cause: {cause.cause} ({cause.action.words})")
+    for sign in cause.signs {
+      lines.push("      {sign.substance} {sign_words(sign, judgment.evidence[sign.substance])}")
+    }
+  }
+
+  for finding in judgment.findings.sorted_by(each_finding => -each_finding.action.severity) {
+    lines.push(
+      "  - {finding.substance} {finding_words(finding, judgment)} ({finding.action.words})"
+    )
+  }
+
+  if judgment.evidence.is_empty() { return lines }
+  lines.push("")
+  lines + evidence_table(judgment).lines().map(line => "  {line}")
+}
+
+fn sign_words(sign: Sign, shown: Evidence) -> Text {
+  corrected = "is {number(shown.measurement.corrected)} ppm once corrected"
+  match sign.condition {
+    :over(level) => "{corrected}, which is over {number(level)}"
+    :under(level) => "{corrected}, which is under {number(level)}"
+    :faster_than(rate) => "{gaining(shown)}, which is faster than {number(rate)}"
+    :rising => rising(shown)
+  }
+}
+
+fn finding_words(finding: Finding, judgment: Judgment) -> Text {
+  if finding.reason is :not_measured { return "is watched, but wasn't measured" }
+  shown = judgment.evidence[finding.substance]
+  reads = "reads {number(shown.measurement.reading)} ppm"
+  match finding.reason {
+    :over_limit(limit) => "{reads}, above its limit of {number(limit)}"
+    :over_limit_undiluted(limit) => {
+      undiluted = number(shown.measurement.undiluted)
+      "{reads}, but without top-ups would be {undiluted}, above its limit of {number(limit)}"
+    }
+    :over_rate_limit(limit) => "{gaining(shown)}, above its limit of {number(limit)}"
+    :rising => rising(shown)
+    :still_rising => "{rising(shown)}, and was rising before too"
+    :fell => "fell more than top-ups explain, so check the label and for a missing entry"
+    :not_measured => panic("that was answered above")
+  }
+}
+
+fn gaining(shown: Evidence) -> Text {
+  wear = shown.measurement.wear else panic("a rate was judged, so there is one")
+  "is gaining {number(wear.rate)} ppm per 100 h"
+}
+
+fn rising(shown: Evidence) -> Text {
+  usual = shown.usual else panic("a rate can only rise above a usual one")
+  "{gaining(shown)}, against a usual {number(usual)}"
+}
+
+fn evidence_table(judgment: Judgment) -> Text {
+  var rows: List<List<Text>> = [
+    ["ppm", "reading", "fresh oil", "corrected", "per 100 h", "usual", "since", "trend"],
+  ]
+  for substance, shown in judgment.evidence {
+    measurement = shown.measurement
+    since = match measurement.wear {
+      some(wear) => if wear.is_since_change { "oil change" } else { "{number(wear.since)} h" }
+      none => "-"
+    }
+
+    rows.push([
+      substance,
+      number(measurement.reading),
+      number(measurement.fresh),
+      number(measurement.corrected),
+      rate_cell(measurement.wear?.rate),
+      rate_cell(shown.usual),
+      since,
+      if judgment.watched.has(substance) { trend_words(shown.trend) } else { "not watched" },
+    ])
+  }
+
+  unicode.format_table(rows, [:left, :right, :right, :right, :right, :right])
+}
+
+table trend_words(trend: Trend) -> Str {
+  :unknown      => "too early to say"
+  :steady       => "steady"
+  :unclear      => "up, within scatter"
+  :rising       => "rising"
+  :still_rising => "still rising"
+  :fell         => "fell"
+}
+
+fn rate_cell(rate: Rate?) -> Text {
+  if rate is some(known) { number(known) } else { "-" }
+}
+
+fn stamp(when: Stamp) -> Text { "{when.date} at {number(when.hours)} h" }
+
+fn number<D: Decimal>(value: D) -> Text { value.text().without_trailing_zeros() }

@@ -1,0 +1,79 @@
+import ./logbook
+
+const heading = """
+  oil 15w40 silicon 4 zinc 1200
+  machine tractor: holds 20 of 15w40
+  limit iron 100 change-oil
+  columns iron silicon zinc
+  2026-03-01 1000 change
+  2026-04-01 1100 sample 10 6 1190
+
+  """
+
+fn latest(lines: Str) -> Text { text(logbook.review(heading + lines), :latest_sample) }
+
+fn reasons(lines: Str) -> List<Text> {
+  latest(lines)
+    .lines()
+    .filter(line => line.starts_with("  - ") or line.starts_with("      "))
+    .map(line => Text(line.trim()))
+}
+
+// The top-up halves the first 150 hours of wear, so 125 of the 200 are left, and 35 is corrected
+// to 56.
+test "a report gives the verdict, each cause's signs and the numbers" {
+  lines = """
+    pattern dirt: inspect if silicon over 10 and iron rising
+    2026-04-15 1150 top-up 10
+    2026-05-01 1200 sample 35 20 1180
+    2026-05-02 1201.5 change
+    """
+  expect latest(lines) == """
+    tractor: INSPECT
+      Sampled on 2026-05-01 at 1200 h, with 200 h on the oil.
+      - Suspected cause: dirt (inspect)
+          silicon is 25.6 ppm once corrected, which is over 10
+          iron is gaining 40 ppm per 100 h, against a usual 10
+      - iron is gaining 40 ppm per 100 h, against a usual 10 (resample)
+      - silicon is gaining 20 ppm per 100 h, against a usual 2 (resample)
+
+      ppm      reading  fresh oil  corrected  per 100 h  usual  since   trend
+      iron          35          0         56         40     10  1100 h  rising
+      silicon       20          4       25.6         20      2  1100 h  rising
+      zinc        1180       1200          0        -20      0  1100 h  not watched
+
+      The oil has been changed since, on 2026-05-02 at 1201.5 h.
+
+    """
+}
+
+test "the most serious finding comes first" {
+  expect reasons("rate-limit iron 50 inspect\n2026-05-01 1200 sample 110 6 -") == [
+    "- iron is gaining 100 ppm per 100 h, above its limit of 50 (inspect)",
+    "- iron reads 110 ppm, above its limit of 100 (change oil)",
+    "- iron is gaining 100 ppm per 100 h, against a usual 10 (resample)",
+  ]
+}
+
+test "the other findings and signs have their words" {
+  expect reasons("2026-05-01 1200 sample - - -")
+    == ["- iron is watched, but wasn't measured (resample)"]
+  expect reasons("2026-05-01 1200 sample 2 6 -") == [
+    "- iron fell more than top-ups explain, so check the label and for a missing entry (resample)",
+  ]
+  expect reasons("2026-09-01 2200 top-up 10\n2026-09-01 2200 sample 60 6 -")
+    == ["- iron reads 60 ppm, but without top-ups would be 120, above its limit of 100 (resample)"]
+  expect reasons("2026-05-01 1200 sample 50 6 -\n2026-05-02 1200 sample 50 6 -") == [
+    "- iron is gaining 40 ppm per 100 h, against a usual 10, and was rising before too (inspect)",
+  ]
+  expect reasons("pattern wear: resample if iron faster-than 5 and silicon under 3") == [
+    "- Suspected cause: wear (resample)",
+    "iron is gaining 10 ppm per 100 h, which is faster than 5",
+    "silicon is 2 ppm once corrected, which is under 3",
+  ]
+}
+
+test "a machine with no samples isn't called normal, and its name can't drive the terminal" {
+  reviews = logbook.review("oil a\nmachine old\u{1b}[2J: holds 5 of a")
+  expect text(reviews, :latest_sample) == "old\u{fffd}[2J: no samples yet\n"
+}
