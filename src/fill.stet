@@ -32,6 +32,7 @@ pub data Measurement {
   fresh: Ppm,                // what the fill and its top-ups brought with them
   corrected: Concentration,  // what the machine added, including what top-ups thinned away
   undiluted: Concentration,  // the reading, with what top-ups thinned away put back
+  is_new_oil: Bool,          // whether the oil was changed too recently for a wear rate
   wear: Wear?,               // none if this oil has no known concentration from long enough ago
 }
 
@@ -101,6 +102,7 @@ pub fn Fill.measure(
     fresh,
     corrected: Concentration.units(corrected),
     undiluted: Concentration.units(reading.units + corrected - added),
+    is_new_oil: @started_fresh and hours - @started < shortest,
     wear: @latest_mark(substance, hours, shortest)
       .map(mark => @wear(substance, mark, reading, hours)),
   }

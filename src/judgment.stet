@@ -13,6 +13,7 @@ pub type Reason =
   | over_rate_limit(Rate)
   | rising
   | still_rising
+  | high_for_new_oil
   | fell
   | not_measured
 
@@ -124,6 +125,7 @@ fn watch_finding(substance: Str, evidence: Map<Text, Evidence>) -> Finding? {
   match shown.trend {
     :rising => Finding { substance, reason: :rising, action: :resample }
     :still_rising => Finding { substance, reason: :still_rising, action: :inspect }
+    :high_for_new_oil => Finding { substance, reason: :high_for_new_oil, action: :resample }
     :fell => Finding { substance, reason: :fell, action: :resample }
     :unknown | :steady | :unclear => none
   }

@@ -7,7 +7,15 @@ fn shown(reading: Ppm, trend: Trend = :steady, thinned: Concentration = 0) -> Ev
   corrected = reading + thinned
   rate = Rate.units(corrected.units)
   wear = Wear { since: 0, is_since_change: true, gain: reading, hours_kept: 100, rate }
-  measurement = Measurement { reading, fresh: 0, corrected, undiluted: corrected, wear }
+  measurement = Measurement {
+    reading,
+    fresh: 0,
+    corrected,
+    undiluted: corrected,
+    is_new_oil: false,
+    wear,
+  }
+
   Evidence { measurement, usual: 10, trend }
 }
 

@@ -82,6 +82,7 @@ fn finding_words(finding: Finding, judgment: Judgment) -> Text {
     :over_rate_limit(limit) => "{gaining(shown)}, above its limit of {number(limit)}"
     :rising => rising(shown)
     :still_rising => "{rising(shown)}, and was rising before too"
+    :high_for_new_oil => "{reads} in new oil, so check that it was sampled after the change"
     :fell => "fell more than top-ups explain, so check the label and for a missing entry"
     :not_measured => panic("that was answered above")
   }
@@ -124,12 +125,13 @@ fn evidence_table(judgment: Judgment) -> Text {
 }
 
 table trend_words(trend: Trend) -> Str {
-  :unknown      => "too early to say"
-  :steady       => "steady"
-  :unclear      => "up, within scatter"
-  :rising       => "rising"
-  :still_rising => "still rising"
-  :fell         => "fell"
+  :unknown          => "too early to say"
+  :steady           => "steady"
+  :unclear          => "up, within scatter"
+  :rising           => "rising"
+  :still_rising     => "still rising"
+  :high_for_new_oil => "high for new oil"
+  :fell             => "fell"
 }
 
 fn rate_cell(rate: Rate?) -> Text {

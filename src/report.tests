@@ -77,3 +77,10 @@ test "a machine with no samples isn't called normal, and its name can't drive th
   reviews = logbook.review("oil a\nmachine old\u{1b}[2J: holds 5 of a")
   expect text(reviews, :latest_sample) == "old\u{fffd}[2J: no samples yet\n"
 }
+
+test "a sample of the old oil that's entered after the change isn't normal, or a starting point" {
+  swapped = "2026-05-01 1200 change\n2026-05-01 1200 sample 60 6 -\n"
+  expect reasons(swapped)
+    == ["- iron reads 60 ppm in new oil, so check that it was sampled after the change (resample)"]
+  expect reasons(swapped + "2026-06-01 1300 sample 10 6 -") == []
+}

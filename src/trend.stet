@@ -13,12 +13,15 @@ pub type Trend =
   | steady
   | unclear  // the rate is high, but scatter could explain it
   | rising
-  | still_rising  // and it hasn't been steady since the last time that it was rising
-  | fell          // the reading dropped by more than top-ups and scatter can explain
+  | still_rising      // and it hasn't been steady since the last time that it was rising
+  | high_for_new_oil  // it's too soon for a rate, but there's already more than there should be
+  | fell              // the reading dropped by more than top-ups and scatter can explain
 
 // A high reading that's in doubt mustn't be the start of the next rate. Measuring from the reading
 // before it lets a resample confirm or clear it, and lets small steps add up until they show.
-pub fn Trend.is_in_doubt(self) -> Bool { self is :unclear | :rising | :still_rising }
+pub fn Trend.is_in_doubt(self) -> Bool {
+  self is :unclear | :rising | :still_rising | :high_for_new_oil
+}
 
 // What one machine has shown of one substance. It holds no concentrations, so it can outlast an oil
 // change.
@@ -32,14 +35,32 @@ pub fn History.usual(self) -> Rate? {
 }
 
 pub fn History.trend(self, measurement: Measurement, sensitivity: Sensitivity) -> Trend {
-  wear = measurement.wear else return :unknown
   scatter = max(sensitivity.scatter, measurement.reading.div(10, :down))
+  if measurement.is_new_oil and @is_too_much_too_soon(measurement, sensitivity, scatter) {
+    return :high_for_new_oil
+  }
+
+  wear = measurement.wear else return :unknown
   if not wear.is_since_change and wear.gain < -scatter { return :fell }
 
   usual = @usual() else return :unknown
   if not is_jump(wear.rate, usual, sensitivity.jump) { return :steady }
   if not is_beyond_scatter(wear, usual, scatter) { return :unclear }
   if @was_rising { :still_rising } else { :rising }
+}
+
+// Allows all the wear that would be steady over the shortest interval, or none if there's no
+// history.
+fn History.is_too_much_too_soon(
+  self,
+  measurement: Measurement,
+  sensitivity: Sensitivity,
+  scatter: Concentration,
+) -> Bool {
+  excess = measurement.reading - measurement.fresh - scatter
+  usual = @usual() else return excess > 0
+  i128(excess.units) * Hours(100).units * Factor(1).units
+    > i128(usual.units) * sensitivity.jump.units * sensitivity.shortest.units
 }
 
 fn is_jump(rate: Rate, usual: Rate, jump: Factor) -> Bool {
@@ -55,7 +76,7 @@ pub fn History.note_trend(edit self, trend: Trend) {
   match trend {
     :rising | :still_rising => @was_rising = true
     :steady | :fell => @was_rising = false
-    :unknown | :unclear => {}
+    :unknown | :unclear | :high_for_new_oil => {}
   }
 }
 

@@ -57,3 +57,11 @@ test "a rise is remembered until a sample clears it" {
   history.note_trend(each(Trend.steady, Trend.fell))
   expect history.trend_between(10, 50) == :rising
 }
+
+test "oil that's too new for a rate may hold the scatter and twice the usual wear of 20 hours" {
+  (history, allowed) = each((History.new(), Ppm(5)), (history_of([10]), Ppm(9)))
+  fill = Fill.new(20, Oil { name: "plain" }, 0)
+  expect history.trend(fill.measure("iron", allowed, 10, 20), Sensitivity {}) == :unknown
+  expect history.trend(fill.measure("iron", allowed + 0.01, 10, 20), Sensitivity {})
+    == :high_for_new_oil
+}
