@@ -15,6 +15,7 @@ pub table Refusal  | message: Str {
   meter_goes_back  | "the hour meter reads less than in the previous entry"
   meter_too_fast   | "the hour meter gained more than 24 hours a day since the previous entry"
   top_up_too_large | "a top-up has to be less than the sump holds, or else it's an oil change"
+  nothing_watched  | "the machine has no limit, pattern or watched substance to judge a sample by"
 }
 
 pub type Machine {
@@ -58,7 +59,7 @@ pub fn Machine.top_up(edit self, when: Stamp, amount: Volume, take oil: Oil) {
 
 // Judges a sample, and adds it to the machine's history.
 pub fn Machine.add_sample(edit self, when: Stamp, readings: Readings) -> Judgment {
-  claim succeeds == can_follow(old @latest, when)
+  claim succeeds == (can_follow(old @latest, when) and not @profile.watches_nothing())
   claim if fails { identical(self, old self) }
   claim @fill.started == old @fill.started
 
@@ -96,6 +97,7 @@ pub fn Machine.add_sample(edit self, when: Stamp, readings: Readings) -> Judgmen
   claim if succeeds { result.follows_from_reasons() }
 
   check_order(@latest, when)
+  if @profile.watches_nothing() { fail Refusal.nothing_watched }
   var evidence = Map<Text, Evidence>()
   for substance, reading in readings {
     evidence[substance] = @evidence(substance, reading, when.hours)

@@ -93,3 +93,8 @@ test "entries that can't be true are refused" {
   expect machine.top_up(at(101), 20, plain) fails :top_up_too_large
   machine.top_up(Stamp { ..at(101), hours: 148 }, 19.99, plain)
 }
+
+test "a machine with nothing to judge by doesn't call a sample normal" {
+  var machine = freshly_changed(Profile { capacity: 20 })
+  expect machine.iron(100, 5000) fails :nothing_watched
+}

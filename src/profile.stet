@@ -56,3 +56,10 @@ pub fn Profile.watched(self) -> Set<Text> {
   for substance in @also_watched { watched.add(substance) }
   watched
 }
+
+pub fn Profile.watches_nothing(self) -> Bool {
+  @limits.is_empty()
+    and @rate_limits.is_empty()
+    and @patterns.is_empty()
+    and @also_watched.is_empty()
+}
