@@ -24,6 +24,8 @@ pub type Machine {
   pub readonly latest: Stamp,
   histories: Map<Text, History> = Map(),
 }
+  // No entry can loosen the limits that it's judged by.
+  claim every method { identical(@profile, old @profile) }
 
 // Starts the records of a machine whose oil is of unknown age. If it's fresh, call `change_oil`
 // next.
