@@ -15,7 +15,34 @@
 1. A reading above an absolute limit is never excused, however gentle the trend.
 2. A change in concentration is never calculated across an oil change.
 3. A cause is named when, and only when, all its required signs appear in the same sample.
-4. Topping up never makes a machine look healthier, and what came in the jug isn't counted as wear.
+4. Wear that a top-up thinned away still counts, and what came in the jug doesn't.
 5. A sample is never called normal if something that I asked to have watched wasn't measured.
 6. The answer is the most serious one that the evidence calls for, and always comes with a reason.
 7. An entry that can't be true is refused, and leaves the machine's history as it was.
+
+## Other rules
+- A value that equals a limit isn't above it. Rates and corrected levels are rounded to hundredths
+  before they're compared.
+- The correction for top-ups takes the sump to be well mixed, and wear to be steady. So it overstates
+  a corrected level if the trouble began after a top-up, and understates it if it ended before one.
+- An oil change is taken to leave none of the old oil behind.
+- A reading below the fresh oil's has a corrected level of 0.
+- A top-up or a change that names no oil uses the one that the sump was last filled with.
+- If a machine's entries don't begin with a change, its oil is of unknown age. Its first sample has
+  no rate, and only the top-ups that were entered are corrected for.
+- One earlier rate is enough for a usual rate. Of an even number, the lower middle one is taken. A
+  negative rate counts as 0.
+- With no rate, or no usual rate, a sign that needs one is absent. The sample can still be normal,
+  and its trend is shown as "too early to say".
+- A reading that's rising, up within scatter or high for new oil is never the start of a later rate.
+  So a resample is compared with the reading before the doubtful one.
+- New oil reads high if it's above the fresh oil by more than the scatter plus what `jump` times the
+  usual rate would add in `shortest` hours.
+- Entries count in the order written. The meter may gain at most 24 hours for each calendar day,
+  counting both ends. After a new meter or an overhaul, start a new machine.
+- A machine's limits, patterns and settings apply to all its samples, wherever they're written. If
+  `jump`, `scatter` or `shortest` is given twice, the last one counts.
+- A sample is refused if its machine watches nothing.
+- One mistake refuses the whole logbook, and the message gives its line.
+- Names in a logbook ignore case, but "Fe" and "iron" are different substances.
+- There are no lower limits, so viscosity and base number aren't judged.
