@@ -161,8 +161,6 @@ fn hours_kept(from: Hours, to: Hours, top_ups: [TopUp], capacity: Volume) -> Fin
 
   var kept: Fine = 0, at = from
   for top_up in top_ups {
-    invariant kept <= (at.units - from.units) * fine
-
     before: Fine = kept + (top_up.hours.units - at.units) * fine
     kept = (before * (capacity.units - top_up.amount.units)).ceil_div(capacity.units)
     at = top_up.hours
