@@ -85,6 +85,12 @@ pub fn Fill.measure(
   claim result.undiluted >= reading
   claim result.corrected >= max(reading - result.fresh, 0)
 
+  // The figure without top-ups leaves out nothing that this oil came with or the machine added. And
+  // nothing else, such as what a top-up brought, can put it above the reading.
+  spec own = @oil.contents.get(substance) else 0
+  claim if result.corrected > 0 { result.undiluted >= own + result.corrected }
+  claim if result.undiluted > reading { result.undiluted <= own + result.corrected }
+
   // Without top-ups, the only correction is to subtract the fresh oil.
   claim if @top_ups.is_empty() {
     result.fresh == (@oil.contents.get(substance) else 0)

@@ -4,7 +4,7 @@ import time
 import ./fill { Measurement, Oil }
 import ./judgment { Judgment }
 import ./machine { Machine, Stamp }
-import ./profile { Profile }
+import ./profile { Limit, Profile }
 import ./units { Concentration, Hours, Ppm, Volume }
 
 const capacity = 20
@@ -31,8 +31,8 @@ fn stamp(hours: Int) -> Stamp {
   Stamp { date, hours: Hours(hours) }
 }
 
-fn Sump.new() -> Sump {
-  profile = Profile { capacity: Volume(capacity), also_watched: ["silicon"] }
+fn Sump.new(take limits: List<Limit> = []) -> Sump {
+  profile = Profile { capacity: Volume(capacity), limits, also_watched: ["silicon"] }
   var sump = Sump { machine: Machine.new(profile, Brand.mineral.oil(), stamp(0)) }
   _ = sump.step(:change(:mineral), 0)
   sump
@@ -85,6 +85,60 @@ test "steady wear is found exactly, whatever the top-ups and changes" (
       expect (F64(found.rate) - F64(wear)).abs() * F64(found.hours_kept) / 100.0
         <= 0.02 + 0.005 * F64(found.hours_kept) / 100.0
     }
+  }
+}
+
+// Judges a sample that's taken after these steps, on a machine that has this limit on silicon.
+fn judge_after(steps: [Step], wear: WearPer100Hours, limit: Ppm = 1_000_000) -> Judgment {
+  var sump = Sump.new([Limit { substance: "silicon", ppm: limit, action: :change_oil }])
+  for step in steps { _ = sump.step(step, wear) }
+  sump.step(:sample, wear) else panic("a sample is judged")
+}
+
+// What a second sump reads, which wears alike and is never topped up.
+fn read_without_top_ups(steps: [Step], wear: WearPer100Hours) -> Ppm {
+  twin = judge_after(steps.filter(step => step is not :top_up(_, _)), wear)
+  twin.evidence["silicon"].measurement.reading
+}
+
+// How far rounding may put off a figure that undoes the last fill's top-ups, as in the test above.
+fn tolerance(steps: [Step]) -> F64 {
+  var share_kept = 1.0
+  for step in steps {
+    if step is :top_up(quarts, _) { share_kept *= 1.0 - F64(quarts) / F64(capacity) }
+    if step is :change(_) { share_kept = 1.0 }
+  }
+
+  0.02 / share_kept
+}
+
+test "the figure without top-ups is what the sump would read with none, or else the reading" (
+  steps: List<Step>,
+  wear: WearPer100Hours,
+) {
+  measurement = judge_after(steps, wear).evidence["silicon"].measurement
+  truth = max(read_without_top_ups(steps, wear), measurement.reading)
+  expect F64(measurement.undiluted - truth).abs() <= tolerance(steps)
+}
+
+// Hundredths of a ppm. No sump here reads under 3 ppm, so a limit this far off isn't negative.
+type Gap = Int where -300 <= it <= 300
+
+test "a limit is judged by the reading, and then by what the sump would read with no top-ups" (
+  steps: List<Step>,
+  wear: WearPer100Hours,
+  gap: Gap,
+) {
+  truth = read_without_top_ups(steps, wear)
+  limit = truth + Concentration.units(gap)
+  judgment = judge_after(steps, wear, limit)
+  if judgment.evidence["silicon"].measurement.reading > limit {
+    expect judgment.verdict == :change_oil
+  } else if F64(truth - limit) > tolerance(steps) {
+    expect judgment.verdict == :resample
+  } else if F64(limit - truth) > tolerance(steps) {
+    // Oil that's too new for a rate may read high, whatever the limit.
+    expect judgment.findings.all(finding => finding.reason is :high_for_new_oil)
   }
 }
 
