@@ -1,6 +1,12 @@
 # Notes
 
 ## Open questions
+- **On oil of unknown age, should the figure without top-ups allow for wear from before the first
+  entry?** It doesn't: the correction takes all the wear to have come since that entry, so the figure
+  can be too low, and rule 8 can fail. Read 80 ppm of iron, top up half the sump at once, and later
+  read 65. The figure is 65, where the sump would have read 105. Allowing for it would change corrected
+  levels, or answers after top-ups of the fill's own oil, and the owner wants both to stay. Entering
+  the oil change, and the top-ups since, avoids it.
 - **Does an absolute limit apply to the laboratory's number or to the corrected one?** We take the
   laboratory's number, so that nothing subtracted can excuse it. If only top-ups keep that number
   within the limit, the answer is resample.
@@ -12,13 +18,17 @@
   within one fill of oil, and only the finished rates are compared.
 
 ## Rules that must always hold
-1. A reading above an absolute limit is never excused, however gentle the trend.
+1. A reading above an absolute limit is never excused, however gentle the trend. It gets the
+   limit's action even if a top-up's oil put it there.
 2. A change in concentration is never calculated across an oil change.
 3. A cause is named when, and only when, all its required signs appear in the same sample.
 4. Wear that a top-up thinned away still counts, and what came in the jug doesn't.
 5. A sample is never called normal if something that I asked to have watched wasn't measured.
 6. The answer is the most serious one that the evidence calls for, and always comes with a reason.
 7. An entry that can't be true is refused, and leaves the machine's history as it was.
+8. When wear is steady, the figure that I'm told a reading would be without top-ups is what that sump
+   would have read with none, apart from rounding, whichever oils I poured in. If that's above a
+   limit, the sample isn't normal.
 
 ## Other rules
 - A value that equals a limit isn't above it. Rates and corrected levels are rounded to hundredths

@@ -75,6 +75,11 @@ The verdict is the most serious of these, in the order inspect, change oil, resa
 | Oil that's too new for a rate, and already reads high | resample |
 | A watched substance that wasn't measured | resample |
 
+A reading *without the top-ups* is what the oil of this fill contains, plus the corrected level,
+whichever oils were poured in since. If the reading is below the report's "fresh oil" figure, it's
+what the oil of this fill contains, less that shortfall. It's never taken as less than the reading.
+It can be too low if the fill's oil change wasn't entered.
+
 A rate is measured over at least `shortest` hours, from an earlier sample of the same oil or from the
 fresh oil. The *usual* rate is the median of the machine's earlier rates that raised no doubt. The
 *scatter* is `scatter` ppm or a tenth of the reading, whichever is more.
@@ -104,7 +109,10 @@ fn main() {
 
 ## What's proved, and what's tested
 Proved of a `Machine`, for every call that returns:
-- A reading above an absolute limit gets at least that limit's action, whatever the trend.
+- A reading above an absolute limit gets at least that limit's action, whatever the trend or the
+  top-ups.
+- If the corrected level is above 0, and with what the oil of this fill contains it's above a limit,
+  the sample isn't normal. The figure without top-ups is never above both that sum and the reading.
 - An oil change discards every concentration of the old oil, and no wear is measured from an hour
   before the change.
 - A cause is named when, and only when, the evidence from that one sample has all its signs.
@@ -114,6 +122,8 @@ Proved of a `Machine`, for every call that returns:
 - An entry is refused if its date or hours go backward, if the meter ran faster than the calendar
   allows, or if it's a top-up of a whole sump. A refused entry changes nothing.
 
-Only tested: the size of the correction and the wear rates (against a simulated sump), trends and
-usual rates, rate limits, reading the logbook and the wording of the report. Overflow and indexes
-are checked at run time.
+Only tested: the size of the correction and the wear rates (against a simulated sump), that the
+figure without top-ups is what a sump with none would read (against a second one, with steady wear
+from a known oil change), the shortfall of a reading below the fresh oil's, trends and usual rates,
+rate limits, reading the logbook and the wording of the report. Overflow and indexes are checked at
+run time.

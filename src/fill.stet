@@ -31,7 +31,7 @@ pub data Measurement {
   reading: Ppm,              // as the laboratory gave it
   fresh: Ppm,                // what the fill and its top-ups brought with them
   corrected: Concentration,  // what the machine added, including what top-ups thinned away
-  undiluted: Concentration,  // the reading, with what top-ups thinned away put back
+  undiluted: Concentration,  // what it would read with no top-ups, or the reading if that's more
   is_new_oil: Bool,          // whether the oil was changed too recently for a wear rate
   wear: Wear?,               // none if this oil has no known concentration from long enough ago
 }
@@ -98,8 +98,10 @@ pub fn Fill.measure(
       and result.undiluted == reading
   }
 
-  fresh = diluted(@oil.content(substance), substance, @top_ups, @capacity)
+  filled_with = @oil.content(substance)
+  fresh = diluted(filled_with, substance, @top_ups, @capacity)
   added = max(reading.units - fresh.units, 0)
+  shortfall = max(fresh.units - reading.units, 0)
   run = (hours.units - @started.units) * fine
   kept = hours_kept(@started, hours, @top_ups, @capacity)
   corrected = if kept == 0 { added } else { divide_rounded(added * run, kept) }
@@ -107,7 +109,7 @@ pub fn Fill.measure(
     reading,
     fresh,
     corrected: Concentration.units(corrected),
-    undiluted: Concentration.units(reading.units + corrected - added),
+    undiluted: Concentration.units(max(filled_with.units + corrected - shortfall, reading.units)),
     is_new_oil: @started_fresh and hours - @started < shortest,
     wear: @latest_mark(substance, hours, shortest)
       .map(mark => @wear(substance, mark, reading, hours)),

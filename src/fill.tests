@@ -38,6 +38,12 @@ test "what a different top-up oil brings isn't wear" {
   expect (silicon.fresh, silicon.corrected) == (14, 0)
 }
 
+test "a shortfall never takes the figure without top-ups below the reading" {
+  var fill = Fill.new(20, oil_with(4), 1000)
+  fill.top_up(1050, 5, oil_with(44))
+  expect fill.measure("silicon", 3, 1100, 20).undiluted == 3
+}
+
 test "oil that hasn't run yet needs no correction for dilution" {
   var fill = Fill.new(20, oil_with(4), 1000)
   fill.top_up(1000, 5, oil_with(4))
