@@ -10,18 +10,18 @@ pub data Oil { name: Text, contents: Readings = Map() }
 // A substance that an oil doesn't list isn't in it.
 fn Oil.content(self, substance: Str) -> Ppm { @contents.get(substance) else 0 }
 
-data TopUp { hours: Hours, amount: Volume, oil: Oil }
+pub data TopUp { hours: Hours, amount: Volume, oil: Oil }
 
 // A known concentration, from which wear can be measured.
-data Mark { hours: Hours, ppm: Ppm, top_ups_before: Size, is_fresh_oil: Bool }
+pub data Mark { hours: Hours, ppm: Ppm, top_ups_before: Size, is_fresh_oil: Bool }
 
 pub type Fill {
   pub readonly capacity: Volume,
   pub readonly oil: Oil,
   pub readonly started: Hours,
   pub readonly started_fresh: Bool,  // false if the oil was already in use when the records began
-  top_ups: List<TopUp> = [],
-  marks: Map<Text, List<Mark>> = Map(),
+  pub readonly top_ups: List<TopUp> = [],
+  pub readonly marks: Map<Text, List<Mark>> = Map(),
 }
   claim every _, list in @marks {
     every mark in list { mark.hours >= @started }
@@ -50,7 +50,19 @@ pub fn Fill.new(
   started: Hours,
   started_fresh: Bool = true,
 ) -> Fill {
+  claim result.capacity == capacity and identical(result.oil, old oil)
+  claim result.started == started and result.started_fresh == started_fresh
+  claim result.top_ups.is_empty() and result.marks.is_empty()
+
   Fill { capacity, oil, started, started_fresh }
+}
+
+// Whether two fills differ in nothing but their top-ups and marks.
+pub spec fn Fill.began_as(self, other: Fill) -> Bool {
+  @capacity == other.capacity
+    and identical(@oil, other.oil)
+    and @started == other.started
+    and @started_fresh == other.started_fresh
 }
 
 // Top-ups and samples have to come in the order of their hours.

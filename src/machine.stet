@@ -1,7 +1,7 @@
 // The library's entry point. Tell a Machine what happened to it, in order, and it judges each
 // sample. A tractor's engine and its hydraulics have their own oil, so they're two Machines.
 import time
-import ./fill { Fill, Oil }
+import ./fill { Fill, Oil, TopUp }
 import ./judgment { Evidence, Judgment, judge }
 import ./profile { Profile }
 import ./trend { History }
@@ -24,12 +24,18 @@ pub type Machine {
   pub readonly latest: Stamp,
   histories: Map<Text, History> = Map(),
 }
+  claim @fill.capacity == @profile.capacity
+
   // No entry can loosen the limits that it's judged by.
   claim every method { identical(@profile, old @profile) }
 
 // Starts the records of a machine whose oil is of unknown age. If it's fresh, call `change_oil`
 // next.
 pub fn Machine.new(take profile: Profile, take oil: Oil, start: Stamp) -> Machine {
+  claim identical(result.profile, old profile) and result.latest == start
+  claim identical(result.fill, Fill.new(result.profile.capacity, old oil, start.hours, false))
+  claim result.histories.is_empty()
+
   fill = Fill.new(profile.capacity, oil, start.hours, started_fresh: false)
   Machine { profile, fill, latest: start }
 }
@@ -37,6 +43,10 @@ pub fn Machine.new(take profile: Profile, take oil: Oil, start: Stamp) -> Machin
 pub fn Machine.change_oil(edit self, when: Stamp, oil: Oil) {
   claim succeeds == can_follow(old @latest, when)
   claim if fails { identical(self, old self) }
+  claim if succeeds { @latest == when }
+
+  // New oil doesn't mend a machine, so its usual rates and any rise are remembered.
+  claim identical(@histories, old @histories)
 
   // No concentration is left of the old oil, so none can be compared with the new.
   claim if succeeds {
@@ -51,7 +61,18 @@ pub fn Machine.change_oil(edit self, when: Stamp, oil: Oil) {
 pub fn Machine.top_up(edit self, when: Stamp, amount: Volume, take oil: Oil) {
   claim succeeds == (can_follow(old @latest, when) and amount < @fill.capacity)
   claim if fails { identical(self, old self) }
-  claim @fill.started == old @fill.started
+  claim if succeeds { @latest == when }
+
+  // The top-up is recorded as it was given, and nothing that was known is lost.
+  claim if succeeds {
+    identical(
+      @fill.top_ups,
+      old @fill.top_ups + [TopUp { hours: when.hours, amount, oil: old oil }],
+    )
+  }
+
+  claim @fill.began_as(old @fill) and identical(@fill.marks, old @fill.marks)
+  claim identical(@histories, old @histories)
 
   check_order(@latest, when)
   if amount >= @fill.capacity { fail Refusal.top_up_too_large }
@@ -63,7 +84,8 @@ pub fn Machine.top_up(edit self, when: Stamp, amount: Volume, take oil: Oil) {
 pub fn Machine.add_sample(edit self, when: Stamp, readings: Readings) -> Judgment {
   claim succeeds == (can_follow(old @latest, when) and not @profile.watches_nothing())
   claim if fails { identical(self, old self) }
-  claim @fill.started == old @fill.started
+  claim if succeeds { @latest == when }
+  claim @fill.began_as(old @fill) and identical(@fill.top_ups, old @fill.top_ups)
 
   // The evidence is this sample's readings, all of them, measured against this fill alone.
   claim if succeeds {

@@ -94,6 +94,26 @@ test "entries that can't be true are refused" {
   machine.top_up(Stamp { ..at(101), hours: 148 }, 19.99, plain)
 }
 
+type Entry = change | top_up | sample
+
+fn Machine.enter(edit self, entry: Entry, when: Stamp) {
+  match entry {
+    :change => @change_oil(when, plain)
+    :top_up => @top_up(when, 5, plain)
+    :sample => _ = @add_sample(when, Map.of_pairs([("iron", 10)]))
+  }
+}
+
+test "no kind of entry can go back before any other kind" {
+  var machine = freshly_changed()
+  machine.enter(each(Entry.all), at(100))
+  next = each(Entry.all)
+  expect machine.enter(next, Stamp { ..at(99), hours: 100 }) fails :date_goes_back
+  expect machine.enter(next, Stamp { ..at(100), hours: 99.99 }) fails :meter_goes_back
+  expect machine.enter(next, Stamp { ..at(100), hours: 124.01 }) fails :meter_too_fast
+  expect machine.enter(next, Stamp { ..at(100), hours: 124 }) succeeds
+}
+
 test "a machine with nothing to judge by doesn't call a sample normal" {
   var machine = freshly_changed(Profile { capacity: 20 })
   expect machine.iron(100, 5000) fails :nothing_watched
