@@ -30,18 +30,24 @@ pub data Judgment {
 pub fn judge(profile: Profile, take evidence: Map<Text, Evidence>) -> Judgment {
   claim identical(result.evidence, old evidence)
   claim result.respects_limits(profile)
+  claim result.respects_rate_limits(profile)
+  claim result.respects_trends(profile)
+  claim result.invents_no_finding(profile)
+  claim result.omits_no_finding(profile)
   claim result.names_causes_rightly(profile)
   claim result.reports_gaps(profile)
   claim result.follows_from_reasons()
+  claim if result.is_clean(profile) { result.verdict == :normal }
+  claim every substance: Text { result.watched.has(substance) == profile.watches(substance) }
 
   watched = profile.watched()
-  findings = profile.limits.filter_map(limit => limit_finding(limit, evidence))
-    + profile.rate_limits.filter_map(limit => rate_finding(limit, evidence))
-    + watched.keys().filter_map(substance => watch_finding(substance, evidence))
+  findings = all_findings(profile, watched, evidence)
   causes = profile.patterns.filter(pattern => pattern.signs.all(sign => appears(sign, evidence)))
   verdict =
     most_serious(findings.map(finding => finding.action) + causes.map(cause => cause.action))
-  Judgment { verdict, causes, findings, evidence, watched }
+  judgment = Judgment { verdict, causes, findings, evidence, watched }
+  proof watched_substances_count(judgment, profile)
+  judgment
 }
 
 // Whether anything casts doubt on this substance's wear rate.
@@ -61,6 +67,80 @@ pub spec fn Judgment.respects_limits(self, profile: Profile) -> Bool {
   }
 }
 
+// A rate above a limit gets at least the limit's action, even if it's usual for this machine.
+pub spec fn Judgment.respects_rate_limits(self, profile: Profile) -> Bool {
+  every limit in profile.rate_limits {
+    if @evidence.get(limit.substance) is some(shown) and shown.is_faster_than(limit.rate) {
+      @verdict.severity >= limit.action.severity
+    }
+  }
+}
+
+// An alarming trend in a watched substance is never called normal, and a second rise means inspect.
+pub spec fn Judgment.respects_trends(self, profile: Profile) -> Bool {
+  every substance, shown in @evidence {
+    if profile.watches(substance) {
+      (if @verdict == :normal { shown.trend is :unknown | :steady | :unclear })
+        and (if shown.trend == :still_rising { @verdict == :inspect })
+    }
+  }
+}
+
+// Whether there's nothing in this sample to stop a machine or pay a laboratory for.
+pub spec fn Judgment.is_clean(self, profile: Profile) -> Bool {
+  (every substance: Text {
+    if profile.watches(substance) {
+      @evidence.get(substance) is some(shown) and shown.trend is :unknown | :steady | :unclear
+    }
+  })
+    and (every limit in profile.limits {
+      if @evidence.get(limit.substance) is some(shown) {
+        shown.measurement.reading <= limit.ppm and shown.measurement.undiluted <= limit.ppm
+      }
+    })
+    and (every limit in profile.rate_limits {
+      if @evidence.get(limit.substance) is some(shown) { not shown.is_faster_than(limit.rate) }
+    })
+    and (every pattern in profile.patterns { not @shows_all(pattern.signs) })
+}
+
+pub spec fn Judgment.invents_no_finding(self, profile: Profile) -> Bool {
+  every finding in @findings { is_warranted(finding, profile, @evidence) }
+}
+
+pub spec fn Judgment.omits_no_finding(self, profile: Profile) -> Bool {
+  every finding: Finding {
+    if is_warranted(finding, profile, @evidence) { @findings.has(finding) }
+  }
+}
+
+// Whether a finding is true of this sample, and calls for the action that's set for it.
+spec fn is_warranted(finding: Finding, profile: Profile, evidence: Map<Text, Evidence>) -> Bool {
+  substance = finding.substance
+  action = finding.action
+  is_watched = profile.watches(substance)
+  shown = evidence.get(substance)
+    else return is_watched and finding.reason == :not_measured and action == :resample
+  match finding.reason {
+    :over_limit(ppm) =>
+      profile.limits.has(Limit { substance, ppm, action }) and shown.measurement.reading > ppm
+    :over_limit_undiluted(ppm) => action == :resample
+      and (any limit in profile.limits { limit.substance == substance and limit.ppm == ppm })
+      and shown.measurement.reading <= ppm < shown.measurement.undiluted
+    :over_rate_limit(rate) =>
+      profile.rate_limits.has(RateLimit { substance, rate, action }) and shown.is_faster_than(rate)
+    :rising => is_watched and shown.trend == :rising and action == :resample
+    :still_rising => is_watched and shown.trend == :still_rising and action == :inspect
+    :high_for_new_oil => is_watched and shown.trend == :high_for_new_oil and action == :resample
+    :fell => is_watched and shown.trend == :fell and action == :resample
+    :not_measured => false
+  }
+}
+
+spec fn Evidence.is_faster_than(self, rate: Rate) -> Bool {
+  @measurement.wear is some(wear) and wear.rate > rate
+}
+
 // The causes are just those of the machine's patterns whose signs are all in this sample.
 pub spec fn Judgment.names_causes_rightly(self, profile: Profile) -> Bool {
   (every cause in @causes { profile.patterns.has(cause) and @shows_all(cause.signs) })
@@ -74,7 +154,7 @@ spec fn Judgment.shows_all(self, signs: [Sign]) -> Bool {
     @evidence.get(sign.substance) is some(shown) and match sign.condition {
       :over(level) => shown.measurement.corrected > level
       :under(level) => shown.measurement.corrected < level
-      :faster_than(rate) => shown.measurement.wear is some(wear) and wear.rate > rate
+      :faster_than(rate) => shown.is_faster_than(rate)
       :rising => shown.trend == :rising or shown.trend == :still_rising
     }
   }
@@ -99,6 +179,31 @@ pub spec fn Judgment.follows_from_reasons(self) -> Bool {
     and (@verdict == :normal
       or (any finding in @findings { finding.action == @verdict })
       or (any cause in @causes { cause.action == @verdict }))
+}
+
+fn all_findings(
+  profile: Profile,
+  watched: Set<Text>,
+  evidence: Map<Text, Evidence>,
+) -> List<Finding> {
+  proved require every substance: Text { watched.has(substance) == profile.watches(substance) }
+  claim every finding in result { is_warranted(finding, profile, evidence) }
+  claim every finding: Finding {
+    if is_warranted(finding, profile, evidence) { result.has(finding) }
+  }
+
+  prove every finding: Finding {
+    if is_warranted(finding, profile, evidence) {
+      (any limit in profile.limits { limit_finding(limit, evidence) == finding })
+        or (any limit in profile.rate_limits { rate_finding(limit, evidence) == finding })
+        or (watched.keys().has(finding.substance)
+          and watch_finding(finding.substance, evidence) == finding)
+    }
+  }
+
+  profile.limits.filter_map(limit => limit_finding(limit, evidence))
+    + profile.rate_limits.filter_map(limit => rate_finding(limit, evidence))
+    + watched.keys().filter_map(substance => watch_finding(substance, evidence))
 }
 
 fn limit_finding(limit: Limit, evidence: Map<Text, Evidence>) -> Finding? {
@@ -146,4 +251,31 @@ fn most_serious(actions: [Action]) -> Verdict {
   claim result == :normal or any action in actions { action == result }
 
   actions.max_by(action => action.severity) else :normal
+}
+
+proof fn watched_substances_count(judgment: Judgment, profile: Profile) {
+  require judgment.omits_no_finding(profile), judgment.follows_from_reasons()
+  claim judgment.respects_trends(profile)
+  claim judgment.reports_gaps(profile)
+
+  prove every substance: Text {
+    if profile.watches(substance) and watch_finding(substance, judgment.evidence) is some(finding) {
+      is_warranted(finding, profile, judgment.evidence)
+        and finding.action.severity <= judgment.verdict.severity
+    }
+  }
+
+  prove every substance: Text {
+    if profile.watches(substance) and judgment.verdict == :normal {
+      watch_finding(substance, judgment.evidence) is none and judgment.evidence.has(substance)
+    }
+  }
+
+  prove every substance, shown in judgment.evidence {
+    if profile.watches(substance) and shown.trend == :still_rising {
+      watch_finding(substance, judgment.evidence) is some(finding)
+        and finding.action == :inspect
+        and judgment.verdict == :inspect
+    }
+  }
 }

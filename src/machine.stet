@@ -116,9 +116,14 @@ pub fn Machine.add_sample(edit self, when: Stamp, readings: Readings) -> Judgmen
   }
 
   claim if succeeds { result.respects_limits(@profile) }
+  claim if succeeds { result.respects_rate_limits(@profile) }
+  claim if succeeds { result.respects_trends(@profile) }
+  claim if succeeds { result.invents_no_finding(@profile) }
+  claim if succeeds { result.omits_no_finding(@profile) }
   claim if succeeds { result.names_causes_rightly(@profile) }
   claim if succeeds { result.reports_gaps(@profile) }
   claim if succeeds { result.follows_from_reasons() }
+  claim if succeeds and result.is_clean(@profile) { result.verdict == :normal }
 
   check_order(@latest, when)
   if @profile.watches_nothing() { fail Refusal.nothing_watched }

@@ -9,6 +9,10 @@ pub table Verdict | severity: Int | words: Str {
   inspect         | 3             | "inspect"
 }
 
+// The claims about "the most serious" action rest on this order.
+claim Verdict.normal.severity < Verdict.resample.severity
+claim Verdict.resample.severity < Verdict.change_oil.severity < Verdict.inspect.severity
+
 // What a limit or a pattern calls for.
 pub type Action = Verdict where it is not :normal
 
@@ -45,6 +49,7 @@ pub fn Profile.watched(self) -> Set<Text> {
   }
 
   claim every substance in @also_watched { result.has(substance) }
+  claim every substance in result { @watches(substance) }
 
   var watched = Set<Text>()
   for limit in @limits { watched.add(limit.substance) }
@@ -57,7 +62,22 @@ pub fn Profile.watched(self) -> Set<Text> {
   watched
 }
 
+pub spec fn Profile.watches(self, substance: Text) -> Bool {
+  (any limit in @limits { limit.substance == substance })
+    or (any limit in @rate_limits { limit.substance == substance })
+    or (any pattern in @patterns {
+      any sign in pattern.signs { sign.substance == substance }
+    })
+    or @also_watched.has(substance)
+}
+
 pub fn Profile.watches_nothing(self) -> Bool {
+  claim result == every substance: Text { not @watches(substance) }
+
+  prove every limit in @limits { @watches(limit.substance) }
+  prove every limit in @rate_limits { @watches(limit.substance) }
+  prove if not @patterns.is_empty() { @watches(@patterns[0].signs[0].substance) }
+  prove every substance in @also_watched { @watches(substance) }
   @limits.is_empty()
     and @rate_limits.is_empty()
     and @patterns.is_empty()
