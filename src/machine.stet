@@ -106,6 +106,15 @@ pub fn Machine.add_sample(edit self, when: Stamp, readings: Readings) -> Judgmen
     }
   }
 
+  // Each substance is compared with its own earlier samples, and never with this one.
+  claim if succeeds {
+    every substance, shown in result.evidence {
+      shown.usual == (old self).history(substance).usual()
+        and shown.trend
+          == (old self).history(substance).trend(shown.measurement, @profile.sensitivity)
+    }
+  }
+
   // A machine with a reading above one of its limits is never called normal.
   claim if succeeds {
     every limit in @profile.limits {
@@ -160,6 +169,10 @@ fn Machine.evidence(self, substance: Str, reading: Ppm, hours: Hours) -> Evidenc
     usual: history.usual(),
     trend: history.trend(measurement, @profile.sensitivity),
   }
+}
+
+spec fn Machine.history(self, substance: Text) -> History {
+  @histories.get(substance) else History.new()
 }
 
 // An extra digit in the hours would make any wear look gentle, so the calendar has to allow them.

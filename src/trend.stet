@@ -26,15 +26,62 @@ pub fn Trend.is_in_doubt(self) -> Bool {
 // What one machine has shown of one substance. It holds no concentrations, so it can outlast an oil
 // change.
 pub type History { sorted_rates: List<Rate> = [], was_rising: Bool = false }
+  claim @sorted_rates.is_sorted()
+  claim every rate in @sorted_rates { rate >= 0 }
 
-pub fn History.new() -> History { History {} }
+pub fn History.new() -> History {
+  claim result.sorted_rates.is_empty() and not result.was_rising
+
+  History {}
+}
 
 // The median of the healthy rates, or the lower of the middle two.
 pub fn History.usual(self) -> Rate? {
+  claim (result is none) == @sorted_rates.is_empty()
+  claim if result is some(usual) {
+    @sorted_rates.has(usual)
+      and 2 * @sorted_rates.count(rate => rate < usual) < @sorted_rates.size
+      and 2 * @sorted_rates.count(rate => rate > usual) <= @sorted_rates.size
+  }
+
   if @sorted_rates.is_empty() { none } else { @sorted_rates[(@sorted_rates.size - 1) / 2] }
 }
 
 pub fn History.trend(self, measurement: Measurement, sensitivity: Sensitivity) -> Trend {
+  // These are all in hundredths. With no usual rate, new oil is allowed no wear.
+  spec slack = max(sensitivity.scatter.units, measurement.reading.units / 10)
+  spec steady_limit = (@usual() else 0).units * sensitivity.jump.units
+  spec is_high = measurement.is_new_oil
+    and (measurement.reading.units - measurement.fresh.units - slack) * 1_000_000
+      > steady_limit * sensitivity.shortest.units
+  spec has_fallen =
+    measurement.wear is some(found) and not found.is_since_change and found.gain.units + slack < 0
+
+  claim (result == :high_for_new_oil) == is_high
+  claim (result == :fell) == (has_fallen and not is_high)
+  claim if not is_high and not has_fallen {
+    if measurement.wear is some(found) and @usual() is some(before) {
+      if found.rate.units * 100 <= steady_limit {
+        result == :steady
+      } else if (found.gain.units - slack) * 10_000 <= before.units * found.hours_kept.units {
+        result == :unclear
+      } else {
+        result == if @was_rising { :still_rising } else { :rising }
+      }
+    } else {
+      result == :unknown
+    }
+  }
+
+  // Whatever the settings, wear is only called rising if it's faster than before, and the reading
+  // has gained more than the laboratory's scatter.
+  claim if result is :rising | :still_rising {
+    measurement.wear is some(found)
+      and @usual() is some(before)
+      and found.rate > before
+      and found.gain > sensitivity.scatter
+  }
+
   scatter = max(sensitivity.scatter, measurement.reading.div(10, :down))
   if measurement.is_new_oil and @is_too_much_too_soon(measurement, sensitivity, scatter) {
     return :high_for_new_oil
