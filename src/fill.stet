@@ -65,6 +65,8 @@ pub spec fn Fill.began_as(self, other: Fill) -> Bool {
     and @started_fresh == other.started_fresh
 }
 
+pub spec fn Fill.marks_of(self, substance: Text) -> [Mark] { @marks.get(substance) else [] }
+
 // Top-ups and samples have to come in the order of their hours.
 pub fn Fill.top_up(edit self, hours: Hours, amount: Volume, take oil: Oil) {
   require amount < @capacity

@@ -57,6 +57,18 @@ pub fn Judgment.suspects(self, substance: Str) -> Bool {
     or @causes.any(cause => cause.signs.any(sign => sign.substance == substance))
 }
 
+// The substance's wear rate, if it has one that raised no doubt.
+pub spec fn Judgment.healthy_rate(self, substance: Text) -> Rate? {
+  shown = try @evidence.get(substance)
+  is_healthy = (shown.trend == :unknown or shown.trend == :steady)
+    and (every finding in @findings { finding.substance != substance })
+    and (every cause in @causes {
+      every sign in cause.signs { sign.substance != substance }
+    })
+
+  if is_healthy { shown.measurement.wear?.rate } else { none }
+}
+
 // A reading above a limit gets at least the limit's action, whatever else the evidence says.
 pub spec fn Judgment.respects_limits(self, profile: Profile) -> Bool {
   every limit in profile.limits {

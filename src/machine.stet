@@ -1,7 +1,7 @@
 // The library's entry point. Tell a Machine what happened to it, in order, and it judges each
 // sample. A tractor's engine and its hydraulics have their own oil, so they're two Machines.
 import time
-import ./fill { Fill, Oil, TopUp }
+import ./fill { Fill, Mark, Oil, TopUp }
 import ./judgment { Evidence, Judgment, judge }
 import ./profile { Profile }
 import ./trend { History }
@@ -134,6 +134,10 @@ pub fn Machine.add_sample(edit self, when: Stamp, readings: Readings) -> Judgmen
   claim if succeeds { result.follows_from_reasons() }
   claim if succeeds and result.is_clean(@profile) { result.verdict == :normal }
 
+  claim if succeeds {
+    every substance: Text { @has_learned(old self, result, substance) }
+  }
+
   check_order(@latest, when)
   if @profile.watches_nothing() { fail Refusal.nothing_watched }
   var evidence = Map<Text, Evidence>()
@@ -144,21 +148,54 @@ pub fn Machine.add_sample(edit self, when: Stamp, readings: Readings) -> Judgmen
   judgment = judge(@profile, evidence)
 
   @latest = when
-  for substance, shown in judgment.evidence {
-    if not shown.trend.is_in_doubt() {
-      @fill.mark(substance, shown.measurement.reading, when.hours)
-    }
+  @learn_from(judgment)
+  judgment
+}
 
-    edit history = @histories.get_or_insert(substance, History.new())
-    history.note_trend(shown.trend)
+// Adds the latest sample to what's known of the fill and the machine.
+fn Machine.learn_from(edit self, judgment: Judgment) {
+  claim every substance: Text { @has_learned(old self, judgment, substance) }
+  claim @latest == old @latest
+  claim @fill.began_as(old @fill) and identical(@fill.top_ups, old @fill.top_ups)
 
-    // If suspect rates counted, a failure that went on long enough would become the usual.
-    if shown.measurement.wear is some(wear) and not judgment.suspects(substance) {
-      history.add_healthy_rate(wear.rate)
+  // A failure that goes on can't teach the machine that it's usual.
+  claim every substance, shown in judgment.evidence {
+    if shown.trend is :rising | :still_rising {
+      @history(substance).usual() == (old self).history(substance).usual()
     }
   }
 
-  judgment
+  for substance, shown in judgment.evidence {
+    invariant @latest == old @latest
+    invariant @fill.began_as(old @fill) and identical(@fill.top_ups, old @fill.top_ups)
+    invariant every name: Text {
+      if _rest.has(name) {
+        @knows_same(old self, name)
+      } else {
+        @has_learned(old self, judgment, name)
+      }
+    }
+
+    @learn(judgment, substance, shown)
+  }
+}
+
+fn Machine.learn(edit self, judgment: Judgment, substance: Text, shown: Evidence) {
+  proved require judgment.evidence.get(substance) == shown
+  claim @has_learned(old self, judgment, substance)
+  claim every other: Text { other == substance or @knows_same(old self, other) }
+
+  if not shown.trend.is_in_doubt() {
+    @fill.mark(substance, shown.measurement.reading, @latest.hours)
+  }
+
+  edit history = @histories.get_or_insert(substance, History.new())
+  history.note_trend(shown.trend)
+
+  // If suspect rates counted, a failure that went on long enough would become the usual.
+  if shown.measurement.wear is some(wear) and not judgment.suspects(substance) {
+    history.add_healthy_rate(wear.rate)
+  }
 }
 
 fn Machine.evidence(self, substance: Str, reading: Ppm, hours: Hours) -> Evidence {
@@ -173,6 +210,29 @@ fn Machine.evidence(self, substance: Str, reading: Ppm, hours: Hours) -> Evidenc
 
 spec fn Machine.history(self, substance: Text) -> History {
   @histories.get(substance) else History.new()
+}
+
+spec fn Machine.knows_same(self, before: Machine, substance: Text) -> Bool {
+  @history(substance) == before.history(substance)
+    and @fill.marks_of(substance) == before.fill.marks_of(substance)
+}
+
+// Whether this machine is `before` plus just what the latest sample showed of a substance.
+spec fn Machine.has_learned(self, before: Machine, judgment: Judgment, substance: Text) -> Bool {
+  (history, old_history) = (@history(substance), before.history(substance))
+  (marks, old_marks) = (@fill.marks_of(substance), before.fill.marks_of(substance))
+  shown = judgment.evidence.get(substance) else return @knows_same(before, substance)
+  mark = Mark {
+    hours: @latest.hours,
+    ppm: shown.measurement.reading,
+    top_ups_before: @fill.top_ups.size,
+    is_fresh_oil: false,
+  }
+
+  history.adds_rate(old_history, judgment.healthy_rate(substance))
+    and history.remembers(old_history, shown.trend)
+    and marks
+      == if shown.trend is :unknown | :steady | :fell { old_marks + [mark] } else { old_marks }
 }
 
 // An extra digit in the hours would make any wear look gentle, so the calendar has to allow them.

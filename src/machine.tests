@@ -1,4 +1,4 @@
-import ./profile { Limit, Pattern, Sign, Verdict }
+import ./profile { Limit, Pattern, RateLimit, Sign, Verdict }
 
 const plain = Oil { name: "plain" }
 
@@ -55,6 +55,25 @@ test "a failure that goes on never becomes the usual" {
     machine.change_oil(at(fill * 100), plain)
     expect machine.iron(fill * 100 + 100, 40) == if fill == 1 { :resample } else { :inspect }
   }
+}
+
+test "a first rate that breaks a limit or fits a pattern doesn't become the usual" {
+  signs: List<Sign> = [Sign { substance: "iron", condition: :over(100) }]
+  var machine = freshly_changed(
+    each(
+      engine,
+      Profile {
+        capacity: 20,
+        rate_limits: [RateLimit { substance: "iron", rate: 100, action: :change_oil }],
+      },
+      Profile { capacity: 20, patterns: [Pattern { cause: "wear", signs, action: :change_oil }] },
+    )
+  )
+  expect machine.iron(100, 101) == :change_oil
+  expect machine.histories["iron"].usual() is none
+  machine.change_oil(at(100), plain)
+  expect machine.iron(200, 100) == :normal
+  expect machine.histories["iron"].usual() == 100
 }
 
 test "steps that are each within the scatter add up until they show" {

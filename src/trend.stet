@@ -119,6 +119,21 @@ fn is_beyond_scatter(wear: Wear, usual: Rate, scatter: Concentration) -> Bool {
   i128((wear.gain - scatter).units) * Hours(100).units > i128(usual.units) * wear.hours_kept.units
 }
 
+// Whether this has the rates of `before`, and `rate` too if there is one. A negative one counts
+// as 0.
+pub spec fn History.adds_rate(self, before: History, rate: Rate?) -> Bool {
+  match rate {
+    some(added) => is_permutation(@sorted_rates, before.sorted_rates + [max(added, 0)])
+    none => @sorted_rates == before.sorted_rates
+  }
+}
+
+// A rise is remembered until a sample is steady or has fallen.
+pub spec fn History.remembers(self, before: History, trend: Trend) -> Bool {
+  @was_rising
+    == (trend is :rising | :still_rising or (before.was_rising and trend is not :steady | :fell))
+}
+
 pub fn History.note_trend(edit self, trend: Trend) {
   match trend {
     :rising | :still_rising => @was_rising = true
