@@ -3,7 +3,7 @@
 //
 // The sump is taken to be well mixed. A top-up replaces lost oil, which took its share of every
 // substance with it. Wear is taken to be steady over the hours that are being measured.
-import ./units { Concentration, Hours, Interval, Ppm, Rate, Readings, Volume }
+import ./units { Concentration, Hours, Interval, Ppm, PpmChange, Rate, Readings, Volume }
 
 pub data Oil { name: Text, contents: Readings = Map() }
 
@@ -24,8 +24,23 @@ pub type Fill {
   pub readonly marks: Map<Text, List<Mark>> = Map(),
 }
   claim every _, list in @marks {
-    every mark in list { mark.hours >= @started }
+    every mark in list { mark.hours >= @started and not mark.is_fresh_oil }
   }
+
+  // The arithmetic relies on the top-ups being in order, among themselves and after each mark.
+  claim are_in_order(@top_ups, @started)
+  claim every top_up in @top_ups { top_up.amount < @capacity }
+  claim every _, list in @marks {
+    every mark in list {
+      mark.top_ups_before <= @top_ups.size
+        and every at in mark.top_ups_before..@top_ups.size { mark.hours <= @top_ups[at].hours }
+    }
+  }
+
+spec fn are_in_order(top_ups: [TopUp], from: Hours) -> Bool {
+  (every top_up in top_ups { from <= top_up.hours })
+    and (every at in 1..top_ups.size { top_ups[at - 1].hours <= top_ups[at].hours })
+}
 
 pub data Measurement {
   reading: Ppm,              // as the laboratory gave it
@@ -39,7 +54,7 @@ pub data Measurement {
 pub data Wear {
   since: Hours,
   is_since_change: Bool,  // whether it's measured from the fresh oil or from a sample
-  gain: Concentration,    // how far the reading is above what it would be with no wear
+  gain: PpmChange,        // how far the reading is above what it would be with no wear
   hours_kept: Hours,      // how many hours' worth of wear the top-ups left in the sump
   rate: Rate,
 }
@@ -65,11 +80,19 @@ pub spec fn Fill.began_as(self, other: Fill) -> Bool {
     and @started_fresh == other.started_fresh
 }
 
-pub spec fn Fill.marks_of(self, substance: Text) -> [Mark] { @marks.get(substance) else [] }
+pub spec fn Fill.marks_of(self, substance: Str) -> [Mark] { @marks.get(substance) else [] }
 
-// Top-ups and samples have to come in the order of their hours.
+pub spec fn Fill.has_nothing_after(self, hours: Hours) -> Bool {
+  @started <= hours
+    and (every top_up in @top_ups { top_up.hours <= hours })
+    and (every _, list in @marks {
+      every mark in list { mark.hours <= hours }
+    })
+}
+
 pub fn Fill.top_up(edit self, hours: Hours, amount: Volume, take oil: Oil) {
   require amount < @capacity
+  proved require @has_nothing_after(hours)
 
   @top_ups.push(TopUp { hours, amount, oil })
 }
@@ -77,6 +100,7 @@ pub fn Fill.top_up(edit self, hours: Hours, amount: Volume, take oil: Oil) {
 // Lets later samples of this oil measure their wear from this reading.
 pub fn Fill.mark(edit self, substance: Str, reading: Ppm, hours: Hours) {
   require hours >= @started
+  proved require @has_nothing_after(hours)
 
   mark = Mark { hours, ppm: reading, top_ups_before: @top_ups.size, is_fresh_oil: false }
   @marks.get_or_insert(substance, []).push(mark)
@@ -90,10 +114,37 @@ pub fn Fill.measure(
   hours: Hours,
   shortest: Interval,
 ) -> Measurement {
+  proved require @has_nothing_after(hours)
+  claim never panics
   claim result.reading == reading
 
   // Wear is never measured from before this oil went in.
   claim if result.wear is some(wear) { @started <= wear.since <= hours - shortest }
+
+  // There's a rate whenever this oil has a known level from long enough ago. It's measured from the
+  // latest such reading, or else from the fresh oil.
+  spec own = @oil.contents.get(substance) else 0
+  claim match @marks_of(substance).last_where(mark => hours - mark.hours >= shortest) {
+    some(mark) => result.wear is some(wear)
+      and not wear.is_since_change
+      and wear.since == mark.hours
+      and wear.fits(substance, mark.ppm, @top_ups[mark.top_ups_before..], reading, hours)
+    none => if @started_fresh and hours - @started >= shortest {
+      result.wear is some(wear)
+        and wear.is_since_change
+        and wear.since == @started
+        and wear.fits(substance, own, @top_ups, reading, hours)
+    } else {
+      result.wear is none
+    }
+  }
+
+  claim result.is_new_oil == (@started_fresh and result.wear is none)
+
+  // What's put down to the oils is between the least and the most that any of them contains.
+  claim result.fresh >= own or any top_up in @top_ups { result.fresh >= top_up.brings(substance) }
+  claim result.fresh <= own or any top_up in @top_ups { result.fresh <= top_up.brings(substance) }
+  claim (result.corrected > 0) == (reading > result.fresh)
 
   // Correcting for dilution never lowers a figure.
   claim result.undiluted >= reading
@@ -101,7 +152,6 @@ pub fn Fill.measure(
 
   // The figure without top-ups leaves out nothing that this oil came with or the machine added. And
   // nothing else, such as what a top-up brought, can put it above the reading.
-  spec own = @oil.contents.get(substance) else 0
   claim if result.corrected > 0 { result.undiluted >= own + result.corrected }
   claim if result.undiluted > reading { result.undiluted <= own + result.corrected }
 
@@ -130,6 +180,33 @@ pub fn Fill.measure(
   }
 }
 
+spec fn TopUp.brings(self, substance: Str) -> Ppm { @oil.contents.get(substance) else 0 }
+
+// Whether this wear fits a level that went from `start` to `reading` over these top-ups. With none,
+// it's the plain rise. Top-ups of oil that's no richer than `start` never make a rise look gentler.
+spec fn Wear.fits(
+  self,
+  substance: Str,
+  start: Ppm,
+  top_ups: [TopUp],
+  reading: Ppm,
+  hours: Hours,
+) -> Bool {
+  rise = reading.units - start.units
+  run = hours.units - @since.units
+
+  // This is `run` for each half of a hundredth that the rate is above the plain rise's.
+  excess = 2 * (@rate.units * run - rise * 10_000)
+  if top_ups.is_empty() {
+    @gain.units == rise and @hours_kept.units == run and -run < excess <= run
+  } else {
+    @hours_kept.units <= run
+      and (if rise >= 0 and (every top_up in top_ups { top_up.brings(substance) <= start }) {
+        @gain.units >= rise and -run < excess
+      })
+  }
+}
+
 fn Fill.latest_mark(self, substance: Str, hours: Hours, shortest: Interval) -> Mark? {
   claim if result is some(mark) { @started <= mark.hours <= hours - shortest }
 
@@ -144,6 +221,9 @@ fn Fill.latest_mark(self, substance: Str, hours: Hours, shortest: Interval) -> M
 }
 
 fn Fill.wear(self, substance: Str, mark: Mark, reading: Ppm, hours: Hours) -> Wear {
+  proved require mark.hours < hours and mark.top_ups_before <= @top_ups.size
+  claim result.fits(substance, mark.ppm, @top_ups[mark.top_ups_before..], reading, hours)
+
   top_ups = @top_ups[mark.top_ups_before..]
   gain = reading - diluted(mark.ppm, substance, top_ups, @capacity)
   kept = hours_kept(mark.hours, hours, top_ups, @capacity)
@@ -163,7 +243,10 @@ type Fine = Int where 0 <= it <= 100_000_000 * fine
 
 // Returns what a concentration becomes after these top-ups, if the machine adds nothing.
 fn diluted(start: Ppm, substance: Str, top_ups: [TopUp], capacity: Volume) -> Ppm {
+  proved require every top_up in top_ups { top_up.amount < capacity }
   claim if top_ups.is_empty() { result == start }
+  claim result >= start or any top_up in top_ups { result >= top_up.brings(substance) }
+  claim result <= start or any top_up in top_ups { result <= top_up.brings(substance) }
 
   var level: Fine = start.units * fine
   for top_up in top_ups {

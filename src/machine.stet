@@ -25,6 +25,7 @@ pub type Machine {
   histories: Map<Text, History> = Map(),
 }
   claim @fill.capacity == @profile.capacity
+  claim @fill.has_nothing_after(@latest.hours)
 
   // No entry can loosen the limits that it's judged by.
   claim every method { identical(@profile, old @profile) }
@@ -41,6 +42,7 @@ pub fn Machine.new(take profile: Profile, take oil: Oil, start: Stamp) -> Machin
 }
 
 pub fn Machine.change_oil(edit self, when: Stamp, oil: Oil) {
+  claim never panics
   claim succeeds == can_follow(old @latest, when)
   claim if fails { identical(self, old self) }
   claim if succeeds { @latest == when }
@@ -59,6 +61,7 @@ pub fn Machine.change_oil(edit self, when: Stamp, oil: Oil) {
 }
 
 pub fn Machine.top_up(edit self, when: Stamp, amount: Volume, take oil: Oil) {
+  claim never panics
   claim succeeds == (can_follow(old @latest, when) and amount < @fill.capacity)
   claim if fails { identical(self, old self) }
   claim if succeeds { @latest == when }
@@ -82,6 +85,7 @@ pub fn Machine.top_up(edit self, when: Stamp, amount: Volume, take oil: Oil) {
 
 // Judges a sample, and adds it to the machine's history.
 pub fn Machine.add_sample(edit self, when: Stamp, readings: Readings) -> Judgment {
+  claim never panics
   claim succeeds == (can_follow(old @latest, when) and not @profile.watches_nothing())
   claim if fails { identical(self, old self) }
   claim if succeeds { @latest == when }
@@ -199,6 +203,8 @@ fn Machine.learn(edit self, judgment: Judgment, substance: Text, shown: Evidence
 }
 
 fn Machine.evidence(self, substance: Str, reading: Ppm, hours: Hours) -> Evidence {
+  proved require @latest.hours <= hours
+
   measurement = @fill.measure(substance, reading, hours, @profile.sensitivity.shortest)
   history = @histories.get(substance) else History.new()
   Evidence {

@@ -1,6 +1,6 @@
 // Compares a substance's wear rate with the rates that the same machine had before.
 import ./fill { Measurement, Wear }
-import ./units { Concentration, Factor, Hours, Interval, Ppm, Rate }
+import ./units { Factor, Hours, Interval, Ppm, Rate }
 
 pub data Sensitivity {
   jump: Factor = 2,         // a rate is rising if it's more than this many times the usual one
@@ -48,6 +48,8 @@ pub fn History.usual(self) -> Rate? {
 }
 
 pub fn History.trend(self, measurement: Measurement, sensitivity: Sensitivity) -> Trend {
+  claim never panics
+
   // These are all in hundredths. With no usual rate, new oil is allowed no wear.
   spec slack = max(sensitivity.scatter.units, measurement.reading.units / 10)
   spec steady_limit = (@usual() else 0).units * sensitivity.jump.units
@@ -102,7 +104,7 @@ fn History.is_too_much_too_soon(
   self,
   measurement: Measurement,
   sensitivity: Sensitivity,
-  scatter: Concentration,
+  scatter: Ppm,
 ) -> Bool {
   excess = measurement.reading - measurement.fresh - scatter
   usual = @usual() else return excess > 0
@@ -115,7 +117,7 @@ fn is_jump(rate: Rate, usual: Rate, jump: Factor) -> Bool {
 }
 
 // Whether the reading is more than `scatter` above where the usual rate would have taken it.
-fn is_beyond_scatter(wear: Wear, usual: Rate, scatter: Concentration) -> Bool {
+fn is_beyond_scatter(wear: Wear, usual: Rate, scatter: Ppm) -> Bool {
   i128((wear.gain - scatter).units) * Hours(100).units > i128(usual.units) * wear.hours_kept.units
 }
 

@@ -7,6 +7,9 @@ pub type Concentration = Decimal(2)
 // A concentration that oil can really have.
 pub type Ppm = Concentration where 0 <= it <= 1_000_000
 
+// The difference between two of those.
+pub type PpmChange = Concentration where -1_000_000 <= it <= 1_000_000
+
 // Parts per million in 100 hours of running.
 pub type Rate = Decimal(2)
 
