@@ -150,6 +150,18 @@ pub fn Fill.measure(
   claim result.undiluted >= reading
   claim result.corrected >= max(reading - result.fresh, 0)
 
+  // No top-up is overlooked. The corrected level is at least what each would call for by itself,
+  // and if there's only one, it's no more than that. Either may be half a hundredth off.
+  spec twice_worn =
+    2 * max(reading.units - result.fresh.units, 0) * (hours.units - @started.units) * 100
+  claim every top_up in @top_ups {
+    (2 * result.corrected.units + 1) * top_up.leaves(@started, hours, @capacity) >= twice_worn
+  }
+
+  claim if @top_ups is [top_up] {
+    (2 * result.corrected.units - 1) * top_up.leaves(@started, hours, @capacity) <= twice_worn
+  }
+
   // The figure without top-ups leaves out nothing that this oil came with or the machine added. And
   // nothing else, such as what a top-up brought, can put it above the reading.
   claim if result.corrected > 0 { result.undiluted >= own + result.corrected }
@@ -157,7 +169,7 @@ pub fn Fill.measure(
 
   // Without top-ups, the only correction is to subtract the fresh oil.
   claim if @top_ups.is_empty() {
-    result.fresh == (@oil.contents.get(substance) else 0)
+    result.fresh == own
       and result.corrected == max(reading - result.fresh, 0)
       and result.undiluted == reading
   }
@@ -182,6 +194,12 @@ pub fn Fill.measure(
 
 spec fn TopUp.brings(self, substance: Str) -> Ppm { @oil.contents.get(substance) else 0 }
 
+// How much of the running between two meter readings has its wear left in the sump, if this is the
+// only top-up. It's in ten-thousandths of an hour, rounded up.
+spec fn TopUp.leaves(self, from: Hours, to: Hours, capacity: Volume) -> Int {
+  (to.units - from.units) * 100 - (@hours.units - from.units) * 100 * @amount.units / capacity.units
+}
+
 // Whether this wear fits a level that went from `start` to `reading` over these top-ups. With none,
 // it's the plain rise. Top-ups of oil that's no richer than `start` never make a rise look gentler.
 spec fn Wear.fits(
@@ -195,7 +213,7 @@ spec fn Wear.fits(
   rise = reading.units - start.units
   run = hours.units - @since.units
 
-  // This is `run` for each half of a hundredth that the rate is above the plain rise's.
+  // How far the rate is above that of the plain rise, scaled so that `run` is half a hundredth.
   excess = 2 * (@rate.units * run - rise * 10_000)
   if top_ups.is_empty() {
     @gain.units == rise and @hours_kept.units == run and -run < excess <= run
@@ -221,7 +239,8 @@ fn Fill.latest_mark(self, substance: Str, hours: Hours, shortest: Interval) -> M
 }
 
 fn Fill.wear(self, substance: Str, mark: Mark, reading: Ppm, hours: Hours) -> Wear {
-  proved require mark.hours < hours and mark.top_ups_before <= @top_ups.size
+  proved require @has_nothing_after(hours), mark.hours < hours, mark.top_ups_before <= @top_ups.size
+  proved require are_in_order(@top_ups[mark.top_ups_before..], mark.hours)
   claim result.fits(substance, mark.ppm, @top_ups[mark.top_ups_before..], reading, hours)
 
   top_ups = @top_ups[mark.top_ups_before..]
@@ -261,11 +280,22 @@ fn diluted(start: Ppm, substance: Str, top_ups: [TopUp], capacity: Volume) -> Pp
 // Returns how many hours' worth of the wear between two meter readings is still in the sump. It's
 // rounded up, so it's only zero if no time has passed.
 fn hours_kept(from: Hours, to: Hours, top_ups: [TopUp], capacity: Volume) -> Fine {
+  proved require from <= to, are_in_order(top_ups, from)
+  proved require every top_up in top_ups { top_up.hours <= to and top_up.amount < capacity }
+  claim (result == 0) == (to == from)
   claim result <= (to.units - from.units) * fine
+  claim every top_up in top_ups { result <= top_up.leaves(from, to, capacity) }
+  claim if top_ups is [top_up] { result == top_up.leaves(from, to, capacity) }
   claim if top_ups.is_empty() { result == (to.units - from.units) * fine }
 
   var kept: Fine = 0, at = from
-  for top_up in top_ups {
+  for index, top_up in top_ups {
+    invariant (kept == 0) == (at == from)
+    invariant kept <= (at.units - from.units) * fine
+    invariant every done in top_ups[..index] { kept <= done.leaves(from, at, capacity) }
+    invariant if index == 0 { kept == 0 and at == from }
+    invariant if index == 1 { kept == top_ups[0].leaves(from, at, capacity) }
+
     before: Fine = kept + (top_up.hours.units - at.units) * fine
     kept = (before * (capacity.units - top_up.amount.units)).ceil_div(capacity.units)
     at = top_up.hours
