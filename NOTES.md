@@ -42,6 +42,8 @@
   no rate, and only the top-ups that were entered are corrected for.
 - One earlier rate is enough for a usual rate. Of an even number, the lower middle one is taken. A
   negative rate counts as 0.
+- A rate doesn't join the usual ones if top-ups left less than half of `shortest` hours' worth of its
+  wear in the sump. It's still shown and judged.
 - With no rate, or no usual rate, a sign that needs one is absent. The sample can still be normal,
   and its trend is shown as "too early to say".
 - A reading that's rising, up within scatter or high for new oil is never the start of a later rate.

@@ -59,6 +59,10 @@ pub data Wear {
   rate: Rate,
 }
 
+// Whether top-ups left so little of the wear that its rate is mostly scatter and rounding. The bar
+// is only half of `shortest`, so that ordinary top-ups don't spoil a rate over just that interval.
+pub fn Wear.is_washed_out(self, shortest: Interval) -> Bool { @hours_kept * 2 < shortest }
+
 pub fn Fill.new(
   capacity: Volume,
   take oil: Oil,

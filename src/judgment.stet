@@ -58,15 +58,17 @@ pub fn Judgment.suspects(self, substance: Str) -> Bool {
 }
 
 // The substance's wear rate, if it has one that raised no doubt.
-pub spec fn Judgment.healthy_rate(self, substance: Text) -> Rate? {
+pub spec fn Judgment.healthy_rate(self, substance: Text, profile: Profile) -> Rate? {
   shown = try @evidence.get(substance)
+  wear = try shown.measurement.wear
   is_healthy = (shown.trend == :unknown or shown.trend == :steady)
+    and 2 * wear.hours_kept.units >= profile.sensitivity.shortest.units
     and (every finding in @findings { finding.substance != substance })
     and (every cause in @causes {
       every sign in cause.signs { sign.substance != substance }
     })
 
-  if is_healthy { shown.measurement.wear?.rate } else { none }
+  if is_healthy { wear.rate } else { none }
 }
 
 // A reading above a limit gets at least the limit's action, whatever else the evidence says.

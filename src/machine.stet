@@ -197,7 +197,9 @@ fn Machine.learn(edit self, judgment: Judgment, substance: Text, shown: Evidence
   history.note_trend(shown.trend)
 
   // If suspect rates counted, a failure that went on long enough would become the usual.
-  if shown.measurement.wear is some(wear) and not judgment.suspects(substance) {
+  if shown.measurement.wear is some(wear)
+      and not judgment.suspects(substance)
+      and not wear.is_washed_out(@profile.sensitivity.shortest) {
     history.add_healthy_rate(wear.rate)
   }
 }
@@ -235,7 +237,7 @@ spec fn Machine.has_learned(self, before: Machine, judgment: Judgment, substance
     is_fresh_oil: false,
   }
 
-  history.adds_rate(old_history, judgment.healthy_rate(substance))
+  history.adds_rate(old_history, judgment.healthy_rate(substance, @profile))
     and history.remembers(old_history, shown.trend)
     and marks
       == if shown.trend is :unknown | :steady | :fell { old_marks + [mark] } else { old_marks }

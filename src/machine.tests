@@ -76,6 +76,15 @@ test "a first rate that breaks a limit or fits a pattern doesn't become the usua
   expect machine.histories["iron"].usual() == 100
 }
 
+test "a rate becomes the usual only if top-ups left half the shortest interval's wear" {
+  (amount, reading, is_learned) =
+    each((Volume(18), Ppm(2), true), (Volume(18.01), Ppm(1.99), false))
+  var machine = freshly_changed()
+  machine.top_up(at(100), amount, plain)
+  expect machine.iron(100, reading) == :normal
+  expect machine.histories["iron"].usual() == if is_learned { 20 } else { none }
+}
+
 test "steps that are each within the scatter add up until they show" {
   var machine = freshly_changed()
   _ = machine.iron(100, 5)

@@ -224,6 +224,20 @@ test "wear that triples is caught, even behind a top-up" (
   }
 }
 
+// A long search found these top-ups. They leave so little of the wear that it's lost in rounding.
+test "steady wear raises no alarm after top-ups have flushed the sump" {
+  poured: List<Parts> = [
+    1, 4, 3, 8, 5, 3, 6, 7, 5, 8, 5, 6, 7, 8, 5, 7, 7, 10, 2, 2, 3, 2, 1, 7, 2, 1, 2,
+  ]
+  var steps: List<Step> = [:run(100), :sample]
+  for at, parts in poured {
+    steps.push(:top_up(parts, if at is 0 | 2 | 3 | 5 | 7 | 8 | 22 { :synthetic } else { :mineral }))
+  }
+
+  steps += [:sample, :change(:mineral), :run(100)]
+  expect judge_after(watchful(1), steps, [20; 3]).findings == []
+}
+
 // Earlier rates may put a new reading in doubt, and so decide which of this oil's samples the next
 // rate starts from. They may do nothing else to a measurement.
 test "no concentration from before an oil change affects a measurement after it" (
