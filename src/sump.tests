@@ -1,7 +1,7 @@
 // Tries the library on a simulated sump, whose true wear is known. The simulation follows the
 // amount of metal hour by hour, and shares no arithmetic with the library.
 import time
-import ./fill { Measurement, Oil, Wear }
+import ./fill { Mark, Measurement, Oil, Wear }
 import ./judgment { Judgment }
 import ./machine { Machine, Stamp }
 import ./profile { Limit, Profile }
@@ -238,12 +238,19 @@ test "steady wear raises no alarm after top-ups have flushed the sump" {
   expect judge_after(watchful(1), steps, [20; 3]).findings == []
 }
 
+// The earlier sample that a rate starts from. Its hour isn't enough, since two samples may share
+// one.
+fn Sump.start_of(self, measurement: Measurement, substance: Substance) -> Mark? {
+  since = (try measurement.wear).since
+  (try @machine.fill.marks.get(substance.name)).last_where(mark => mark.hours == since)
+}
+
 // Earlier rates may put a new reading in doubt, and so decide which of this oil's samples the next
 // rate starts from. They may do nothing else to a measurement.
-test "no concentration from before an oil change affects a measurement after it" (
+fn expect_old_oil_forgotten(
   part_size: PartSize,
-  before: List<Step>,
-  after: List<Step>,
+  before: [Step],
+  after: [Step],
   old_wear: WearRates,
 ) {
   var worn = Sump.new(watchful(part_size)), idle = Sump.new(watchful(part_size))
@@ -256,7 +263,8 @@ test "no concentration from before an oil change affects a measurement after it"
       one = measured(first, substance)
       other = measured(second, substance)
       if one.wear is some(wear) { expect wear.since >= changed }
-      if one.wear?.since == other.wear?.since {
+      if one.wear?.since == other.wear?.since
+          and worn.start_of(one, substance) == idle.start_of(other, substance) {
         expect one == other
       } else {
         expect one.wear is not none and other.wear is not none
@@ -264,4 +272,31 @@ test "no concentration from before an oil change affects a measurement after it"
       }
     }
   }
+}
+
+test "no concentration from before an oil change affects a measurement after it" (
+  part_size: PartSize,
+  before: List<Step>,
+  after: List<Step>,
+  old_wear: WearRates,
+) {
+  expect_old_oil_forgotten(part_size, before, after, old_wear)
+}
+
+test "earlier rates may decide which of two samples at one hour a rate starts from" {
+  after: List<Step> = [
+    :run(7),
+    :top_up(2, :mineral),
+    :run(4),
+    :top_up(2, :mineral),
+    :run(4),
+    :top_up(5, :mineral),
+    :top_up(4, :synthetic),
+    :run(5),
+    :sample,
+    :top_up(4, :synthetic),
+    :sample,
+    :run(20),
+  ]
+  expect_old_oil_forgotten(1, [:run(20), :sample], after, [0, 5, 0])
 }
