@@ -1,11 +1,12 @@
 // Tries the library on a simulated sump, whose true wear is known. The simulation follows the
 // amount of metal hour by hour, and shares no arithmetic with the library.
+import arrays
 import time
 import ./fill { Mark, Measurement, Oil, Wear }
 import ./judgment { Judgment }
 import ./machine { Machine, Stamp }
-import ./profile { Limit, Profile }
-import ./units { Concentration, Hours, Ppm, Readings, Volume }
+import ./profile { Condition, Limit, Pattern, Profile, RateLimit, Sign }
+import ./units { Concentration, Hours, Ppm, Rate, Readings, Volume }
 
 // A sump holds 20 parts, and is topped up by whole ones. A part's size is in hundredths.
 const parts_in_sump = 20
@@ -201,6 +202,77 @@ test "a limit is judged by the reading, and then by what the sump would read wit
   }
 }
 
+test "a rate limit is judged by the true wear, however usual that is" (
+  part_size: PartSize,
+  steps: List<Step>,
+  wear: WearRates,
+  gap: Gap,
+) {
+  for at, substance in Substance.all {
+    rate = max(Rate(wear[at]) + Rate.units(gap), 0)
+    limit = RateLimit { substance: substance.name, rate, action: :change_oil }
+    profile = Profile { ..watchful(part_size), rate_limits: [limit] }
+    judgment = judge_after(profile, steps + [:run(20)], wear)
+    found = measured(judgment, substance).wear else panic("this oil has run long enough")
+    excess = F64(wear[at]) - F64(rate)
+    if excess.abs() > rate_tolerance(found) {
+      expect judgment.verdict == if excess > 0.0 { :change_oil } else { :normal }
+    }
+  }
+}
+
+type SignKind = over | under | faster_than
+
+// A sign whose level is set just far enough from the truth for rounding not to matter.
+data CloseSign { substance: Substance, kind: SignKind, is_true: Bool }
+
+type CloseSigns = List<CloseSign> where 1 <= it.size <= 3
+
+// Returns none if the level would be one that oil can't have.
+fn CloseSign.near(self, truth: F64, margin: F64) -> Sign? {
+  level = if @is_true == (@kind == :under) { truth + margin + 0.01 } else { truth - margin - 0.01 }
+  ppm = try Ppm.of(try Concentration.from_float(level, :half_up))
+  condition: Condition = match @kind {
+    :over => :over(ppm)
+    :under => :under(ppm)
+    :faster_than => :faster_than(Rate.units(ppm.units))
+  }
+
+  Sign { substance: @substance.name, condition }
+}
+
+test "a cause is named just when all its signs are true of the machine's wear" (
+  part_size: PartSize,
+  steps: List<Step>,
+  wear: WearRates,
+  plans: List<CloseSigns>,
+) {
+  all_steps = steps + [:run(20)]
+  var trial = Sump.new(watchful(part_size)), profile = watchful(part_size)
+  tried = trial.sample_after(all_steps, wear)
+  var true_causes = List<Pattern>()
+  for number, plan in plans {
+    signs = plan.filter_map(close => {
+      rate = F64(wear[Int(close.substance)])
+      if close.kind == :faster_than {
+        found = measured(tried, close.substance).wear else panic("this oil has run long enough")
+        close.near(rate, rate_tolerance(found))
+      } else {
+        close.near(rate * F64(trial.oil_hours) / 100.0, tolerance(steps))
+      }
+    })
+
+    if signs.size < plan.size { continue }
+    pattern = Pattern { cause: "cause {number}", signs, action: :inspect }
+    profile.patterns.push(pattern)
+    if plan.all(close => close.is_true) { true_causes.push(pattern) }
+  }
+
+  judgment = judge_after(profile, all_steps, wear)
+  expect judgment.causes == true_causes
+  expect judgment.verdict == if true_causes.is_empty() { :normal } else { :inspect }
+}
+
 test "steady wear never raises an alarm" (part_size: PartSize, steps: List<Step>, wear: WearRates) {
   var sump = Sump.new(watchful(part_size))
   for step in [:run(100), :sample] + steps {
@@ -221,6 +293,21 @@ test "wear that triples is caught, even behind a top-up" (
     judgment = sump.sample_after([:run(100), :top_up(parts, :mineral)], wear)
     expect judgment.verdict.words == verdict
     expect judgment.findings.map(finding => finding.substance) == [failing.name]
+  }
+}
+
+test "two substances that rise name a cause only if they rise in the same sample" (
+  part_size: PartSize,
+  fills: List<([Bool; 3], Parts, Brand)>,
+) {
+  signs = ["silicon", "iron"].map(substance => Sign { substance, condition: :rising })
+  dirt = Pattern { cause: "dirt", signs, action: :inspect }
+  var sump = Sump.new(Profile { ..watchful(part_size), patterns: [dirt] })
+  _ = sump.sample_after([:run(100)], [20; 3])
+  for (is_failing, parts, brand) in fills {
+    wear = arrays.map(is_failing, fails_now => WearPer100Hours(if fails_now { 60 } else { 20 }))
+    judgment = sump.sample_after([:change(:mineral), :run(100), :top_up(parts, brand)], wear)
+    expect judgment.causes == if is_failing is [true, true, _] { [dirt] } else { [] }
   }
 }
 
