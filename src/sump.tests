@@ -121,18 +121,21 @@ fn measured(judgment: Judgment, substance: Substance) -> Measurement {
   judgment.evidence[substance.name].measurement
 }
 
+// The share of the last fill's own oil that's still in the sump.
+fn share_kept(steps: [Step]) -> F64 {
+  var share = 1.0
+  for step in steps {
+    if step is :top_up(parts, _) { share *= 1.0 - F64(parts) / F64(parts_in_sump) }
+    if step is :change(_) { share = 1.0 }
+  }
+
+  share
+}
+
 // The tolerances come from rounding to hundredths: of the two readings, of the level that's
 // expected with no wear and of the answer. Undoing the last fill's top-ups magnifies the first
 // three.
-fn tolerance(steps: [Step]) -> F64 {
-  var share_kept = 1.0
-  for step in steps {
-    if step is :top_up(parts, _) { share_kept *= 1.0 - F64(parts) / F64(parts_in_sump) }
-    if step is :change(_) { share_kept = 1.0 }
-  }
-
-  0.02 / share_kept
-}
+fn tolerance(steps: [Step]) -> F64 { 0.02 / share_kept(steps) }
 
 fn rate_tolerance(found: Wear) -> F64 { 0.02 * 100.0 / F64(found.hours_kept) + 0.005 }
 
@@ -386,4 +389,74 @@ test "earlier rates may decide which of two samples at one hour a rate starts fr
     :run(20),
   ]
   expect_old_oil_forgotten(1, [:run(20), :sample], after, [0, 5, 0])
+}
+
+type Age = Int where 0 <= it <= 500
+
+// A sump whose oil had already run for `age` hours when its records began.
+fn Sump.in_use(take profile: Profile, age: Age, wear: WearRates) -> Sump {
+  var sump = Sump.new(profile)
+  for _ in 0..age { _ = sump.step(:run(1), wear) }
+  sump.machine = Machine.new(profile, Brand.mineral.oil(), stamp(age))
+  sump
+}
+
+fn without_changes(steps: [Step]) -> List<Step> { steps.filter(step => step is not :change(_)) }
+
+test "wear from before the records began is never taken for a rate, or raises an alarm" (
+  part_size: PartSize,
+  age: Age,
+  steps: List<Step>,
+  wear: WearRates,
+) {
+  var sump = Sump.in_use(watchful(part_size), age, wear)
+  var first_sampled: Int? = none
+  for step in without_changes(steps) + [:sample, :run(20), :sample, :change(:mineral)] + steps {
+    judgment = sump.step(step, wear) else continue
+    first = first_sampled else sump.hours
+    first_sampled = first
+    expect judgment.verdict == :normal
+    for at, substance in Substance.all {
+      measurement = measured(judgment, substance)
+      expect (measurement.wear is not none) == (min(sump.hours - first, sump.oil_hours) >= 20)
+      if measurement.wear is some(found) {
+        expect (F64(found.rate) - F64(wear[at])).abs() <= rate_tolerance(found)
+      }
+    }
+  }
+}
+
+test "wear that triples is caught on oil of unknown age" (
+  part_size: PartSize,
+  age: Age,
+  parts: Parts,
+  failing: Substance,
+) {
+  var wear: WearRates = [20; 3]
+  var sump = Sump.in_use(watchful(part_size), age, wear)
+  _ = sump.sample_after([:sample, :run(100)], wear)
+  wear[Int(failing)] = 60
+  for verdict in ["resample", "inspect"] {
+    expect sump.sample_after([:run(100), :top_up(parts, :mineral)], wear).verdict.words == verdict
+  }
+}
+
+// This is less than the rule for oil of known age. See the first open question in NOTES.md.
+test "on oil of unknown age, only earlier wear can be missing from the figure without top-ups" (
+  part_size: PartSize,
+  age: Age,
+  steps: List<Step>,
+  wear: WearRates,
+) {
+  var sump = Sump.in_use(watchful(part_size), age, wear)
+  var twin = Sump.in_use(watchful(part_size), age, wear)
+  one_fill = without_changes(steps)
+  judgment = sump.sample_after(one_fill, wear)
+  untouched = twin.sample_after(steps.filter(step => step is :run(_)), wear)
+  for at, substance in Substance.all {
+    measurement = measured(judgment, substance)
+    truth = max(measured(untouched, substance).reading, measurement.reading)
+    taken = F64(wear[at] * age) / 100.0 * (1.0 - share_kept(one_fill))
+    expect -tolerance(one_fill) <= F64(truth - measurement.undiluted) <= taken + tolerance(one_fill)
+  }
 }
