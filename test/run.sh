@@ -38,3 +38,9 @@ expect_text err 'no such file or folder'
 
 expect_exit 0 "$PROGRAM" --help
 expect_text out usage
+
+expect_exit 2 "$PROGRAM" --everything log
+expect_text err --everything
+
+expect_exit 3 sh -c '"$PROGRAM" log > /dev/full'
+expect_text err 'the output is incomplete'

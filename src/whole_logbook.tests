@@ -1,0 +1,182 @@
+// The claims are about a Machine. This writes out generated logbooks, to check that what's typed
+// reaches a Machine unchanged, and that all it answers reaches the report.
+import time
+import ./fill { Oil }
+import ./judgment { Judgment }
+import ./logbook
+import ./machine { Machine, Stamp }
+import ./profile { Action, Condition, Limit, Pattern, Profile, RateLimit, Sign, Verdict }
+import ./report
+import ./units { Hours, Ppm, Rate, Readings, Volume }
+
+type Metal = iron | lead | tin
+type Brand = shop | coop
+type Level = Ppm where it <= 150
+type Quarts = Volume where it < 20
+type Shift = Int where 0 <= it <= 120
+type SignKind = over | under | faster_than | rising
+type PlannedSigns = List<(Metal, SignKind, Level)> where 1 <= it.size <= 3
+
+type Setting =
+  | limit(Metal, Level, Action)
+  | rate_limit(Metal, Level, Action)
+  | pattern(PlannedSigns, Action)
+  | watch(Metal)
+
+// If a sample's Bool is true, a new "columns" line comes before it.
+type Event = change(Brand?) | top_up(Quarts, Brand?) | sample([Level?; 3], Bool)
+
+data Plan { brand: Brand, above: List<Setting>, events: List<(Shift, Event)>, below: List<Setting> }
+
+table spelling(verdict: Verdict) -> Str {
+  :normal     => "normal"
+  :resample   => "resample"
+  :change_oil => "change-oil"
+  :inspect    => "inspect"
+}
+
+fn Brand.oil(self) -> Oil {
+  Oil {
+    name: @name,
+    contents: Map.of_pairs([if self == :shop { ("iron", 2) } else { ("tin", 9) }]),
+  }
+}
+
+// Adds a setting to the profile, and returns its line.
+fn Setting.apply(self, edit profile: Profile) -> Text {
+  match self {
+    :limit(metal, ppm, action) => {
+      profile.limits.push(Limit { substance: metal.name, ppm, action })
+      "limit {metal} {ppm} {spelling(action)}"
+    }
+    :rate_limit(metal, level, action) => {
+      rate = Rate.units(level.units)
+      profile.rate_limits.push(RateLimit { substance: metal.name, rate, action })
+      "rate-limit {metal} {rate} {spelling(action)}"
+    }
+    :pattern(planned, action) => {
+      cause = "cause {profile.patterns.size}"
+      signs = planned.map(((metal, kind, level)) => sign_and_words(metal, kind, level))
+      profile.patterns.push(Pattern { cause, signs: signs.map(sign => sign.0), action })
+      "pattern {cause}: {spelling(action)} if {signs.map(sign => sign.1).join(" and ")}"
+    }
+    :watch(metal) => {
+      profile.also_watched.push(metal.name)
+      "watch {metal}"
+    }
+  }
+}
+
+fn sign_and_words(metal: Metal, kind: SignKind, level: Level) -> (Sign, Text) {
+  (condition, words): (Condition, Text) = match kind {
+    :over => (:over(level), "over {level}")
+    :under => (:under(level), "under {level}")
+    :faster_than => (:faster_than(Rate.units(level.units)), "faster-than {level}")
+    :rising => (:rising, "rising")
+  }
+
+  (Sign { substance: metal.name, condition }, "{metal} {words}")
+}
+
+// Writes a machine's lines, and returns what a Machine answers if it's told the same directly.
+fn Plan.write(self, name: Str, edit lines: List<Text>) -> List<Judgment> {
+  var profile = Profile { capacity: 20, also_watched: ["iron"] }
+  lines += ["machine {name}: holds 20 of {@brand}", "watch iron", "columns iron lead tin"]
+  for setting in @above { lines.push(setting.apply(edit profile)) }
+  var last_lines = List<Text>()
+  for setting in @below { last_lines.push(setting.apply(edit profile)) }
+
+  var machine = Machine.new(profile, @brand.oil(), stamp(@events.first()?.0 else 0))
+  var hours = 0, filled_with = @brand, columns: List<Metal> = [:iron, :lead, :tin]
+  var judgments = List<Judgment>()
+  for (shift, event) in @events {
+    hours += shift
+    when = stamp(hours)
+    match event {
+      :change(brand) => {
+        lines.push("{when.date} {hours} change {brand?.name else ""}")
+        filled_with = brand else filled_with
+        machine.change_oil(when, filled_with.oil())
+      }
+      :top_up(quarts, brand) => {
+        lines.push("{when.date} {hours} top-up {quarts} {brand?.name else ""}")
+        machine.top_up(when, quarts, (brand else filled_with).oil())
+      }
+      :sample(levels, has_new_columns) => {
+        if has_new_columns {
+          columns.reverse()
+          lines.push("columns {columns.map(metal => metal.name).join(" ")}")
+        }
+
+        var readings = Readings(), line = "{when.date} {hours} sample"
+        for at, metal in columns {
+          if levels[at] is some(level) {
+            readings[metal.name] = level
+            line.add(" {level}")
+          } else {
+            line.add(" -")
+          }
+        }
+
+        lines.push(line)
+        judgments.push(machine.add_sample(when, readings))
+      }
+    }
+  }
+
+  lines += last_lines
+  judgments
+}
+
+fn stamp(hours: Int) -> Stamp {
+  date = time.Date.of(2020, 1, 1)?.plus_days(hours) else panic("that's a date")
+  Stamp { date, hours: Hours(hours) }
+}
+
+// Checks one sample's part of a report, which starts just after the machine's name.
+fn expect_reported(judgment: Judgment, section: Str) {
+  lines = section.lines()
+  expect lines[0] == spelling(judgment.verdict).replace("-", " ").upper_ascii()
+  expect lines.count(line => line.starts_with("  - "))
+    == judgment.causes.size + judgment.findings.size
+  for cause in judgment.causes {
+    at = lines.find("  - Suspected cause: {cause.cause} ({cause.action.words})")
+      else panic("a cause is missing")
+    for index, sign in cause.signs {
+      expect lines[at + 1 + index].starts_with("      {sign.substance} is ")
+    }
+  }
+
+  for finding in judgment.findings {
+    expect lines.any(
+      line => line.starts_with("  - {finding.substance} ")
+        and line.ends_with("({finding.action.words})")
+    )
+  }
+}
+
+test "a logbook is judged as its machines would be, and the report leaves out no reason" (
+  tractor: Plan,
+  combine: Plan,
+) {
+  var lines: List<Text> = ["oil shop iron 2", "oil coop tin 9"]
+  of_tractor = tractor.write("tractor engine", edit lines)
+  of_combine = combine.write("combine engine", edit lines)
+  reviews = logbook.review(lines.join("\n"))
+  expect reviews.map(review => review.samples.map(sample => sample.judgment))
+    == [of_tractor, of_combine]
+
+  for scope in report.Scope.all {
+    shown = match scope {
+      :every_sample => of_tractor + of_combine
+      :latest_sample => of_tractor.last_items(1) + of_combine.last_items(1)
+    }
+
+    text = report.text(reviews, scope)
+    sections = text.split_text(" engine: ")
+      .list()[1..]
+      .filter(section => not section.starts_with("no samples yet"))
+    expect sections.size == shown.size
+    for at, judgment in shown { expect_reported(judgment, sections[at]) }
+  }
+}
