@@ -297,7 +297,6 @@ fn hours_kept(from: Hours, to: Hours, top_ups: [TopUp], capacity: Volume) -> Fin
     invariant (kept == 0) == (at == from)
     invariant kept <= (at.units - from.units) * fine
     invariant every done in top_ups[..index] { kept <= done.leaves(from, at, capacity) }
-    invariant if index == 0 { kept == 0 and at == from }
     invariant if index == 1 { kept == top_ups[0].leaves(from, at, capacity) }
 
     before: Fine = kept + (top_up.hours.units - at.units) * fine

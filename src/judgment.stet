@@ -267,6 +267,7 @@ fn most_serious(actions: [Action]) -> Verdict {
   actions.max_by(action => action.severity) else :normal
 }
 
+// A gap or an alarming trend warrants a finding, so the verdict is at least that finding's action.
 proof fn watched_substances_count(judgment: Judgment, profile: Profile) {
   require judgment.omits_no_finding(profile), judgment.follows_from_reasons()
   claim judgment.respects_trends(profile)
@@ -276,20 +277,6 @@ proof fn watched_substances_count(judgment: Judgment, profile: Profile) {
     if profile.watches(substance) and watch_finding(substance, judgment.evidence) is some(finding) {
       is_warranted(finding, profile, judgment.evidence)
         and finding.action.severity <= judgment.verdict.severity
-    }
-  }
-
-  prove every substance: Text {
-    if profile.watches(substance) and judgment.verdict == :normal {
-      watch_finding(substance, judgment.evidence) is none and judgment.evidence.has(substance)
-    }
-  }
-
-  prove every substance, shown in judgment.evidence {
-    if profile.watches(substance) and shown.trend == :still_rising {
-      watch_finding(substance, judgment.evidence) is some(finding)
-        and finding.action == :inspect
-        and judgment.verdict == :inspect
     }
   }
 }

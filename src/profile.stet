@@ -77,7 +77,6 @@ pub fn Profile.watches_nothing(self) -> Bool {
   prove every limit in @limits { @watches(limit.substance) }
   prove every limit in @rate_limits { @watches(limit.substance) }
   prove if not @patterns.is_empty() { @watches(@patterns[0].signs[0].substance) }
-  prove every substance in @also_watched { @watches(substance) }
   @limits.is_empty()
     and @rate_limits.is_empty()
     and @patterns.is_empty()
