@@ -7,6 +7,9 @@
   read 65. The figure is 65, where the sump would have read 105. Allowing for it would change corrected
   levels, or answers after top-ups of the fill's own oil, and the owner wants both to stay. Entering
   the oil change, and the top-ups since, avoids it.
+- **Does a reading that fell clear an earlier rise?** It does, so rising, fell, rising gets resample
+  three times, and not inspect. The second rise is measured from the low reading, which may have been
+  a mislabeled bottle. Limits and patterns still apply.
 - **Does an absolute limit apply to the laboratory's number or to the corrected one?** We take the
   laboratory's number, so that nothing subtracted can excuse it. If only top-ups keep that number
   within the limit, the answer is resample.
@@ -25,10 +28,13 @@
 4. Wear that a top-up thinned away still counts, and what came in the jug doesn't.
 5. A sample is never called normal if something that I asked to have watched wasn't measured.
 6. The answer is the most serious one that the evidence calls for, and always comes with a reason.
-7. An entry that can't be true is refused, and leaves the machine's history as it was.
+   Every reason that's given is true of the sample.
+7. An entry that can't be true is refused, and leaves the machine's history as it was. An entry that's
+   accepted is recorded.
 8. When wear is steady, the figure that I'm told a reading would be without top-ups is what that sump
    would have read with none, apart from rounding, whichever oils I poured in. If that's above a
    limit, the sample isn't normal.
+9. A rate that raised a doubt never becomes part of the machine's usual rate.
 
 ## Other rules
 - A value that equals a limit isn't above it. Rates and corrected levels are rounded to hundredths

@@ -70,7 +70,7 @@ The verdict is the most serious of these, in the order inspect, change oil, resa
 | All of a pattern's signs | the pattern's action |
 | A reading that would be above its limit without the top-ups | resample |
 | A rising rate: over `jump` times the usual one, by more than the scatter | resample |
-| A rate that's rising again, with no steady sample in between | inspect |
+| A rate that's rising again, with no steady or fallen reading in between | inspect |
 | A reading that fell more than top-ups and scatter explain | resample |
 | Oil that's too new for a rate, and already reads high | resample |
 | A watched substance that wasn't measured | resample |
@@ -108,22 +108,58 @@ fn main() {
 ```
 
 ## What's proved, and what's tested
-Proved of a `Machine`, for every call that returns:
-- A reading above an absolute limit gets at least that limit's action, whatever the trend or the
-  top-ups.
-- If the corrected level is above 0, and with what the oil of this fill contains it's above a limit,
-  the sample isn't normal. The figure without top-ups is never above both that sum and the reading.
-- An oil change discards every concentration of the old oil, and no wear is measured from an hour
-  before the change.
-- A cause is named when, and only when, the evidence from that one sample has all its signs.
-- Correcting for top-ups never lowers a figure. With none, it only subtracts the fresh oil.
-- A sample isn't normal if a watched substance is missing from it.
-- The verdict is the most serious action among the causes and findings that are listed with it.
-- An entry is refused if its date or hours go backward, if the meter ran faster than the calendar
-  allows, or if it's a top-up of a whole sump. A refused entry changes nothing.
+These are proved of a `Machine`, for any profile and any entries.
 
-Only tested: the size of the correction and the wear rates (against a simulated sump), that the
-figure without top-ups is what a sump with none would read (against a second one, with steady wear
-from a known oil change), the shortfall of a reading below the fresh oil's, trends and usual rates,
-rate limits, reading the logbook and the wording of the report. Overflow and indexes are checked at
-run time.
+**Entries**
+- An entry is refused if its date or hours go backward, if the meter ran faster than the calendar
+  allows, if it's a top-up of a whole sump, or if it's a sample and nothing is watched. Any other is
+  accepted. None causes an overflow or any other panic.
+- A refused entry changes nothing. An accepted one is what the next is checked against, and a top-up
+  is recorded with its hours, amount and oil.
+- An oil change discards every concentration of the old oil, and no wear is measured from an hour
+  before the change. Neither a change nor a top-up alters the usual rates, or forgets a rise.
+
+**Verdicts**, given the sample's figures
+- A reading or a rate above a limit gets at least that limit's action, whatever the trend.
+- A cause is named when, and only when, the evidence from that one sample has all its signs.
+- Every other reason in the table above is listed when, and only when, the sample shows it, and with
+  the action given there. So a sample isn't normal if a watched substance is missing from it.
+- The verdict is the most serious action among the reasons that are listed, or normal if there are
+  none.
+
+**Trends**
+- A substance's trend follows from its figures, the machine's settings and its own earlier samples,
+  by the rules above and in NOTES.md. It's never called rising unless it's faster than usual, and has
+  gained more than `scatter` ppm.
+- The usual rate is the lower median of the earlier rates that raised no doubt. A rate is left out
+  just when its trend is neither steady nor too early to say, a reason names its substance, or
+  top-ups left less than half of `shortest` hours' worth of its wear.
+- A rate starts from this oil's latest reading that's old enough and wasn't rising, up within scatter
+  or high for new oil, or else from the oil change if that's old enough. There's a rate whenever
+  there's such a start.
+
+**Figures**
+- With no top-ups, the corrected level is the reading less the fresh oil's, or 0, and a rate is the
+  rise divided by the hours, to the nearest hundredth.
+- The "fresh oil" figure is between the least and the most that the oils in the sump contain. The
+  corrected level is above 0 just when the reading is above that figure.
+- That excess is scaled up by at least as much as each top-up alone would call for. If there's one
+  top-up, it's by just that much, apart from rounding.
+- Top-ups of oil that's no richer than the level that a rate starts from never make a rise look
+  gentler than it reads.
+- If the corrected level is above 0, and with what the oil of this fill contains it's above a limit,
+  the sample isn't normal. The figure without top-ups is never below the reading, and never above
+  both that sum and the reading.
+
+**Only tested**
+- The exact figures after top-ups: the "fresh oil" figure of mixed oils, the corrected level after
+  several top-ups, wear rates, and how many hours' worth of wear is left. They're tried on simulated
+  sumps of many sizes, with three substances that wear steadily, two oils, and top-ups of up to half
+  the sump. So are limits, rate limits and patterns, against the true wear.
+- That the figure without top-ups is what a second sump with none reads. That holds only from a known
+  oil change. **On oil of unknown age it can be too low**, by up to what top-ups took of the wear from
+  before the first entry. Rates are still right there.
+- The shortfall of a reading below the fresh oil's.
+- Everything outside a `Machine`: reading the logbook, the report and the exit codes. Generated
+  logbooks check that the text gives the judgments that a `Machine` would, and that the report has
+  each verdict and reason. In that code, overflow and indexes are checked at run time.

@@ -13,7 +13,7 @@ pub type Trend =
   | steady
   | unclear  // the rate is high, but scatter could explain it
   | rising
-  | still_rising      // and it hasn't been steady since the last time that it was rising
+  | still_rising      // and it hasn't been steady or fallen since it was last rising
   | high_for_new_oil  // it's too soon for a rate, but there's already more than there should be
   | fell              // the reading dropped by more than top-ups and scatter can explain
 
