@@ -1,6 +1,5 @@
 // Tries the library on a simulated sump, whose true wear is known. The simulation follows the
 // amount of metal hour by hour, and shares no arithmetic with the library.
-import arrays
 import time
 import ./fill { Mark, Measurement, Oil, Wear }
 import ./judgment { Judgment }
@@ -308,7 +307,11 @@ test "two substances that rise name a cause only if they rise in the same sample
   var sump = Sump.new(Profile { ..watchful(part_size), patterns: [dirt] })
   _ = sump.sample_after([:run(100)], [20; 3])
   for (is_failing, parts, brand) in fills {
-    wear = arrays.map(is_failing, fails_now => WearPer100Hours(if fails_now { 60 } else { 20 }))
+    var wear: WearRates = [20; 3]
+    for at, fails_now in is_failing {
+      if fails_now { wear[at] = 60 }
+    }
+
     judgment = sump.sample_after([:change(:mineral), :run(100), :top_up(parts, brand)], wear)
     expect judgment.causes == if is_failing is [true, true, _] { [dirt] } else { [] }
   }
