@@ -166,6 +166,8 @@ pub fn Fill.measure(
     (2 * result.corrected.units - 1) * top_up.leaves(@started, hours, @capacity) <= twice_worn
   }
 
+  claim if hours == @started { result.corrected == max(reading - result.fresh, 0) }
+
   // The figure without top-ups leaves out nothing that this oil came with or the machine added. And
   // nothing else, such as what a top-up brought, can put it above the reading.
   claim if result.corrected > 0 { result.undiluted >= own + result.corrected }
