@@ -1,0 +1,60 @@
+// Top-ups of oil that was already in use when the machine's records began.
+import ./logbook
+import ./report
+
+// The verdict and reasons for the last of these entries.
+fn answer(entries: [Str]) -> List<Text> {
+  heading = """
+    oil plain
+    machine Tractor: holds 28 of plain
+    limit iron 100 change-oil
+    columns iron
+
+    """
+  report.text(logbook.review(heading + entries.join("\n")), :latest_sample)
+    .lines()
+    .filter(line => line.starts_with("Tractor") or line.starts_with("  - "))
+    .map(line => Text(line.trim()))
+}
+
+test "a top-up doesn't hide the wear that the first sample found" {
+  entries: List<Str> = [
+    "2026-03-02 4000 sample 80",
+    "2026-03-02 4000 top-up 14",
+    "2026-06-01 4100 sample 65",
+  ]
+  expect answer(entries) == [
+    "Tractor: RESAMPLE",
+    "- iron reads 65 ppm, but without top-ups would be 105, above its limit of 100 (resample)",
+  ]
+}
+
+test "a top-up that's the first entry is corrected for" {
+  expect answer(["2026-03-02 4000 top-up 14", "2026-03-02 4000 sample 60"]) == [
+    "Tractor: RESAMPLE",
+    "- iron reads 60 ppm, but without top-ups would be 120, above its limit of 100 (resample)",
+  ]
+}
+
+// The sump held 80 ppm at first, and gains 10 in 100 hours.
+test "two samples after a top-up show how much wear came before it" {
+  entries: List<Str> = [
+    "2026-03-02 4000 top-up 14",
+    "2026-06-01 4100 sample 50",
+    "2026-09-25 4300 sample 70",
+  ]
+  expect answer(entries) == [
+    "Tractor: RESAMPLE",
+    "- iron reads 70 ppm, but without top-ups would be 110, above its limit of 100 (resample)",
+  ]
+}
+
+test "a top-up doesn't hide a cause" {
+  entries: List<Str> = [
+    "pattern worn liner: inspect if iron over 70",
+    "2026-03-02 4000 sample 60",
+    "2026-03-02 4000 top-up 14",
+    "2026-06-01 4100 sample 45",
+  ]
+  expect answer(entries) == ["Tractor: INSPECT", "- Suspected cause: worn liner (inspect)"]
+}
