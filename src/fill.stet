@@ -168,6 +168,15 @@ pub fn Fill.measure(
 
   claim if hours == @started { result.corrected == max(reading - result.fresh, 0) }
 
+  // The first sample of oil of unknown age may hold nothing but wear from before the records began.
+  // So its figure without top-ups undoes each of them in full, apart from rounding.
+  claim if not @started_fresh and @marks_of(substance).is_empty() and reading > result.fresh {
+    every top_up in @top_ups {
+      (2 * (result.undiluted.units - own.units) + 1) * top_up.share_left(@capacity)
+        >= 2 * (reading.units - result.fresh.units) * whole
+    }
+  }
+
   // The figure without top-ups leaves out nothing that this oil came with or the machine added. And
   // nothing else, such as what a top-up brought, can put it above the reading.
   claim if result.corrected > 0 { result.undiluted >= own + result.corrected }
@@ -204,6 +213,14 @@ spec fn TopUp.brings(self, substance: Str) -> Ppm { @oil.contents.get(substance)
 // only top-up. It's in ten-thousandths of an hour, rounded up.
 spec fn TopUp.leaves(self, from: Hours, to: Hours, capacity: Volume) -> Int {
   (to.units - from.units) * 100 - (@hours.units - from.units) * 100 * @amount.units / capacity.units
+}
+
+// All of a sump's oil, for shares of it.
+const whole = 10_000_000_000
+
+// The share of the sump's oil that this top-up leaves, rounded up.
+spec fn TopUp.share_left(self, capacity: Volume) -> Int {
+  whole - whole * @amount.units / capacity.units
 }
 
 // Whether this wear fits a level that went from `start` to `reading` over these top-ups. With none,

@@ -444,6 +444,59 @@ test "wear that triples is caught on oil of unknown age" (
   }
 }
 
+test "on oil of unknown age, no top-up makes a sump that would be over its limit normal" (
+  part_size: PartSize,
+  age: Age,
+  steps: List<Step>,
+  wear: WearRates,
+  gap: Gap,
+) {
+  one_fill = without_changes(steps)
+  for substance in Substance.all {
+    var twin = Sump.in_use(watchful(part_size), age, wear)
+    untouched = twin.sample_after(steps.filter(step => step is :run(_)), wear)
+    truth = measured(untouched, substance).reading
+    ppm = max(truth - Concentration.units(gap.abs()), 0)
+    limit = Limit { substance: substance.name, ppm, action: :change_oil }
+    profile = Profile { ..watchful(part_size), limits: [limit], also_watched: [] }
+    var sump = Sump.in_use(profile, age, wear)
+    verdict = sump.sample_after(one_fill, wear).verdict
+    if F64(truth - ppm) > 2.0 * tolerance(one_fill) { expect verdict != :normal }
+  }
+}
+
+// Wear from before the records began can be told from later wear once the oil has run as long since
+// its first sample as it had on the records before that. This takes two readings, so it has twice
+// the rounding.
+test "on oil of unknown age, steady wear is found exactly once the samples can show it" (
+  part_size: PartSize,
+  age: Age,
+  steps: List<Step>,
+  wear: WearRates,
+) {
+  var sump = Sump.in_use(watchful(part_size), age, wear)
+  var first_sampled: Int? = none
+  all_steps = without_changes(steps) + [:sample] + without_changes(steps) + [:sample]
+  for done, step in all_steps {
+    judgment = sump.step(step, wear) else continue
+    first = first_sampled else sump.hours
+    first_sampled = first
+    is_known = sump.hours - first >= first - age
+    margin = 2.0 * tolerance(all_steps[..done])
+    for at, substance in Substance.all {
+      measurement = measured(judgment, substance)
+      truly_added = F64(wear[at] * sump.oil_hours) / 100.0
+      truth = max(F64(content(:mineral, substance)) + truly_added, F64(measurement.reading))
+      expect F64(measurement.corrected) <= truly_added + margin
+      expect F64(measurement.undiluted) >= truth - margin
+      if is_known {
+        expect F64(measurement.corrected) >= truly_added - margin
+        expect F64(measurement.undiluted) <= truth + margin
+      }
+    }
+  }
+}
+
 // This is less than the rule for oil of known age. See the first open question in NOTES.md.
 test "on oil of unknown age, only earlier wear can be missing from the figure without top-ups" (
   part_size: PartSize,
