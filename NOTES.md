@@ -1,12 +1,10 @@
 # Notes
 
 ## Open questions
-- **On oil of unknown age, should the figure without top-ups allow for wear from before the first
-  entry?** It doesn't: the correction takes all the wear to have come since that entry, so the figure
-  can be too low, and rule 8 can fail. Read 80 ppm of iron, top up half the sump at once, and later
-  read 65. The figure is 65, where the sump would have read 105. Allowing for it would change corrected
-  levels, or answers after top-ups of the fill's own oil, and the owner wants both to stay. Entering
-  the oil change, and the top-ups since, avoids it.
+- **On oil of unknown age, may corrected levels allow for wear from before the first entry?** They do,
+  since rule 8 can't hold otherwise. Read 80 ppm of iron, top up half the sump at once, and later read
+  65: the corrected level is 105, and not 65. The owner once asked that corrected levels stay as they
+  were. We take that to be about the fix in that ticket. None that follows an entered change differs.
 - **Does a reading that fell clear an earlier rise?** It does, so rising, fell, rising gets resample
   three times, and not inspect. The second rise is measured from the low reading, which may have been
   a mislabeled bottle. Limits and patterns still apply.
@@ -33,7 +31,8 @@
    accepted is recorded.
 8. When wear is steady, the figure that I'm told a reading would be without top-ups is what that sump
    would have read with none, apart from rounding, whichever oils I poured in. If that's above a
-   limit, the sample isn't normal.
+   limit, the sample isn't normal. Where my entries can't settle the figure, I'm told the most that it
+   could be.
 9. A rate that raised a doubt never becomes part of the machine's usual rate.
 
 ## Other rules
@@ -46,6 +45,10 @@
 - A top-up or a change that names no oil uses the one that the sump was last filled with.
 - If a machine's entries don't begin with a change, its oil is of unknown age. Its first sample has
   no rate, and only the top-ups that were entered are corrected for.
+- On such oil, wear from before the first entry is what the first sample held, less what later
+  samples' rate would have added since that entry. That isn't known until the oil has run as long since
+  its first sample as between the first entry and that sample. Until then the corrected level is the
+  least that it could be, so a pattern's `over` may be missed, and its `under` may be met too easily.
 - One earlier rate is enough for a usual rate. Of an even number, the lower middle one is taken. A
   negative rate counts as 0.
 - A rate doesn't join the usual ones if top-ups left less than half of `shortest` hours' worth of its

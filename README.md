@@ -78,7 +78,8 @@ The verdict is the most serious of these, in the order inspect, change oil, resa
 A reading *without the top-ups* is what the oil of this fill contains, plus the corrected level,
 whichever oils were poured in since. If the reading is below the report's "fresh oil" figure, it's
 what the oil of this fill contains, less that shortfall. It's never taken as less than the reading.
-It can be too low if the fill's oil change wasn't entered.
+If the fill's oil change wasn't entered, and the samples don't yet show how much wear came before the
+first entry, it's the most that it could be, and the report says "could be up to".
 
 A rate is measured over at least `shortest` hours, from an earlier sample of the same oil or from the
 fresh oil. The *usual* rate is the median of the machine's earlier rates that raised no doubt. The
@@ -144,21 +145,23 @@ These are proved of a `Machine`, for any profile and any entries.
 - The "fresh oil" figure is between the least and the most that the oils in the sump contain. The
   corrected level is above 0 just when the reading is above that figure.
 - That excess is scaled up by at least as much as each top-up alone would call for. If there's one
-  top-up, it's by just that much, apart from rounding.
+  top-up since an entered oil change, it's by just that much, apart from rounding.
+- In the first sample of oil of unknown age, the figure without top-ups is at least what undoing any
+  one top-up in full would give.
 - Top-ups of oil that's no richer than the level that a rate starts from never make a rise look
   gentler than it reads.
 - If the corrected level is above 0, and with what the oil of this fill contains it's above a limit,
   the sample isn't normal. The figure without top-ups is never below the reading, and never above
-  both that sum and the reading.
+  both that sum and the reading, unless it's the most that it could be. It's only that on oil of
+  unknown age that's been topped up.
 
 **Only tested**
 - The exact figures after top-ups: the "fresh oil" figure of mixed oils, the corrected level after
   several top-ups, wear rates, and how many hours' worth of wear is left. They're tried on simulated
   sumps of many sizes, with three substances that wear steadily, two oils, and top-ups of up to half
   the sump. So are limits, rate limits and patterns, against the true wear.
-- That the figure without top-ups is what a second sump with none reads. That holds only from a known
-  oil change. **On oil of unknown age it can be too low**, by up to what top-ups took of the wear from
-  before the first entry. Rates are still right there.
+- That the figure without top-ups is what a second sump with none reads. On oil of unknown age,
+  so is all that allows for wear from before the first entry, apart from the one bound above.
 - The shortfall of a reading below the fresh oil's.
 - Everything outside a `Machine`: reading the logbook, the report and the exit codes. Generated
   logbooks check that the text gives the judgments that a `Machine` would, and that the report has

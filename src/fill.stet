@@ -27,12 +27,13 @@ pub type Fill {
     every mark in list { mark.hours >= @started and not mark.is_fresh_oil }
   }
 
-  // The arithmetic relies on the top-ups being in order, among themselves and after each mark.
+  // The arithmetic relies on the top-ups being in order, among themselves and around each mark.
   claim are_in_order(@top_ups, @started)
   claim every top_up in @top_ups { top_up.amount < @capacity }
   claim every _, list in @marks {
     every mark in list {
       mark.top_ups_before <= @top_ups.size
+        and (every at in 0..mark.top_ups_before { @top_ups[at].hours <= mark.hours })
         and every at in mark.top_ups_before..@top_ups.size { mark.hours <= @top_ups[at].hours }
     }
   }
@@ -43,12 +44,13 @@ spec fn are_in_order(top_ups: [TopUp], from: Hours) -> Bool {
 }
 
 pub data Measurement {
-  reading: Ppm,              // as the laboratory gave it
-  fresh: Ppm,                // what the fill and its top-ups brought with them
-  corrected: Concentration,  // what the machine added, including what top-ups thinned away
-  undiluted: Concentration,  // what it would read with no top-ups, or the reading if that's more
-  is_new_oil: Bool,          // whether the oil was changed too recently for a wear rate
-  wear: Wear?,               // none if this oil has no known concentration from long enough ago
+  reading: Ppm,                // as the laboratory gave it
+  fresh: Ppm,                  // what the fill and its top-ups brought with them
+  corrected: Concentration,    // what the machine added, including what top-ups thinned away
+  undiluted: Concentration,    // what it would read with no top-ups, or the reading if that's more
+  is_undiluted_a_bound: Bool,  // whether that's only the most that it could be
+  is_new_oil: Bool,            // whether the oil was changed too recently for a wear rate
+  wear: Wear?,                 // none if this oil has no known concentration from long enough ago
 }
 
 pub data Wear {
@@ -155,21 +157,24 @@ pub fn Fill.measure(
   claim result.corrected >= max(reading - result.fresh, 0)
 
   // No top-up is overlooked. The corrected level is at least what each would call for by itself,
-  // and if there's only one, it's no more than that. Either may be half a hundredth off.
+  // and if there's only one since an oil change, it's no more than that. Either may be half a
+  // hundredth off.
   spec twice_worn =
     2 * max(reading.units - result.fresh.units, 0) * (hours.units - @started.units) * 100
   claim every top_up in @top_ups {
     (2 * result.corrected.units + 1) * top_up.leaves(@started, hours, @capacity) >= twice_worn
   }
 
-  claim if @top_ups is [top_up] {
+  claim if @started_fresh and @top_ups is [top_up] {
     (2 * result.corrected.units - 1) * top_up.leaves(@started, hours, @capacity) <= twice_worn
   }
 
-  claim if hours == @started { result.corrected == max(reading - result.fresh, 0) }
+  claim if @started_fresh and hours == @started {
+    result.corrected == max(reading - result.fresh, 0)
+  }
 
   // The first sample of oil of unknown age may hold nothing but wear from before the records began.
-  // So its figure without top-ups undoes each of them in full, apart from rounding.
+  // So its figure without top-ups undoes each top-up in full, apart from rounding.
   claim if not @started_fresh and @marks_of(substance).is_empty() and reading > result.fresh {
     every top_up in @top_ups {
       (2 * (result.undiluted.units - own.units) + 1) * top_up.share_left(@capacity)
@@ -180,7 +185,20 @@ pub fn Fill.measure(
   // The figure without top-ups leaves out nothing that this oil came with or the machine added. And
   // nothing else, such as what a top-up brought, can put it above the reading.
   claim if result.corrected > 0 { result.undiluted >= own + result.corrected }
-  claim if result.undiluted > reading { result.undiluted <= own + result.corrected }
+  claim if result.undiluted > reading and not result.is_undiluted_a_bound {
+    result.undiluted <= own + result.corrected
+  }
+
+  // It's only a bound where top-ups have thinned oil of unknown age, and it's too soon to tell when
+  // the wear came.
+  claim if result.is_undiluted_a_bound {
+    not @started_fresh
+      and not @top_ups.is_empty()
+      and hours > @started
+      and (if @marks_of(substance).first() is some(first) {
+        hours - first.hours < first.hours - @started
+      })
+  }
 
   // Without top-ups, the only correction is to subtract the fresh oil.
   claim if @top_ups.is_empty() {
@@ -193,14 +211,15 @@ pub fn Fill.measure(
   fresh = diluted(filled_with, substance, @top_ups, @capacity)
   added = max(reading.units - fresh.units, 0)
   shortfall = max(fresh.units - reading.units, 0)
-  run = (hours.units - @started.units) * fine
-  kept = hours_kept(@started, hours, @top_ups, @capacity)
-  corrected = if kept == 0 { added } else { divide_rounded(added * run, kept) }
+  (least_earlier, most_earlier) = @earlier_wear(substance, reading, hours)
+  corrected = @unthinned(added, least_earlier, hours)
+  most = max(@unthinned(added, most_earlier, hours), corrected)
   Measurement {
     reading,
     fresh,
     corrected: Concentration.units(corrected),
-    undiluted: Concentration.units(max(filled_with.units + corrected - shortfall, reading.units)),
+    undiluted: Concentration.units(max(filled_with.units + most - shortfall, reading.units)),
+    is_undiluted_a_bound: most > corrected,
     is_new_oil: @started_fresh and hours - @started < shortest,
     wear: @latest_mark(substance, hours, shortest)
       .map(mark => @wear(substance, mark, reading, hours)),
@@ -214,9 +233,6 @@ spec fn TopUp.brings(self, substance: Str) -> Ppm { @oil.contents.get(substance)
 spec fn TopUp.leaves(self, from: Hours, to: Hours, capacity: Volume) -> Int {
   (to.units - from.units) * 100 - (@hours.units - from.units) * 100 * @amount.units / capacity.units
 }
-
-// All of a sump's oil, for shares of it.
-const whole = 10_000_000_000
 
 // The share of the sump's oil that this top-up leaves, rounded up.
 spec fn TopUp.share_left(self, capacity: Volume) -> Int {
@@ -246,6 +262,56 @@ spec fn Wear.fits(
         @gain.units >= rise and -run < excess
       })
   }
+}
+
+// What the machine added to a sump, in hundredths, as it's read and with top-ups undone.
+type Excess = Int where 0 <= it <= 100_000_000
+type Unthinned = Int where 0 <= it <= 100_000_000 * whole
+
+// Returns the least and the most that the machine can have added to this oil before its records
+// began. That's what the first sample held, less the wear since the records began.
+fn Fill.earlier_wear(self, substance: Str, reading: Ppm, hours: Hours) -> (Unthinned, Unthinned) {
+  proved require @has_nothing_after(hours)
+
+  if @started_fresh { return (0, 0) }
+  first = @marks.get(substance)?.first()
+    else Mark { hours, ppm: reading, top_ups_before: @top_ups.size, is_fresh_oil: false }
+  before = @top_ups[..first.top_ups_before]
+  after = @top_ups[first.top_ups_before..]
+  held =
+    max(first.ppm.units - diluted(@oil.content(substance), substance, before, @capacity).units, 0)
+  most = in_full(held, before, @capacity)
+  if first.hours == @started { return (most, most) }
+
+  // Stretching a rate over more hours than it was measured over would magnify the scatter.
+  if hours - first.hours < first.hours - @started { return (0, most) }
+  gain = max(reading.units - diluted(first.ppm, substance, after, @capacity).units, 0)
+  on_record = divide_rounded(
+    gain * hours_kept(@started, first.hours, before, @capacity),
+    hours_kept(first.hours, hours, after, @capacity),
+  )
+  earlier = in_full(max(held - on_record, 0), before, @capacity)
+  (earlier, earlier)
+}
+
+// Returns what `added` would be with no top-ups, if the oil held `earlier` when its records began.
+// Every top-up has thinned that part, and the rest came steadily since.
+fn Fill.unthinned(self, added: Excess, earlier: Unthinned, hours: Hours) -> Int {
+  proved require @has_nothing_after(hours)
+  claim if @top_ups.is_empty() { result == added }
+  claim result >= min(earlier, in_full(added, @top_ups, @capacity))
+
+  run = (hours.units - @started.units) * fine
+  kept = hours_kept(@started, hours, @top_ups, @capacity)
+  share = share_kept(@top_ups, @capacity)
+
+  // If the reading has fallen, it may not hold all that.
+  still_shown = min(earlier, in_full(added, @top_ups, @capacity))
+  later = max(added - divide_rounded(still_shown * share, whole), 0)
+  if kept == 0 { return max(still_shown + later, added) }
+
+  // Earlier wear is thinned the most, so only rounding could make the first of these the smaller.
+  max(still_shown + divide_rounded(later * run, kept), divide_rounded(added * run, kept))
 }
 
 fn Fill.latest_mark(self, substance: Str, hours: Hours, shortest: Interval) -> Mark? {
@@ -324,6 +390,36 @@ fn hours_kept(from: Hours, to: Hours, top_ups: [TopUp], capacity: Volume) -> Fin
   }
 
   kept + (to.units - at.units) * fine
+}
+
+// All of a sump's oil, for shares of it.
+const whole = 10_000_000_000
+
+type Share = Int where 1 <= it <= whole
+
+// Returns how much of the oil from before these top-ups is still in the sump, rounded up.
+fn share_kept(top_ups: [TopUp], capacity: Volume) -> Share {
+  proved require every top_up in top_ups { top_up.amount < capacity }
+  claim if top_ups.is_empty() { result == whole }
+  claim every top_up in top_ups { result <= top_up.share_left(capacity) }
+
+  var share: Share = whole
+  for top_up in top_ups {
+    share = (share * (capacity.units - top_up.amount.units)).ceil_div(capacity.units)
+  }
+
+  share
+}
+
+// Returns what an excess was before these top-ups, if it came before all of them.
+fn in_full(excess: Excess, top_ups: [TopUp], capacity: Volume) -> Unthinned {
+  proved require every top_up in top_ups { top_up.amount < capacity }
+  claim if top_ups.is_empty() { result == excess }
+  claim every top_up in top_ups {
+    (2 * result + 1) * top_up.share_left(capacity) >= 2 * excess * whole
+  }
+
+  divide_rounded(excess * whole, share_kept(top_ups, capacity))
 }
 
 // Rounds to the nearest whole number, and a half upward.

@@ -12,6 +12,7 @@ fn shown(reading: Ppm, trend: Trend = :steady, thinned: Concentration = 0) -> Ev
     fresh: 0,
     corrected,
     undiluted: corrected,
+    is_undiluted_a_bound: false,
     is_new_oil: false,
     wear,
   }

@@ -77,7 +77,8 @@ fn finding_words(finding: Finding, judgment: Judgment) -> Text {
     :over_limit(limit) => "{reads}, above its limit of {number(limit)}"
     :over_limit_undiluted(limit) => {
       undiluted = number(shown.measurement.undiluted)
-      "{reads}, but without top-ups would be {undiluted}, above its limit of {number(limit)}"
+      verb = if shown.measurement.is_undiluted_a_bound { "could be up to" } else { "would be" }
+      "{reads}, but without top-ups {verb} {undiluted}, above its limit of {number(limit)}"
     }
     :over_rate_limit(limit) => "{gaining(shown)}, above its limit of {number(limit)}"
     :rising => rising(shown)

@@ -489,30 +489,17 @@ test "on oil of unknown age, steady wear is found exactly once the samples can s
       truth = max(F64(content(:mineral, substance)) + truly_added, F64(measurement.reading))
       expect F64(measurement.corrected) <= truly_added + margin
       expect F64(measurement.undiluted) >= truth - margin
-      if is_known {
-        expect F64(measurement.corrected) >= truly_added - margin
+      if is_known { expect not measurement.is_undiluted_a_bound }
+      if measurement.is_undiluted_a_bound {
+        // Oil of any age would read no more than this without the top-ups.
+        excess = F64(measurement.reading - measurement.fresh)
+        most = F64(content(:mineral, substance)) + excess / share_kept(all_steps[..done])
+        expect F64(measurement.undiluted) <= max(most, truth) + margin
+      } else {
         expect F64(measurement.undiluted) <= truth + margin
       }
-    }
-  }
-}
 
-// This is less than the rule for oil of known age. See the first open question in NOTES.md.
-test "on oil of unknown age, only earlier wear can be missing from the figure without top-ups" (
-  part_size: PartSize,
-  age: Age,
-  steps: List<Step>,
-  wear: WearRates,
-) {
-  var sump = Sump.in_use(watchful(part_size), age, wear)
-  var twin = Sump.in_use(watchful(part_size), age, wear)
-  one_fill = without_changes(steps)
-  judgment = sump.sample_after(one_fill, wear)
-  untouched = twin.sample_after(steps.filter(step => step is :run(_)), wear)
-  for at, substance in Substance.all {
-    measurement = measured(judgment, substance)
-    truth = max(measured(untouched, substance).reading, measurement.reading)
-    taken = F64(wear[at] * age) / 100.0 * (1.0 - share_kept(one_fill))
-    expect -tolerance(one_fill) <= F64(truth - measurement.undiluted) <= taken + tolerance(one_fill)
+      if is_known { expect F64(measurement.corrected) >= truly_added - margin }
+    }
   }
 }
