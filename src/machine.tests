@@ -99,6 +99,30 @@ test "after an oil change that wasn't entered, wear is measured from the lower r
   expect machine.iron(800, 70) == :resample
 }
 
+test "a fall soon after a sample isn't normal, and doesn't become the usual" {
+  var machine = freshly_changed()
+  expect machine.iron(200, 60) == :normal
+  expect machine.iron(each(200, 210, 219), 5) == :resample
+  machine.change_oil(at(220), plain)
+  expect machine.iron(420, 60) == :normal
+}
+
+test "a jump soon after a sample isn't averaged away, or taken as the start of the next rate" {
+  var machine = freshly_changed()
+  expect machine.iron(500, 50) == :normal
+  expect machine.iron(each(500, 510, 519), 95) == :resample
+  expect machine.iron(540, 98) == :resample
+  expect machine.iron(560, 100) == :inspect
+}
+
+test "a prompt resample clears a bottle that read too low" {
+  var machine = freshly_changed()
+  _ = machine.iron(600, 60)
+  expect machine.iron(700, 10) == :resample
+  expect machine.iron(705, 70) == :normal
+  expect machine.iron(800, 80) == :normal
+}
+
 test "signs from different samples don't add up to a cause" {
   signs: List<Sign> = [
     Sign { substance: "sodium", condition: :over(20) },
