@@ -298,6 +298,33 @@ test "wear that triples is caught, even behind a top-up" (
   }
 }
 
+// The scatter is 5 ppm or a tenth of the reading, and these readings are a little beyond both.
+test "a reading that wear and scatter can't explain is caught, however soon after the last" (
+  part_size: PartSize,
+  steps: List<Step>,
+  shift: Shift,
+  top_up: (Parts, Brand)?,
+  odd: Substance,
+  is_high: Bool,
+) {
+  var sump = Sump.new(watchful(part_size))
+  wear: WearRates = [20; 3]
+  _ = sump.sample_after([:run(100), :sample] + steps + [:run(20)], wear)
+  if top_up is some((parts, brand)) { _ = sump.step(:top_up(parts, brand), wear) }
+  unworn = F64(sump.readings()[odd.name])
+  _ = sump.step(:run(shift), wear)
+
+  twice_the_wear = 0.4 * F64(max(shift, 20))
+  level = if is_high { (unworn + twice_the_wear + 6.0) / 0.9 } else { (unworn - 6.0) / 1.1 }
+  var readings = sump.readings()
+  readings[odd.name] = Concentration.from_float(max(level, 0.0), :half_up) else panic("it's finite")
+  judgment = sump.machine.add_sample(stamp(sump.hours), readings)
+  if level >= 0.0 {
+    expect judgment.verdict == :resample
+    expect judgment.findings.map(finding => finding.substance) == [odd.name]
+  }
+}
+
 test "two substances that rise name a cause only if they rise in the same sample" (
   part_size: PartSize,
   fills: List<([Bool; 3], Parts, Brand)>,
