@@ -55,10 +55,13 @@
   wear in the sump. It's still shown and judged.
 - With no rate, or no usual rate, a sign that needs one is absent. The sample can still be normal,
   and its trend is shown as "too early to say".
-- A reading that's rising, up within scatter or high for new oil is never the start of a later rate.
-  So a resample is compared with the reading before the doubtful one.
+- A reading that's rising, up within scatter, a jump or high for new oil is never the start of a later
+  rate. So a resample is compared with the reading before the doubtful one.
 - New oil reads high if it's above the fresh oil by more than the scatter plus what `jump` times the
   usual rate would add in `shortest` hours.
+- A sample within `shortest` hours of the last reading that was steady or too early to say is also
+  compared with that. It fell if it's lower by more than the scatter. It jumped if it's higher by more
+  than new oil may be, but only once there's a usual rate. A jump isn't a pattern's `rising`.
 - Entries count in the order written. The meter may gain at most 24 hours for each calendar day,
   counting both ends. After a new meter or an overhaul, start a new machine.
 - A machine's limits, patterns and settings apply to all its samples, wherever they're written. If

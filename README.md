@@ -73,6 +73,7 @@ The verdict is the most serious of these, in the order inspect, change oil, resa
 | A rate that's rising again, with no steady or fallen reading in between | inspect |
 | A reading that fell more than top-ups and scatter explain | resample |
 | Oil that's too new for a rate, and already reads high | resample |
+| A reading too soon after a sample for a rate, that has already gained too much | resample |
 | A watched substance that wasn't measured | resample |
 
 A reading *without the top-ups* is what the oil of this fill contains, plus the corrected level,
@@ -135,9 +136,11 @@ These are proved of a `Machine`, for any profile and any entries.
 - The usual rate is the lower median of the earlier rates that raised no doubt. A rate is left out
   just when its trend is neither steady nor too early to say, a reason names its substance, or
   top-ups left less than half of `shortest` hours' worth of its wear.
-- A rate starts from this oil's latest reading that's old enough and wasn't rising, up within scatter
-  or high for new oil, or else from the oil change if that's old enough. There's a rate whenever
-  there's such a start.
+- A rate starts from this oil's latest reading that's old enough and wasn't rising, up within scatter,
+  a jump or high for new oil, or else from the oil change if that's old enough. There's a rate
+  whenever there's such a start.
+- If this oil's latest reading that was steady or too early to say is too recent for a rate, a sample
+  is still checked against it for a fall or a jump.
 
 **Figures**
 - With no top-ups, the corrected level is the reading less the fresh oil's, or 0, and a rate is the
@@ -157,7 +160,7 @@ These are proved of a `Machine`, for any profile and any entries.
 
 **Only tested**
 - The exact figures after top-ups: the "fresh oil" figure of mixed oils, the corrected level after
-  several top-ups, wear rates, and how many hours' worth of wear is left. They're tried on simulated
+  several top-ups, gains, wear rates, and how many hours' worth of wear is left. They're tried on simulated
   sumps of many sizes, with three substances that wear steadily, two oils, and top-ups of up to half
   the sump. So are limits, rate limits and patterns, against the true wear.
 - That the figure without top-ups is what a second sump with none reads. On oil of unknown age,

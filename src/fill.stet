@@ -13,7 +13,13 @@ fn Oil.content(self, substance: Str) -> Ppm { @contents.get(substance) else 0 }
 pub data TopUp { hours: Hours, amount: Volume, oil: Oil }
 
 // A known concentration, from which wear can be measured.
-pub data Mark { hours: Hours, ppm: Ppm, top_ups_before: Size, is_fresh_oil: Bool }
+pub data Mark {
+  hours: Hours,
+  ppm: Ppm,
+  top_ups_before: Size,
+  is_fresh_oil: Bool,
+  had_fallen: Bool = false,  // if so, it may have been the wrong bottle
+}
 
 pub type Fill {
   pub readonly capacity: Volume,
@@ -51,7 +57,11 @@ pub data Measurement {
   is_undiluted_a_bound: Bool,  // whether that's only the most that it could be
   is_new_oil: Bool,            // whether the oil was changed too recently for a wear rate
   wear: Wear?,                 // none if this oil has no known concentration from long enough ago
+  recent: Recent?,             // none if this oil has no sample that's too recent for a rate
 }
+
+// How a reading compares with a sample that's too recent for a rate to start from.
+pub data Recent { since: Hours, gain: PpmChange }
 
 pub data Wear {
   since: Hours,
@@ -104,11 +114,18 @@ pub fn Fill.top_up(edit self, hours: Hours, amount: Volume, take oil: Oil) {
 }
 
 // Lets later samples of this oil measure their wear from this reading.
-pub fn Fill.mark(edit self, substance: Str, reading: Ppm, hours: Hours) {
+pub fn Fill.mark(edit self, substance: Str, reading: Ppm, hours: Hours, had_fallen: Bool = false) {
   require hours >= @started
   proved require @has_nothing_after(hours)
 
-  mark = Mark { hours, ppm: reading, top_ups_before: @top_ups.size, is_fresh_oil: false }
+  mark = Mark {
+    hours,
+    ppm: reading,
+    top_ups_before: @top_ups.size,
+    is_fresh_oil: false,
+    had_fallen,
+  }
+
   @marks.get_or_insert(substance, []).push(mark)
 }
 
@@ -143,6 +160,14 @@ pub fn Fill.measure(
     } else {
       result.wear is none
     }
+  }
+
+  // The latest reading that raised no doubt isn't passed over for being too recent.
+  claim match @marks_of(substance).last_where(mark => not mark.had_fallen) {
+    some(mark) if hours - mark.hours < shortest => result.recent is some(recent)
+      and recent.since == mark.hours
+      and (if mark.top_ups_before == @top_ups.size { recent.gain == reading - mark.ppm })
+    else => result.recent is none
   }
 
   claim result.is_new_oil == (@started_fresh and result.wear is none)
@@ -223,6 +248,7 @@ pub fn Fill.measure(
     is_new_oil: @started_fresh and hours - @started < shortest,
     wear: @latest_mark(substance, hours, shortest)
       .map(mark => @wear(substance, mark, reading, hours)),
+    recent: @recent(substance, reading, hours, shortest),
   }
 }
 
@@ -285,7 +311,7 @@ fn Fill.earlier_wear(self, substance: Str, reading: Ppm, hours: Hours) -> (Unthi
 
   // Stretching a rate over more hours than it was measured over would magnify the scatter.
   if hours - first.hours < first.hours - @started { return (0, most) }
-  gain = max(reading.units - diluted(first.ppm, substance, after, @capacity).units, 0)
+  gain = max(@gain(substance, first, reading).units, 0)
   on_record = divide_rounded(
     gain * hours_kept(@started, first.hours, before, @capacity),
     hours_kept(first.hours, hours, after, @capacity),
@@ -327,13 +353,27 @@ fn Fill.latest_mark(self, substance: Str, hours: Hours, shortest: Interval) -> M
   Mark { hours: @started, ppm: @oil.content(substance), top_ups_before: 0, is_fresh_oil: true }
 }
 
+// A reading that fell is passed over, so that a prompt resample can clear a wrong bottle.
+fn Fill.recent(self, substance: Str, reading: Ppm, hours: Hours, shortest: Interval) -> Recent? {
+  mark = try (try @marks.get(substance)).last_where(m => not m.had_fallen)
+  if hours - mark.hours >= shortest { return none }
+  Recent { since: mark.hours, gain: @gain(substance, mark, reading) }
+}
+
+// How far a reading is above what a mark would have become with no wear.
+fn Fill.gain(self, substance: Str, mark: Mark, reading: Ppm) -> PpmChange {
+  proved require mark.top_ups_before <= @top_ups.size
+
+  reading - diluted(mark.ppm, substance, @top_ups[mark.top_ups_before..], @capacity)
+}
+
 fn Fill.wear(self, substance: Str, mark: Mark, reading: Ppm, hours: Hours) -> Wear {
   proved require @has_nothing_after(hours), mark.hours < hours, mark.top_ups_before <= @top_ups.size
   proved require are_in_order(@top_ups[mark.top_ups_before..], mark.hours)
   claim result.fits(substance, mark.ppm, @top_ups[mark.top_ups_before..], reading, hours)
 
   top_ups = @top_ups[mark.top_ups_before..]
-  gain = reading - diluted(mark.ppm, substance, top_ups, @capacity)
+  gain = @gain(substance, mark, reading)
   kept = hours_kept(mark.hours, hours, top_ups, @capacity)
   Wear {
     since: mark.hours,

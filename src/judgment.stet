@@ -14,6 +14,7 @@ pub type Reason =
   | rising
   | still_rising
   | high_for_new_oil
+  | jumped
   | fell
   | not_measured
 
@@ -146,6 +147,7 @@ spec fn is_warranted(finding: Finding, profile: Profile, evidence: Map<Text, Evi
     :rising => is_watched and shown.trend == :rising and action == :resample
     :still_rising => is_watched and shown.trend == :still_rising and action == :inspect
     :high_for_new_oil => is_watched and shown.trend == :high_for_new_oil and action == :resample
+    :jumped => is_watched and shown.trend == :jumped and action == :resample
     :fell => is_watched and shown.trend == :fell and action == :resample
     :not_measured => false
   }
@@ -245,6 +247,7 @@ fn watch_finding(substance: Str, evidence: Map<Text, Evidence>) -> Finding? {
     :rising => Finding { substance, reason: :rising, action: :resample }
     :still_rising => Finding { substance, reason: :still_rising, action: :inspect }
     :high_for_new_oil => Finding { substance, reason: :high_for_new_oil, action: :resample }
+    :jumped => Finding { substance, reason: :jumped, action: :resample }
     :fell => Finding { substance, reason: :fell, action: :resample }
     :unknown | :steady | :unclear => none
   }

@@ -15,6 +15,7 @@ fn shown(reading: Ppm, trend: Trend = :steady, thinned: Concentration = 0) -> Ev
     is_undiluted_a_bound: false,
     is_new_oil: false,
     wear,
+    recent: none,
   }
 
   Evidence { measurement, usual: 10, trend }

@@ -190,7 +190,12 @@ fn Machine.learn(edit self, judgment: Judgment, substance: Text, shown: Evidence
   claim every other: Text { other == substance or @knows_same(old self, other) }
 
   if not shown.trend.is_in_doubt() {
-    @fill.mark(substance, shown.measurement.reading, @latest.hours)
+    @fill.mark(
+      substance,
+      shown.measurement.reading,
+      @latest.hours,
+      had_fallen: shown.trend == :fell,
+    )
   }
 
   edit history = @histories.get_or_insert(substance, History.new())
@@ -235,6 +240,7 @@ spec fn Machine.has_learned(self, before: Machine, judgment: Judgment, substance
     ppm: shown.measurement.reading,
     top_ups_before: @fill.top_ups.size,
     is_fresh_oil: false,
+    had_fallen: shown.trend == :fell,
   }
 
   history.adds_rate(old_history, judgment.healthy_rate(substance, @profile))

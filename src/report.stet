@@ -84,6 +84,11 @@ fn finding_words(finding: Finding, judgment: Judgment) -> Text {
     :rising => rising(shown)
     :still_rising => "{rising(shown)}, and was rising before too"
     :high_for_new_oil => "{reads} in new oil, so check that it was sampled after the change"
+    :jumped => {
+      recent = shown.measurement.recent else panic("a jump is from a recent sample")
+      gained = "gained {number(recent.gain)} ppm since the sample at {number(recent.since)} h"
+      "{gained}, which is more than its usual wear explains"
+    }
     :fell => "fell more than top-ups explain, so check the label and for a missing entry"
     :not_measured => panic("that was answered above")
   }
@@ -132,6 +137,7 @@ table trend_words(trend: Trend) -> Str {
   :rising           => "rising"
   :still_rising     => "still rising"
   :high_for_new_oil => "high for new oil"
+  :jumped           => "jumped"
   :fell             => "fell"
 }
 

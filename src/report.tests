@@ -61,6 +61,10 @@ test "the other findings and signs have their words" {
   expect reasons("2026-05-01 1200 sample 2 6 -") == [
     "- iron fell more than top-ups explain, so check the label and for a missing entry (resample)",
   ]
+  expect reasons("2026-04-02 1105 sample 19.01 6 -") == [
+    "- iron gained 9.01 ppm since the sample at 1100 h, which is more than its usual wear explains (resample)",
+  ]
+  expect reasons("2026-04-02 1105 sample 19 6 -") == []
   expect reasons("2026-09-01 2200 top-up 10\n2026-09-01 2200 sample 60 6 -")
     == ["- iron reads 60 ppm, but without top-ups would be 120, above its limit of 100 (resample)"]
   expect reasons("2026-05-01 1200 sample 50 6 -\n2026-05-02 1200 sample 50 6 -") == [

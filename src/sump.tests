@@ -365,8 +365,12 @@ fn Sump.start_of(self, measurement: Measurement, substance: Substance) -> Mark? 
   (try @machine.fill.marks.get(substance.name)).last_where(mark => mark.hours == since)
 }
 
+fn Sump.last_undoubted(self, substance: Substance) -> Mark? {
+  (try @machine.fill.marks.get(substance.name)).last_where(mark => not mark.had_fallen)
+}
+
 // Earlier rates may put a new reading in doubt, and so decide which of this oil's samples the next
-// rate starts from. They may do nothing else to a measurement.
+// is compared with. They may do nothing else to a measurement.
 fn expect_old_oil_forgotten(
   part_size: PartSize,
   before: [Step],
@@ -378,10 +382,13 @@ fn expect_old_oil_forgotten(
   changed = Hours(worn.hours)
   idle.hours = worn.hours
   for step in [:change(:synthetic)] + after + [:sample] {
+    same_last = Substance.all.filter(one => worn.last_undoubted(one) == idle.last_undoubted(one))
     (some(first), some(second)) = (worn.step(step, [10; 3]), idle.step(step, [10; 3])) else continue
     for substance in Substance.all {
-      one = measured(first, substance)
+      var one = measured(first, substance)
       other = measured(second, substance)
+      if one.recent is some(recent) { expect recent.since >= changed }
+      if not same_last.has(substance) { one.recent = other.recent }
       if one.wear is some(wear) { expect wear.since >= changed }
       if one.wear?.since == other.wear?.since
           and worn.start_of(one, substance) == idle.start_of(other, substance) {

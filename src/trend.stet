@@ -1,6 +1,6 @@
 // Compares a substance's wear rate with the rates that the same machine had before.
 import ./fill { Measurement, Wear }
-import ./units { Factor, Hours, Interval, Ppm, Rate }
+import ./units { Concentration, Factor, Hours, Interval, Ppm, Rate }
 
 pub data Sensitivity {
   jump: Factor = 2,         // a rate is rising if it's more than this many times the usual one
@@ -15,12 +15,13 @@ pub type Trend =
   | rising
   | still_rising      // and it hasn't been steady or fallen since it was last rising
   | high_for_new_oil  // it's too soon for a rate, but there's already more than there should be
+  | jumped            // it's too soon after a sample for a rate, but it has gained too much since
   | fell              // the reading dropped by more than top-ups and scatter can explain
 
 // A high reading that's in doubt mustn't be the start of the next rate. Measuring from the reading
 // before it lets a resample confirm or clear it, and lets small steps add up until they show.
 pub fn Trend.is_in_doubt(self) -> Bool {
-  self is :unclear | :rising | :still_rising | :high_for_new_oil
+  self is :unclear | :rising | :still_rising | :high_for_new_oil | :jumped
 }
 
 // What one machine has shown of one substance. It holds no concentrations, so it can outlast an oil
@@ -56,22 +57,27 @@ pub fn History.trend(self, measurement: Measurement, sensitivity: Sensitivity) -
   spec is_high = measurement.is_new_oil
     and (measurement.reading.units - measurement.fresh.units - slack) * 1_000_000
       > steady_limit * sensitivity.shortest.units
-  spec has_fallen =
-    measurement.wear is some(found) and not found.is_since_change and found.gain.units + slack < 0
+  spec has_fallen = (measurement.wear is some(found)
+      and not found.is_since_change
+      and found.gain.units + slack < 0)
+    or (measurement.recent is some(step) and step.gain.units + slack < 0)
+  spec has_jumped = measurement.recent is some(step)
+    and @usual() is not none
+    and (step.gain.units - slack) * 1_000_000 > steady_limit * sensitivity.shortest.units
 
   claim (result == :high_for_new_oil) == is_high
   claim (result == :fell) == (has_fallen and not is_high)
   claim if not is_high and not has_fallen {
     if measurement.wear is some(found) and @usual() is some(before) {
       if found.rate.units * 100 <= steady_limit {
-        result == :steady
+        result == if has_jumped { :jumped } else { :steady }
       } else if (found.gain.units - slack) * 10_000 <= before.units * found.hours_kept.units {
-        result == :unclear
+        result == if has_jumped { :jumped } else { :unclear }
       } else {
         result == if @was_rising { :still_rising } else { :rising }
       }
     } else {
-      result == :unknown
+      result == if has_jumped { :jumped } else { :unknown }
     }
   }
 
@@ -85,10 +91,26 @@ pub fn History.trend(self, measurement: Measurement, sensitivity: Sensitivity) -
   }
 
   scatter = max(sensitivity.scatter, measurement.reading.div(10, :down))
-  if measurement.is_new_oil and @is_too_much_too_soon(measurement, sensitivity, scatter) {
+  if measurement.is_new_oil
+      and @is_too_much_too_soon(measurement.reading - measurement.fresh - scatter, sensitivity) {
     return :high_for_new_oil
   }
 
+  by_rate = @rate_trend(measurement, sensitivity, scatter)
+  recent = measurement.recent else return by_rate
+  if recent.gain < -scatter { return :fell }
+
+  // A rate over many hours can average away what happened in the last few.
+  is_sudden = @usual() is not none and @is_too_much_too_soon(recent.gain - scatter, sensitivity)
+  if is_sudden and by_rate is :unknown | :steady | :unclear { :jumped } else { by_rate }
+}
+
+fn History.rate_trend(
+  self,
+  measurement: Measurement,
+  sensitivity: Sensitivity,
+  scatter: Ppm,
+) -> Trend {
   wear = measurement.wear else return :unknown
   if not wear.is_since_change and wear.gain < -scatter { return :fell }
 
@@ -100,13 +122,7 @@ pub fn History.trend(self, measurement: Measurement, sensitivity: Sensitivity) -
 
 // Allows all the wear that would be steady over the shortest interval, or none if there's no
 // history.
-fn History.is_too_much_too_soon(
-  self,
-  measurement: Measurement,
-  sensitivity: Sensitivity,
-  scatter: Ppm,
-) -> Bool {
-  excess = measurement.reading - measurement.fresh - scatter
+fn History.is_too_much_too_soon(self, excess: Concentration, sensitivity: Sensitivity) -> Bool {
   usual = @usual() else return excess > 0
   i128(excess.units) * Hours(100).units * Factor(1).units
     > i128(usual.units) * sensitivity.jump.units * sensitivity.shortest.units
@@ -140,7 +156,7 @@ pub fn History.note_trend(edit self, trend: Trend) {
   match trend {
     :rising | :still_rising => @was_rising = true
     :steady | :fell => @was_rising = false
-    :unknown | :unclear | :high_for_new_oil => {}
+    :unknown | :unclear | :high_for_new_oil | :jumped => {}
   }
 }
 
