@@ -55,6 +55,12 @@ test "a file from Notepad or pasted from a spreadsheet is read" {
   expect verdicts(text) == [:inspect]
 }
 
+test "a comment doesn't swallow the sample on the next line" {
+  text = heading
+    + "2026-03-01 1000 sample 9 5  # fine{each("\r", "\u{2028}")}2026-04-01 1100 sample 500 5"
+  expect verdicts(text) == [:normal, :inspect]
+}
+
 test "a mistake is refused with its line" {
   (line, message) = each(
     (
