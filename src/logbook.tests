@@ -61,6 +61,30 @@ test "a comment doesn't swallow the sample on the next line" {
   expect verdicts(text) == [:normal, :inspect]
 }
 
+// Everything that Unicode says ends a line.
+table Break | text: Str {
+  lf        | "\n"
+  cr_lf     | "\r\n"
+  cr        | "\r"
+  vt        | "\u{b}"
+  ff        | "\u{c}"
+  nel       | "\u{85}"
+  ls        | "\u{2028}"
+  ps        | "\u{2029}"
+}
+
+test "every line is read and counted, however it ends" (endings: List<(Bool, Break)>) {
+  var text = copy heading
+  for (has_comment, ending) in endings {
+    text.add(
+      "2026-03-01 1000 sample 500 5{if has_comment { " # a note" } else { "" }}{ending.text}"
+    )
+  }
+
+  expect verdicts(text) == List.filled(endings.size, Verdict.inspect)
+  expect refusal_of(text + "oil 15w40") == "line {6 + endings.size}: the oil 15w40 is given twice"
+}
+
 test "a mistake is refused with its line" {
   (line, message) = each(
     (
