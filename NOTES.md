@@ -68,5 +68,6 @@
   `jump`, `scatter` or `shortest` is given twice, the last one counts.
 - A sample is refused if its machine watches nothing.
 - One mistake refuses the whole logbook, and the message gives its line.
+- Any of Unicode's line breaks ends a line, and so a comment.
 - Names in a logbook ignore case, but "Fe" and "iron" are different substances.
 - There are no lower limits, so viscosity and base number aren't judged.

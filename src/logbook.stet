@@ -31,13 +31,23 @@ pub data Review {
 // since leaving out a line could change any verdict after it.
 pub fn review(text: Str) -> List<Review> {
   var book = Logbook {}
-  for index, line in text.trim_prefix("\u{feff}").lines() {
+  for index, line in with_plain_breaks(text).lines() {
     book.read_line(Line.new(line), index + 1) catch mistake {
       fail BadLine { number: index + 1, message: mistake.message }
     }
   }
 
   book.pages.values().map(page => page.replay())
+}
+
+// Pasted text may end its lines with any of these. If one were taken for a space, a comment would
+// swallow the entries after it.
+const other_breaks: List<Text> = ["\r\n", "\r", "\u{b}", "\u{c}", "\u{85}", "\u{2028}", "\u{2029}"]
+
+fn with_plain_breaks(text: Str) -> Text {
+  var plain = Text(text)
+  for other in other_breaks { plain = plain.replace(other, "\n") }
+  plain
 }
 
 // An event with no oil uses the one that the sump was last filled with.
