@@ -238,7 +238,12 @@ pub fn Fill.measure(
   shortfall = max(fresh.units - reading.units, 0)
   (least_earlier, most_earlier) = @earlier_wear(substance, reading, hours)
   corrected = @unthinned(added, least_earlier, hours)
-  most = max(@unthinned(added, most_earlier, hours), corrected)
+  most = if most_earlier == least_earlier {
+    corrected
+  } else {
+    max(@unthinned(added, most_earlier, hours), corrected)
+  }
+
   Measurement {
     reading,
     fresh,
@@ -329,15 +334,16 @@ fn Fill.unthinned(self, added: Excess, earlier: Unthinned, hours: Hours) -> Int 
 
   run = (hours.units - @started.units) * fine
   kept = hours_kept(@started, hours, @top_ups, @capacity)
-  share = share_kept(@top_ups, @capacity)
+  if_all_later = if kept == 0 { added } else { divide_rounded(added * run, kept) }
+  if earlier == 0 { return if_all_later }
 
-  // If the reading has fallen, it may not hold all that.
+  // If the reading has fallen, it may not hold all the earlier wear.
   still_shown = min(earlier, in_full(added, @top_ups, @capacity))
-  later = max(added - divide_rounded(still_shown * share, whole), 0)
-  if kept == 0 { return max(still_shown + later, added) }
+  later = max(added - divide_rounded(still_shown * share_kept(@top_ups, @capacity), whole), 0)
+  later_in_all = if kept == 0 { later } else { divide_rounded(later * run, kept) }
 
   // Earlier wear is thinned the most, so only rounding could make the first of these the smaller.
-  max(still_shown + divide_rounded(later * run, kept), divide_rounded(added * run, kept))
+  max(still_shown + later_in_all, if_all_later)
 }
 
 fn Fill.latest_mark(self, substance: Str, hours: Hours, shortest: Interval) -> Mark? {
