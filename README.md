@@ -150,7 +150,8 @@ These are proved of a `Machine`, for any profile and any entries.
 - That excess is scaled up by at least as much as each top-up alone would call for. If there's one
   top-up since an entered oil change, it's by just that much, apart from rounding.
 - In the first sample of oil of unknown age, the figure without top-ups is at least what undoing any
-  one top-up in full would give.
+  one top-up in full would give. If the records begin with a sample, a later corrected level of that
+  oil is at least that sample's, or else at least what undoing any one top-up in full would give.
 - Top-ups of oil that's no richer than the level that a rate starts from never make a rise look
   gentler than it reads.
 - If the corrected level is above 0, and with what the oil of this fill contains it's above a limit,
@@ -164,7 +165,7 @@ These are proved of a `Machine`, for any profile and any entries.
   sumps of many sizes, with three substances that wear steadily, two oils, and top-ups of up to half
   the sump. So are limits, rate limits and patterns, against the true wear.
 - That the figure without top-ups is what a second sump with none reads. On oil of unknown age,
-  so is all that allows for wear from before the first entry, apart from the one bound above.
+  so is all that allows for wear from before the first entry, apart from the two bounds above.
 - The shortfall of a reading below the fresh oil's.
 - Everything outside a `Machine`: reading the logbook, the report and the exit codes. Generated
   logbooks check that the text gives the judgments that a `Machine` would, and that the report has

@@ -207,6 +207,19 @@ pub fn Fill.measure(
     }
   }
 
+  // Top-ups can't hide what a sample found as the records began. A later corrected level is only
+  // less than that if the reading is so low that undoing each top-up in full gives no more.
+  claim if not @started_fresh
+      and @marks_of(substance).first() is some(first)
+      and first.hours == @started
+      and first.top_ups_before == 0
+      and result.corrected < first.ppm - own {
+    every top_up in @top_ups {
+      (2 * result.corrected.units + 1) * top_up.share_left(@capacity)
+        >= 2 * max(reading.units - result.fresh.units, 0) * whole
+    }
+  }
+
   // The figure without top-ups leaves out nothing that this oil came with or the machine added. And
   // nothing else, such as what a top-up brought, can put it above the reading.
   claim if result.corrected > 0 { result.undiluted >= own + result.corrected }
