@@ -1,13 +1,24 @@
 # Notes
 
 ## Open questions
+- **Should a rough first rate be allowed to become the usual?** It is, and if it's too low, healthy
+  wear can get inspect for good, since a rate that's called rising is never learned. Iron that gains 4
+  ppm in 100 hours reads "<1" at 20 hours, so the usual is 0. Each later fill reads 10 at 250 hours,
+  and gets resample and then inspect. We could allow for the scatter in the usual rate too, which
+  would catch real rises later. For now, raise `scatter` or `shortest`.
+- **Should a corrected level count what earlier samples of the same oil found?** After an entered oil
+  change it doesn't, since the owner set that formula, and it takes wear to be steady. Read 110 at 100
+  hours, top up half, and read 70 at 300 hours. The figure without top-ups is 84, and a limit of 100
+  gives normal. Adding up the wear from sample to sample would give 125.
 - **On oil of unknown age, may corrected levels allow for wear from before the first entry?** They do,
   since rule 8 can't hold otherwise. Read 80 ppm of iron, top up half the sump at once, and later read
   65: the corrected level is 105, and not 65. The owner once asked that corrected levels stay as they
   were. We take that to be about the fix in that ticket. None that follows an entered change differs.
-- **Does a reading that fell clear an earlier rise?** It does, so rising, fell, rising gets resample
-  three times, and not inspect. The second rise is measured from the low reading, which may have been
-  a mislabeled bottle. Limits and patterns still apply.
+- **Is a reading that fell a wrong bottle, or an oil change that wasn't entered?** We take it as a
+  change, so it clears an earlier rise, and later rates start from it. If it was a wrong bottle, then
+  rising, fell, rising gets resample three times, and not inspect. And a healthy 60, 10, 73, 76 ends in
+  inspect, unless the resample came within `shortest` hours. We could wait for a second low reading
+  before believing the first. For now, delete a wrong bottle's line. Limits and patterns still apply.
 - **Does an absolute limit apply to the laboratory's number or to the corrected one?** We take the
   laboratory's number, so that nothing subtracted can excuse it. If only top-ups keep that number
   within the limit, the answer is resample.
@@ -27,8 +38,8 @@
 5. A sample is never called normal if something that I asked to have watched wasn't measured.
 6. The answer is the most serious one that the evidence calls for, and always comes with a reason.
    Every reason that's given is true of the sample.
-7. An entry that can't be true is refused, and leaves the machine's history as it was. An entry that's
-   accepted is recorded.
+7. An entry that can't be true, by itself or after the one before it, is refused, and leaves the
+   machine's history as it was. An entry that's accepted is recorded.
 8. When wear is steady, the figure that I'm told a reading would be without top-ups is what that sump
    would have read with none, apart from rounding, whichever oils I poured in. If that's above a
    limit, the sample isn't normal. Where my entries can't settle the figure, I'm told the most that it
@@ -62,8 +73,9 @@
 - A sample within `shortest` hours of the last reading that was steady or too early to say is also
   compared with that. It fell if it's lower by more than the scatter. It jumped if it's higher by more
   than new oil may be, but only once there's a usual rate. A jump isn't a pattern's `rising`.
-- Entries count in the order written. The meter may gain at most 24 hours for each calendar day,
-  counting both ends. After a new meter or an overhaul, start a new machine.
+- Entries count in the order written. From one entry to the next, the meter may gain at most 24 hours
+  for each calendar day, counting both ends. A run of entries isn't checked as a whole. After a new
+  meter or an overhaul, start a new machine.
 - A machine's limits, patterns and settings apply to all its samples, wherever they're written. If
   `jump`, `scatter` or `shortest` is given twice, the last one counts.
 - A sample is refused if its machine watches nothing.

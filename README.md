@@ -10,7 +10,7 @@ corrects for top-ups, and compares wear per hour with the machine's earlier samp
 
 The first run shows each machine's latest sample, and the second every sample of one machine. The
 exit code is 0 whatever the verdicts, 1 for a mistake in the logbook, 2 for a wrong option or a file
-that can't be read, and 3 if the output was lost.
+that can't be read, 3 if the output was lost, and 141 if the pipe that it went to was closed.
 
 ## The logbook
 Keep one text file, and add a line whenever something happens. This one:
@@ -114,8 +114,8 @@ These are proved of a `Machine`, for any profile and any entries.
 
 **Entries**
 - An entry is refused if its date or hours go backward, if the meter ran faster than the calendar
-  allows, if it's a top-up of a whole sump, or if it's a sample and nothing is watched. Any other is
-  accepted. None causes an overflow or any other panic.
+  allows since the previous entry, if it's a top-up of a whole sump, or if it's a sample and nothing
+  is watched. Any other is accepted. None causes an overflow or any other panic.
 - A refused entry changes nothing. An accepted one is what the next is checked against, and a top-up
   is recorded with its hours, amount and oil.
 - An oil change discards every concentration of the old oil, and no wear is measured from an hour
