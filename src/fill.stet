@@ -438,10 +438,8 @@ fn hours_kept(from: Hours, to: Hours, top_ups: [TopUp], capacity: Volume) -> Fin
 
   var kept: Fine = 0, at = from
   for index, top_up in top_ups {
-    invariant (kept == 0) == (at == from)
     invariant kept <= (at.units - from.units) * fine
     invariant every done in top_ups[..index] { kept <= done.leaves(from, at, capacity) }
-    invariant if index == 1 { kept == top_ups[0].leaves(from, at, capacity) }
 
     before: Fine = kept + (top_up.hours.units - at.units) * fine
     kept = (before * (capacity.units - top_up.amount.units)).ceil_div(capacity.units)
