@@ -161,11 +161,12 @@ These are proved of a `Machine`, for any profile and any entries.
 
 **Only tested**
 - The exact figures after top-ups: the "fresh oil" figure of mixed oils, the corrected level after
-  several top-ups, gains, wear rates, and how many hours' worth of wear is left. They're tried on simulated
-  sumps of many sizes, with three substances that wear steadily, two oils, and top-ups of up to half
-  the sump. So are limits, rate limits and patterns, against the true wear.
-- That the figure without top-ups is what a second sump with none reads. On oil of unknown age,
-  so is all that allows for wear from before the first entry, apart from the two bounds above.
+  several top-ups, the gain since a sample, wear rates, and how many hours' worth of wear is left.
+  They're tried on simulated sumps of many sizes, with three substances that wear steadily, two oils,
+  and top-ups of up to half the sump. So are limits, rate limits and patterns, against the true wear.
+- That the figure without top-ups is what a second sump with none reads.
+- How much wear came before the first entry, on oil of unknown age. After a top-up of such oil, the
+  proofs only put a floor under the corrected level and the figure without top-ups.
 - The shortfall of a reading below the fresh oil's.
 - Everything outside a `Machine`: reading the logbook, the report and the exit codes. Generated
   logbooks check that the text gives the judgments that a `Machine` would, and that the report has
