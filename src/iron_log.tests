@@ -1,0 +1,36 @@
+// Helpers for tests of a tractor that holds 28 of an oil with no iron, and has a limit of 100.
+import time
+import ./logbook
+import ./report
+
+// The report on each sample. The entries are separated by commas, and have no dates.
+pub fn answers(entries: Str, settings: Str = "") -> List<List<Text>> {
+  var lines: List<Text> = [
+    "oil shop",
+    "machine Tractor: holds 28 of shop",
+    "limit iron 100 change-oil",
+    "columns iron",
+    settings,
+  ]
+  for entry in entries.split(',') {
+    hours = entry.words().first()?.to_int() else panic("an entry begins with its hours")
+    date = time.Date.of(2025, 3, 1)?.plus_days(hours / 2) else panic("that's a date")
+    lines.push("{date} {entry}")
+  }
+
+  text = report.text(logbook.review(lines.join("\n")), :every_sample)
+  text.split_text("Tractor: ").list()[1..].map(section => summary(section))
+}
+
+// The report on the last sample.
+pub fn answer(entries: Str, settings: Str = "") -> List<Text> {
+  answers(entries, settings).last() else panic("there's a sample")
+}
+
+// The verdict, the reasons, and the table's row: reading, fresh oil, corrected, rate, usual, since
+// and trend.
+fn summary(section: Str) -> List<Text> {
+  section.lines()
+    .map(line => line.words().list().join(" "))
+    .filter(line => line != "" and not line.starts_with("Sampled") and not line.starts_with("ppm"))
+}
