@@ -537,3 +537,37 @@ test "on oil of unknown age, steady wear is found exactly once the samples can s
     }
   }
 }
+
+// What happens from one sample to the next, and how fast the machine wears meanwhile.
+data Spell { steps: List<Step>, wear: WearRates }
+
+// With an age, the records begin with a sample of oil that's in use, and otherwise with a change.
+test "however wear differs from sample to sample, top-ups neither hide it nor add to it" (
+  part_size: PartSize,
+  age: Age?,
+  spells: List<Spell>,
+) {
+  limits =
+    Substance.all.map(substance => Limit { substance: substance.name, ppm: 100, action: :inspect })
+  profile = Profile { ..watchful(part_size), limits }
+  var sump = if age is some(hours) {
+    Sump.in_use(profile, hours, [20; 3])
+  } else {
+    Sump.new(profile)
+  }
+
+  if age is not none { _ = sump.step(:sample, [20; 3]) }
+  var twin = copy sump, done = List<Step>()
+  for spell in spells {
+    done += spell.steps
+    judgment = sump.sample_after(spell.steps, spell.wear)
+    _ = twin.sample_after(spell.steps.filter(step => step is not :top_up(_, _)), spell.wear)
+    for substance in Substance.all {
+      measurement = measured(judgment, substance)
+      truth = max(twin.readings()[substance.name], measurement.reading)
+      expect F64(measurement.undiluted - truth).abs() <= tolerance(done)
+      expect not measurement.is_undiluted_a_bound
+      if F64(truth) > 100.0 + tolerance(done) { expect judgment.verdict != :normal }
+    }
+  }
+}
