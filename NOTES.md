@@ -6,10 +6,6 @@
   ppm in 100 hours reads "<1" at 20 hours, so the usual is 0. Each later fill reads 10 at 250 hours,
   and gets resample and then inspect. We could allow for the scatter in the usual rate too, which
   would catch real rises later. For now, raise `scatter` or `shortest`.
-- **Should a corrected level count what earlier samples of the same oil found?** After an entered oil
-  change it doesn't, since the owner set that formula, and it takes wear to be steady. Read 110 at 100
-  hours, top up half, and read 70 at 300 hours. The figure without top-ups is 84, and a limit of 100
-  gives normal. Adding up the wear from sample to sample would give 125.
 - **On oil of unknown age, may corrected levels allow for wear from before the first entry?** They do,
   since rule 8 can't hold otherwise. Read 80 ppm of iron, top up half the sump at once, and later read
   65: the corrected level is 105, and not 65. The owner once asked that corrected levels stay as they
@@ -41,18 +37,23 @@
 7. An entry that can't be true, by itself or after the one before it, is refused, and leaves the
    machine's history as it was. An entry that's accepted is recorded.
 8. When wear is steady, the figure that I'm told a reading would be without top-ups is what that sump
-   would have read with none, apart from rounding, whichever oils I poured in. If that's above a
-   limit, the sample isn't normal. Where my entries can't settle the figure, I'm told the most that it
-   could be.
+   would have read with none, apart from rounding, whichever oils I poured in. After an entered oil
+   change, wear only has to be steady between one sample and the next, however it differs from step to
+   step. If that figure is above a limit, the sample isn't normal. Where my entries can't settle it,
+   I'm told the most that it could be.
 9. A rate that raised a doubt never becomes part of the machine's usual rate.
 
 ## Other rules
 - A value that equals a limit isn't above it. Rates and corrected levels are rounded to hundredths
   before they're compared.
-- The correction for top-ups takes the sump to be well mixed, and wear to be steady. So it overstates
-  a corrected level if the trouble began after a top-up, and understates it if it ended before one.
+- The correction for top-ups takes the sump to be well mixed, and wear to be steady between samples.
+  So it overstates a step if the trouble began after a top-up within it, and understates it if the
+  trouble ended before one. A step that takes no hours is just its gain.
+- Only the total of the steps is rounded to hundredths, and held within its two bounds. Later samples
+  go on from the steps themselves.
 - An oil change is taken to leave none of the old oil behind.
-- A reading below the fresh oil's has a corrected level of 0.
+- A reading below the fresh oil's has a corrected level of 0. If it's the first sample of oil of
+  unknown age, the steps start from that 0.
 - A top-up or a change that names no oil uses the one that the sump was last filled with.
 - If a machine's entries don't begin with a change, its oil is of unknown age. Its first sample has
   no rate, and only the top-ups that were entered are corrected for.

@@ -32,14 +32,14 @@ gives:
     Tractor engine: INSPECT
       Sampled on 2026-09-25 at 4200 h, with 200 h on the oil.
       - Suspected cause: dirt in the air intake (inspect)
-          silicon is 18.46 ppm once corrected, which is over 10
+          silicon is 17.43 ppm once corrected, which is over 10
           iron is gaining 40 ppm per 100 h, against a usual 12
       - iron is gaining 40 ppm per 100 h, against a usual 12 (resample)
       - silicon is gaining 15.43 ppm per 100 h, against a usual 2 (resample)
 
       ppm      reading  fresh oil  corrected  per 100 h  usual  since   trend
-      iron          45          1      54.15         40     12  4100 h  rising
-      silicon       21          6      18.46      15.43      2  4100 h  rising
+      iron          45          1         52         40     12  4100 h  rising
+      silicon       21          6      17.43      15.43      2  4100 h  rising
 
 | Line | Meaning |
 |-|-|
@@ -75,6 +75,12 @@ The verdict is the most serious of these, in the order inspect, change oil, resa
 | Oil that's too new for a rate, and already reads high | resample |
 | A reading too soon after a sample for a rate, that has already gained too much | resample |
 | A watched substance that wasn't measured | resample |
+
+The *corrected* level adds up from sample to sample. Each step is the gain since this oil's previous
+reading, or its change, corrected as steady wear for the top-ups in between. Earlier readings that
+fell are skipped. On oil of unknown age, the steps follow what the first sample held. The total is
+never below the reading's excess over the "fresh oil" figure, nor above that excess with every top-up
+undone in full.
 
 A reading *without the top-ups* is what the oil of this fill contains, plus the corrected level,
 whichever oils were poured in since. If the reading is below the report's "fresh oil" figure, it's
@@ -147,11 +153,16 @@ These are proved of a `Machine`, for any profile and any entries.
   rise divided by the hours, to the nearest hundredth.
 - The "fresh oil" figure is between the least and the most that the oils in the sump contain. The
   corrected level is above 0 just when the reading is above that figure.
-- That excess is scaled up by at least as much as each top-up alone would call for. If there's one
-  top-up since an entered oil change, it's by just that much, apart from rounding.
+- It's never below that excess. In an oil's first sample, the excess is scaled up by at least as much
+  as each top-up alone would call for. If there's one top-up since an entered oil change, it's by just
+  that much, apart from rounding.
 - In the first sample of oil of unknown age, the figure without top-ups is at least what undoing any
-  one top-up in full would give. If the records begin with a sample, a later corrected level of that
-  oil is at least that sample's, or else at least what undoing any one top-up in full would give.
+  one top-up in full would give.
+- Every reading adds a step, unless it fell. A later corrected level is the sum of the steps, plus the
+  first sample's excess on oil of unknown age, held within its two bounds. If a top-up came before
+  that first sample, it's at least that.
+- A step with no top-ups is the difference of its readings. With one, its gain is scaled by just what
+  that calls for, apart from rounding. With several, a gain is scaled up by at least what each would.
 - Top-ups of oil that's no richer than the level that a rate starts from never make a rise look
   gentler than it reads.
 - If the corrected level is above 0, and with what the oil of this fill contains it's above a limit,
@@ -164,9 +175,10 @@ These are proved of a `Machine`, for any profile and any entries.
   several top-ups, the gain since a sample, wear rates, and how many hours' worth of wear is left.
   They're tried on simulated sumps of many sizes, with three substances that wear steadily, two oils,
   and top-ups of up to half the sump. So are limits, rate limits and patterns, against the true wear.
-- That the figure without top-ups is what a second sump with none reads.
-- How much wear came before the first entry, on oil of unknown age. After a top-up of such oil, the
-  proofs only put a floor under the corrected level and the figure without top-ups.
+- That the figure without top-ups is what a second sump with none reads, even if the wear changes at
+  every sample.
+- How much wear came before the first entry, on oil of unknown age. If such oil was topped up before
+  its first sample, the proofs only bound the corrected level and the figure without top-ups.
 - The shortfall of a reading below the fresh oil's.
 - Everything outside a `Machine`: reading the logbook, the report and the exit codes. Generated
   logbooks check that the text gives the judgments that a `Machine` would, and that the report has

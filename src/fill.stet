@@ -2,7 +2,7 @@
 // Fill knows nothing of the one before it, so none of it can reach across a change.
 //
 // The sump is taken to be well mixed. A top-up replaces lost oil, which took its share of every
-// substance with it. Wear is taken to be steady over the hours that are being measured.
+// substance with it. Wear is taken to be steady between the two readings that are being compared.
 import ./units { Concentration, Hours, Interval, Ppm, PpmChange, Rate, Readings, Volume }
 
 pub data Oil { name: Text, contents: Readings = Map() }
@@ -21,6 +21,16 @@ pub data Mark {
   had_fallen: Bool = false,  // if so, it may have been the wrong bottle
 }
 
+// What later samples may make of a reading.
+pub type Standing =
+  | trusted
+  | doubtful  // it counts toward their corrected levels, but no rate starts from it
+  | fallen    // a rate may start from it, but it may be the wrong bottle, so no level counts it
+
+// What the machine added to this oil from its change, or else its first sample, up to a reading.
+// It's the sum of the steps from each reading to the next, in ten-thousandths.
+pub data Tally { last: Mark, added: i128 }
+
 pub type Fill {
   pub readonly capacity: Volume,
   pub readonly oil: Oil,
@@ -28,6 +38,7 @@ pub type Fill {
   pub readonly started_fresh: Bool,  // false if the oil was already in use when the records began
   pub readonly top_ups: List<TopUp> = [],
   pub readonly marks: Map<Text, List<Mark>> = Map(),
+  pub readonly tallies: Map<Text, Tally> = Map(),  // up to the latest reading that didn't fall
 }
   claim every _, list in @marks {
     every mark in list { mark.hours >= @started and not mark.is_fresh_oil }
@@ -37,12 +48,24 @@ pub type Fill {
   claim are_in_order(@top_ups, @started)
   claim every top_up in @top_ups { top_up.amount < @capacity }
   claim every _, list in @marks {
-    every mark in list {
-      mark.top_ups_before <= @top_ups.size
-        and (every at in 0..mark.top_ups_before { @top_ups[at].hours <= mark.hours })
-        and every at in mark.top_ups_before..@top_ups.size { mark.hours <= @top_ups[at].hours }
-    }
+    every mark in list { mark.is_among(@top_ups) }
   }
+
+  claim every _, tally in @tallies {
+    tally.last.hours >= @started and tally.last.is_among(@top_ups) and tally.is_in_range()
+  }
+
+spec fn Mark.is_among(self, top_ups: [TopUp]) -> Bool {
+  @top_ups_before <= top_ups.size
+    and (every at in 0..@top_ups_before { top_ups[at].hours <= @hours })
+    and every at in @top_ups_before..top_ups.size { @hours <= top_ups[at].hours }
+}
+
+// Only top-ups can take a tally far from its reading, which is why it can't overflow.
+spec fn Tally.is_in_range(self) -> Bool {
+  reach = (@last.top_ups_before + 1) * 2 * max_step
+  -reach <= @added - @last.ppm.units * fine <= reach
+}
 
 spec fn are_in_order(top_ups: [TopUp], from: Hours) -> Bool {
   (every top_up in top_ups { from <= top_up.hours })
@@ -83,12 +106,12 @@ pub fn Fill.new(
 ) -> Fill {
   claim result.capacity == capacity and identical(result.oil, old oil)
   claim result.started == started and result.started_fresh == started_fresh
-  claim result.top_ups.is_empty() and result.marks.is_empty()
+  claim result.top_ups.is_empty() and result.marks.is_empty() and result.tallies.is_empty()
 
   Fill { capacity, oil, started, started_fresh }
 }
 
-// Whether two fills differ in nothing but their top-ups and marks.
+// Whether two fills differ in nothing but their top-ups and readings.
 pub spec fn Fill.began_as(self, other: Fill) -> Bool {
   @capacity == other.capacity
     and identical(@oil, other.oil)
@@ -104,6 +127,7 @@ pub spec fn Fill.has_nothing_after(self, hours: Hours) -> Bool {
     and (every _, list in @marks {
       every mark in list { mark.hours <= hours }
     })
+    and (every _, tally in @tallies { tally.last.hours <= hours })
 }
 
 pub fn Fill.top_up(edit self, hours: Hours, amount: Volume, take oil: Oil) {
@@ -113,20 +137,31 @@ pub fn Fill.top_up(edit self, hours: Hours, amount: Volume, take oil: Oil) {
   @top_ups.push(TopUp { hours, amount, oil })
 }
 
-// Lets later samples of this oil measure their wear from this reading.
-pub fn Fill.mark(edit self, substance: Str, reading: Ppm, hours: Hours, had_fallen: Bool = false) {
+// Keeps a reading for later samples of this oil to be measured from.
+pub fn Fill.record(
+  edit self,
+  substance: Str,
+  reading: Ppm,
+  hours: Hours,
+  standing: Standing = :trusted,
+) {
   require hours >= @started
   proved require @has_nothing_after(hours)
 
-  mark = Mark {
-    hours,
-    ppm: reading,
-    top_ups_before: @top_ups.size,
-    is_fresh_oil: false,
-    had_fallen,
-  }
+  mark = Mark { ..@mark_now(reading, hours), had_fallen: standing == :fallen }
+  if standing != :fallen { @tallies[substance] = @tally_to(substance, mark) }
+  if standing != :doubtful { @marks.get_or_insert(substance, []).push(mark) }
+}
 
-  @marks.get_or_insert(substance, []).push(mark)
+// Whether this fill's tally is that of `before`, with one more step that ends at `mark`.
+pub spec fn Fill.adds_step(self, before: Fill, substance: Str, mark: Mark) -> Bool {
+  tally = @tallies.get(substance) else return false
+  earlier = before.tallies.get(substance)
+  from = earlier?.last else before.origin(substance, mark)
+  before.has_nothing_after(mark.hours)
+    and mark.top_ups_before == before.top_ups.size
+    and tally.last == mark
+    and tally.added == (earlier?.added else 0) + before.step(substance, from, mark.ppm, mark.hours)
 }
 
 // Wear is measured over at least `shortest`, since the laboratory's scatter would swamp it in less.
@@ -181,43 +216,50 @@ pub fn Fill.measure(
   claim result.undiluted >= reading
   claim result.corrected >= max(reading - result.fresh, 0)
 
-  // No top-up is overlooked. The corrected level is at least what each would call for by itself,
-  // and if there's only one since an oil change, it's no more than that. Either may be half a
-  // hundredth off.
+  // No top-up is overlooked. The corrected level of this oil's first sample is at least what each
+  // would call for by itself, and if there's only one since an oil change, it's no more than that.
+  // Either may be half a hundredth off.
+  spec is_first = not @tallies.has(substance)
   spec twice_worn =
     2 * max(reading.units - result.fresh.units, 0) * (hours.units - @started.units) * 100
-  claim every top_up in @top_ups {
-    (2 * result.corrected.units + 1) * top_up.leaves(@started, hours, @capacity) >= twice_worn
+  claim if is_first {
+    every top_up in @top_ups {
+      (2 * result.corrected.units + 1) * top_up.leaves(@started, hours, @capacity) >= twice_worn
+    }
   }
 
-  claim if @started_fresh and @top_ups is [top_up] {
+  claim if is_first and @started_fresh and @top_ups is [top_up] {
     (2 * result.corrected.units - 1) * top_up.leaves(@started, hours, @capacity) <= twice_worn
   }
 
-  claim if @started_fresh and hours == @started {
+  claim if is_first and @started_fresh and hours == @started {
     result.corrected == max(reading - result.fresh, 0)
   }
 
   // The first sample of oil of unknown age may hold nothing but wear from before the records began.
   // So its figure without top-ups undoes each top-up in full, apart from rounding.
-  claim if not @started_fresh and @marks_of(substance).is_empty() and reading > result.fresh {
+  claim if is_first
+      and not @started_fresh
+      and @marks_of(substance).is_empty()
+      and reading > result.fresh {
     every top_up in @top_ups {
       (2 * (result.undiluted.units - own.units) + 1) * top_up.share_left(@capacity)
         >= 2 * (reading.units - result.fresh.units) * whole
     }
   }
 
-  // Top-ups can't hide what a sample found as the records began. A later corrected level is only
-  // less than that if the reading is so low that undoing each top-up in full gives no more.
-  claim if not @started_fresh
-      and @marks_of(substance).first() is some(first)
-      and first.hours == @started
-      and first.top_ups_before == 0
-      and result.corrected < first.ppm - own {
-    every top_up in @top_ups {
-      (2 * result.corrected.units + 1) * top_up.share_left(@capacity)
-        >= 2 * max(reading.units - result.fresh.units, 0) * whole
-    }
+  // Top-ups can't hide what earlier samples found. A later corrected level is what the records
+  // began with and every step since, as far as that lies between the excess and its undoing in
+  // full. If they began with a top-up, it may be more.
+  spec excess = max(reading.units - result.fresh.units, 0)
+  claim if @tallies.get(substance) is some(tally) {
+    origin = @origin(substance, @mark_now(reading, hours))
+    steps = tally.added + @step(substance, tally.last, reading, hours)
+    total = @excess(substance, origin) + (steps + 50).floor_div(100)
+    bounded = min(max(total, excess), in_full(excess, @top_ups, @capacity))
+    result.corrected.units >= bounded
+      and result.corrected.units <= in_full(excess, @top_ups, @capacity)
+      and (if origin.top_ups_before == 0 { result.corrected.units == bounded })
   }
 
   // The figure without top-ups leaves out nothing that this oil came with or the machine added. And
@@ -234,7 +276,7 @@ pub fn Fill.measure(
       and not @top_ups.is_empty()
       and hours > @started
       and (if @marks_of(substance).first() is some(first) {
-        hours - first.hours < first.hours - @started
+        hours - first.hours < first.hours - @started and (is_first or first.top_ups_before > 0)
       })
   }
 
@@ -249,12 +291,13 @@ pub fn Fill.measure(
   fresh = diluted(filled_with, substance, @top_ups, @capacity)
   added = max(reading.units - fresh.units, 0)
   shortfall = max(fresh.units - reading.units, 0)
+  now = @mark_now(reading, hours)
   (least_earlier, most_earlier) = @earlier_wear(substance, reading, hours)
-  corrected = @unthinned(added, least_earlier, hours)
+  corrected = @corrected(substance, now, added, least_earlier)
   most = if most_earlier == least_earlier {
     corrected
   } else {
-    max(@unthinned(added, most_earlier, hours), corrected)
+    max(@corrected(substance, now, added, most_earlier), corrected)
   }
 
   Measurement {
@@ -312,18 +355,95 @@ spec fn Wear.fits(
 type Excess = Int where 0 <= it <= 100_000_000
 type Unthinned = Int where 0 <= it <= 100_000_000 * whole
 
+fn Fill.mark_now(self, reading: Ppm, hours: Hours) -> Mark {
+  Mark { hours, ppm: reading, top_ups_before: @top_ups.size, is_fresh_oil: false }
+}
+
+fn Fill.fresh_mark(self, substance: Str) -> Mark {
+  Mark { hours: @started, ppm: @oil.content(substance), top_ups_before: 0, is_fresh_oil: true }
+}
+
+// This oil's earliest known concentration: at its change, or else in its first sample.
+fn Fill.origin(self, substance: Str, now: Mark) -> Mark {
+  if @started_fresh { @fresh_mark(substance) } else { @marks.get(substance)?.first() else now }
+}
+
+// How far a mark is above what the oils had brought by then.
+fn Fill.excess(self, substance: Str, mark: Mark) -> Excess {
+  proved require mark.top_ups_before <= @top_ups.size
+  claim if mark.top_ups_before == 0 {
+    result == max(mark.ppm.units - (@oil.contents.get(substance) else 0).units, 0)
+  }
+
+  fresh = diluted(@oil.content(substance), substance, @top_ups[..mark.top_ups_before], @capacity)
+  max(mark.ppm.units - fresh.units, 0)
+}
+
+// Returns what a reading's excess of `added` would be with no top-ups, if the oil held `earlier`
+// when its records began.
+fn Fill.corrected(self, substance: Str, now: Mark, added: Excess, earlier: Unthinned) -> Int {
+  proved require @has_nothing_after(now.hours), now.top_ups_before == @top_ups.size
+
+  if not @tallies.has(substance) { return @unthinned(now, added, earlier) }
+  origin = @origin(substance, now)
+  held = @unthinned(origin, @excess(substance, origin), earlier)
+  total = held + (@tally_to(substance, now).added + fine / 2).floor_div(fine)
+  Int(total.clamp(added, in_full(added, @top_ups, @capacity)))
+}
+
+fn Fill.tally_to(self, substance: Str, now: Mark) -> Tally {
+  proved require @has_nothing_after(now.hours), now.top_ups_before == @top_ups.size
+  claim result.is_in_range()
+
+  before = @tallies.get(substance) else Tally { last: @origin(substance, now), added: 0 }
+  Tally { last: now, added: before.added + @step(substance, before.last, now.ppm, now.hours) }
+}
+
+// The largest gain, if top-ups left the least of the longest run's wear.
+const max_step: i128 = 100_000_000_000_000_000_000
+
+// The gain since a mark, corrected as steady wear for the top-ups in between. It's in
+// ten-thousandths, so that the rounding of many steps doesn't add up.
+fn Fill.step(self, substance: Str, from: Mark, reading: Ppm, hours: Hours) -> i128 {
+  proved require @has_nothing_after(hours), from.hours <= hours, from.is_among(@top_ups)
+  claim -max_step <= result <= max_step
+  claim if from.top_ups_before == @top_ups.size { result == (reading.units - from.ppm.units) * 100 }
+
+  // A gain is scaled up by at least what each top-up would call for by itself, and if there's only
+  // one, by just that.
+  spec poured = @top_ups[from.top_ups_before..]
+  spec gained = reading.units * 100 - finely_diluted(from.ppm, substance, poured, @capacity)
+  spec worn = gained * (hours.units - from.hours.units) * 100
+  claim if gained >= 0 {
+    result >= gained and every top_up in poured {
+      (result + 1) * top_up.leaves(from.hours, hours, @capacity) >= worn
+    }
+  }
+
+  claim if hours == from.hours {
+    result == gained
+  } else if poured is [top_up] {
+    left = top_up.leaves(from.hours, hours, @capacity)
+    (result - 1) * left < worn < (result + 1) * left
+  }
+
+  top_ups = @top_ups[from.top_ups_before..]
+  gain = reading.units * fine - finely_diluted(from.ppm, substance, top_ups, @capacity)
+  run = (hours.units - from.hours.units) * fine
+  kept = hours_kept(from.hours, hours, top_ups, @capacity)
+  if kept == 0 { gain } else { i128(gain) * run / kept }
+}
+
 // Returns the least and the most that the machine can have added to this oil before its records
 // began. That's what the first sample held, less the wear since the records began.
 fn Fill.earlier_wear(self, substance: Str, reading: Ppm, hours: Hours) -> (Unthinned, Unthinned) {
   proved require @has_nothing_after(hours)
 
   if @started_fresh { return (0, 0) }
-  first = @marks.get(substance)?.first()
-    else Mark { hours, ppm: reading, top_ups_before: @top_ups.size, is_fresh_oil: false }
+  first = @origin(substance, @mark_now(reading, hours))
   before = @top_ups[..first.top_ups_before]
   after = @top_ups[first.top_ups_before..]
-  held =
-    max(first.ppm.units - diluted(@oil.content(substance), substance, before, @capacity).units, 0)
+  held = @excess(substance, first)
   most = in_full(held, before, @capacity)
   if first.hours == @started { return (most, most) }
 
@@ -338,21 +458,22 @@ fn Fill.earlier_wear(self, substance: Str, reading: Ppm, hours: Hours) -> (Unthi
   (earlier, earlier)
 }
 
-// Returns what `added` would be with no top-ups, if the oil held `earlier` when its records began.
-// Every top-up has thinned that part, and the rest came steadily since.
-fn Fill.unthinned(self, added: Excess, earlier: Unthinned, hours: Hours) -> Int {
-  proved require @has_nothing_after(hours)
-  claim if @top_ups.is_empty() { result == added }
-  claim result >= min(earlier, in_full(added, @top_ups, @capacity))
+// Returns what `added` would be with no top-ups before this oil's first sample, if the oil held
+// `earlier` when its records began. Every top-up has thinned that part, and the rest came steadily.
+fn Fill.unthinned(self, first: Mark, added: Excess, earlier: Unthinned) -> Int {
+  proved require first.hours >= @started, first.is_among(@top_ups)
+  claim result >= added
+  claim if first.top_ups_before == 0 { result == added }
 
-  run = (hours.units - @started.units) * fine
-  kept = hours_kept(@started, hours, @top_ups, @capacity)
+  top_ups = @top_ups[..first.top_ups_before]
+  run = (first.hours.units - @started.units) * fine
+  kept = hours_kept(@started, first.hours, top_ups, @capacity)
   if_all_later = if kept == 0 { added } else { divide_rounded(added * run, kept) }
   if earlier == 0 { return if_all_later }
 
   // If the reading has fallen, it may not hold all the earlier wear.
-  still_shown = min(earlier, in_full(added, @top_ups, @capacity))
-  later = max(added - divide_rounded(still_shown * share_kept(@top_ups, @capacity), whole), 0)
+  still_shown = min(earlier, in_full(added, top_ups, @capacity))
+  later = max(added - divide_rounded(still_shown * share_kept(top_ups, @capacity), whole), 0)
   later_in_all = if kept == 0 { later } else { divide_rounded(later * run, kept) }
 
   // Earlier wear is thinned the most, so only rounding could make the first of these the smaller.
@@ -369,7 +490,7 @@ fn Fill.latest_mark(self, substance: Str, hours: Hours, shortest: Interval) -> M
   }
 
   if not @started_fresh or @started > cutoff { return none }
-  Mark { hours: @started, ppm: @oil.content(substance), top_ups_before: 0, is_fresh_oil: true }
+  @fresh_mark(substance)
 }
 
 // A reading that fell is passed over, so that a prompt resample can clear a wrong bottle.
@@ -415,6 +536,12 @@ fn diluted(start: Ppm, substance: Str, top_ups: [TopUp], capacity: Volume) -> Pp
   claim result >= start or any top_up in top_ups { result >= top_up.brings(substance) }
   claim result <= start or any top_up in top_ups { result <= top_up.brings(substance) }
 
+  Concentration.units(divide_rounded(finely_diluted(start, substance, top_ups, capacity), fine))
+}
+
+fn finely_diluted(start: Ppm, substance: Str, top_ups: [TopUp], capacity: Volume) -> Fine {
+  proved require every top_up in top_ups { top_up.amount < capacity }
+
   var level: Fine = start.units * fine
   for top_up in top_ups {
     stayed = level * (capacity.units - top_up.amount.units)
@@ -422,7 +549,7 @@ fn diluted(start: Ppm, substance: Str, top_ups: [TopUp], capacity: Volume) -> Pp
     level = divide_rounded(stayed + poured, capacity.units)
   }
 
-  Concentration.units(divide_rounded(level, fine))
+  level
 }
 
 // Returns how many hours' worth of the wear between two meter readings is still in the sump. It's

@@ -68,9 +68,9 @@ test "the first sample's wear is measured from the fresh oil" {
 
 test "later wear is measured from the latest marked reading" {
   var fill = Fill.new(20, oil_with(0), 1000)
-  fill.mark("iron", 10, 1100)
-  fill.mark("iron", 20, 1200)
-  fill.mark("copper", 5, 1220)
+  fill.record("iron", 10, 1100)
+  fill.record("iron", 20, 1200)
+  fill.record("copper", 5, 1220)
   expect fill.iron_wear(50, 1250)
     == Wear { since: 1200, is_since_change: false, gain: 30, hours_kept: 50, rate: 60 }
 }
@@ -78,7 +78,7 @@ test "later wear is measured from the latest marked reading" {
 test "a reading that top-ups held level still shows wear" {
   var fill = Fill.new(20, oil_with(0), 1000)
   fill.top_up(1050, 5, oil_with(0))
-  fill.mark("iron", 30, 1100)
+  fill.record("iron", 30, 1100)
   fill.top_up(1150, 10, oil_with(0))
   expect fill.iron_wear(30, 1200)
     == Wear { since: 1100, is_since_change: false, gain: 15, hours_kept: 75, rate: 20 }
@@ -87,8 +87,8 @@ test "a reading that top-ups held level still shows wear" {
 test "a top-up at a sample's hour counts only if it came after the sample" {
   var before = Fill.new(20, oil_with(0), 1000), after = Fill.new(20, oil_with(0), 1000)
   before.top_up(1100, 10, oil_with(0))
-  before.mark("iron", 20, 1100)
-  after.mark("iron", 20, 1100)
+  before.record("iron", 20, 1100)
+  after.record("iron", 20, 1100)
   after.top_up(1100, 10, oil_with(0))
   expect before.iron_wear(30, 1200)?.rate == 10
   expect after.iron_wear(30, 1200)?.rate == 20
@@ -98,7 +98,7 @@ test "a reading that's too recent is passed over" {
   var fill = Fill.new(20, oil_with(0), 1000)
   expect fill.iron_wear(5, 1019.99) is none
   expect fill.iron_wear(5, 1020)?.since == 1000
-  fill.mark("iron", 10, 1100)
+  fill.record("iron", 10, 1100)
   expect fill.iron_wear(12, 1119.99)?.since == 1000
   expect fill.iron_wear(12, 1120)?.since == 1100
 }
@@ -106,6 +106,6 @@ test "a reading that's too recent is passed over" {
 test "oil of unknown age has no wear rate until its second sample" {
   var fill = Fill.new(20, oil_with(0), 1000, started_fresh: false)
   expect fill.iron_wear(80, 1100) is none
-  fill.mark("iron", 80, 1100)
+  fill.record("iron", 80, 1100)
   expect fill.iron_wear(85, 1200)?.rate == 5
 }

@@ -43,7 +43,8 @@ test "a step starts from a reading that was rising, though a rate doesn't" {
 test "a step may be negative, short, or take no time at all" {
   hours = each(100, 105, 150)
   entries = "0 change, 100 sample 40, {hours} sample 36, {hours} top-up 14"
-  expect answer("{entries}, {hours + 100} sample 28")[1].starts_with("iron 28 0 46 10 ")
+  expect answer("{entries}, {hours + 100} sample 28")
+    .any(row => row.starts_with("iron 28 0 46 10 "))
 }
 
 // The first sample's 60 ppm is between 60 and 120 without the top-up before it. The step is 10.

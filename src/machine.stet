@@ -75,6 +75,7 @@ pub fn Machine.top_up(edit self, when: Stamp, amount: Volume, take oil: Oil) {
   }
 
   claim @fill.began_as(old @fill) and identical(@fill.marks, old @fill.marks)
+  claim identical(@fill.tallies, old @fill.tallies)
   claim identical(@histories, old @histories)
 
   check_order(@latest, when)
@@ -189,14 +190,7 @@ fn Machine.learn(edit self, judgment: Judgment, substance: Text, shown: Evidence
   claim @has_learned(old self, judgment, substance)
   claim every other: Text { other == substance or @knows_same(old self, other) }
 
-  if not shown.trend.is_in_doubt() {
-    @fill.mark(
-      substance,
-      shown.measurement.reading,
-      @latest.hours,
-      had_fallen: shown.trend == :fell,
-    )
-  }
+  @fill.record(substance, shown.measurement.reading, @latest.hours, shown.trend.standing())
 
   edit history = @histories.get_or_insert(substance, History.new())
   history.note_trend(shown.trend)
@@ -228,6 +222,7 @@ spec fn Machine.history(self, substance: Text) -> History {
 spec fn Machine.knows_same(self, before: Machine, substance: Text) -> Bool {
   @history(substance) == before.history(substance)
     and @fill.marks_of(substance) == before.fill.marks_of(substance)
+    and @fill.tallies.get(substance) == before.fill.tallies.get(substance)
 }
 
 // Whether this machine is `before` plus just what the latest sample showed of a substance.
@@ -247,6 +242,11 @@ spec fn Machine.has_learned(self, before: Machine, judgment: Judgment, substance
     and history.remembers(old_history, shown.trend)
     and marks
       == if shown.trend is :unknown | :steady | :fell { old_marks + [mark] } else { old_marks }
+    and if shown.trend == :fell {
+      @fill.tallies.get(substance) == before.fill.tallies.get(substance)
+    } else {
+      @fill.adds_step(before.fill, substance, mark)
+    }
 }
 
 // An extra digit in the hours would make any wear look gentle, so the calendar has to allow them.

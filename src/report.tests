@@ -19,8 +19,8 @@ fn reasons(lines: Str) -> List<Text> {
     .map(line => Text(line.trim()))
 }
 
-// The top-up halves the first 150 hours of wear, so 125 of the 200 are left, and 35 is corrected
-// to 56.
+// The top-up halves the first sample's 10 ppm of iron, so 35 is a gain of 30. That's 75 of the 100
+// hours' wear since, so the step is 40, and 35 is corrected to 50.
 test "a report gives the verdict, each cause's signs and the numbers" {
   lines = """
     pattern dirt: inspect if silicon over 10 and iron rising
@@ -32,14 +32,14 @@ test "a report gives the verdict, each cause's signs and the numbers" {
     tractor: INSPECT
       Sampled on 2026-05-01 at 1200 h, with 200 h on the oil.
       - Suspected cause: dirt (inspect)
-          silicon is 25.6 ppm once corrected, which is over 10
+          silicon is 22 ppm once corrected, which is over 10
           iron is gaining 40 ppm per 100 h, against a usual 10
       - iron is gaining 40 ppm per 100 h, against a usual 10 (resample)
       - silicon is gaining 20 ppm per 100 h, against a usual 2 (resample)
 
       ppm      reading  fresh oil  corrected  per 100 h  usual  since   trend
-      iron          35          0         56         40     10  1100 h  rising
-      silicon       20          4       25.6         20      2  1100 h  rising
+      iron          35          0         50         40     10  1100 h  rising
+      silicon       20          4         22         20      2  1100 h  rising
       zinc        1180       1200          0        -20      0  1100 h  not watched
 
       The oil has been changed since, on 2026-05-02 at 1201.5 h.

@@ -1,5 +1,5 @@
 // Compares a substance's wear rate with the rates that the same machine had before.
-import ./fill { Measurement, Wear }
+import ./fill { Measurement, Standing, Wear }
 import ./units { Concentration, Factor, Hours, Interval, Ppm, Rate }
 
 pub data Sensitivity {
@@ -20,8 +20,12 @@ pub type Trend =
 
 // A high reading that's in doubt mustn't be the start of the next rate. Measuring from the reading
 // before it lets a resample confirm or clear it, and lets small steps add up until they show.
-pub fn Trend.is_in_doubt(self) -> Bool {
-  self is :unclear | :rising | :still_rising | :high_for_new_oil | :jumped
+pub fn Trend.standing(self) -> Standing {
+  match self {
+    :unknown | :steady => :trusted
+    :unclear | :rising | :still_rising | :high_for_new_oil | :jumped => :doubtful
+    :fell => :fallen
+  }
 }
 
 // What one machine has shown of one substance. It holds no concentrations, so it can outlast an oil
