@@ -571,3 +571,26 @@ test "however wear differs from sample to sample, top-ups neither hide it nor ad
     }
   }
 }
+
+type EarlyHours = Int where 20 <= it <= 200
+type Scatter = Concentration where -5 < it < 5
+
+// A fill that runs between once and twice the first sample's hours gets only the plain scatter, and
+// so may be called rising. These run for less than that, or for more.
+test "the scatter in a first sample never condemns steady wear" (
+  early: EarlyHours,
+  error: Scatter,
+  fills: List<(Shift, Bool)>,
+  wear: WearRates,
+) {
+  var sump = Sump.new(watchful(100))
+  for _ in 0..early { _ = sump.step(:run(1), wear) }
+  var readings = Readings()
+  for substance, reading in sump.readings() { readings[substance] = max(reading + error, 0) }
+  _ = sump.machine.add_sample(stamp(sump.hours), readings)
+  for (shift, is_long) in fills {
+    hours = if is_long { 2 * early + 1 + 4 * shift } else { max(early - shift, 20) }
+    steps: List<Step> = [:change(:mineral)] + List.filled(hours, Step.run(1))
+    expect sump.sample_after(steps, wear).verdict == :normal
+  }
+}
