@@ -1,11 +1,6 @@
 # Notes
 
 ## Open questions
-- **Should a rough first rate be allowed to become the usual?** It is, and if it's too low, healthy
-  wear can get inspect for good, since a rate that's called rising is never learned. Iron that gains 4
-  ppm in 100 hours reads "<1" at 20 hours, so the usual is 0. Each later fill reads 10 at 250 hours,
-  and gets resample and then inspect. We could allow for the scatter in the usual rate too, which
-  would catch real rises later. For now, raise `scatter` or `shortest`.
 - **On oil of unknown age, may corrected levels allow for wear from before the first entry?** They do,
   since rule 8 can't hold otherwise. Read 80 ppm of iron, top up half the sump at once, and later read
   65: the corrected level is 105, and not 65. The owner once asked that corrected levels stay as they
@@ -42,6 +37,7 @@
    step. If that figure is above a limit, the sample isn't normal. Where my entries can't settle it,
    I'm told the most that it could be.
 9. A rate that raised a doubt never becomes part of the machine's usual rate.
+10. A short history doesn't excuse a reading or a rate above its limit.
 
 ## Other rules
 - A value that equals a limit isn't above it. Rates and corrected levels are rounded to hundredths
@@ -61,8 +57,10 @@
   samples' rate would have added since that entry. That isn't known until the oil has run as long since
   its first sample as between the first entry and that sample. Until then the corrected level is the
   least that it could be, so a pattern's `over` may be missed, and its `under` may be met too easily.
-- One earlier rate is enough for a usual rate. Of an even number, the lower middle one is taken. A
-  negative rate counts as 0.
+- One earlier rate is enough for a usual rate. A negative rate counts as 0. Each rate weighs all the
+  hours that it spans, even if another spans them too.
+- A short history stretches only the `scatter` setting, unrounded, and only for the trend by rate. The
+  tenth of a reading isn't stretched, and nor are the checks for a fall, a jump or high new oil.
 - A rate doesn't join the usual ones if top-ups left less than half of `shortest` hours' worth of its
   wear in the sump. It's still shown and judged.
 - With no rate, or no usual rate, a sign that needs one is absent. The sample can still be normal,

@@ -89,8 +89,14 @@ If the fill's oil change wasn't entered, and the samples don't yet show how much
 first entry, it's the most that it could be, and the report says "could be up to".
 
 A rate is measured over at least `shortest` hours, from an earlier sample of the same oil or from the
-fresh oil. The *usual* rate is the median of the machine's earlier rates that raised no doubt. The
+fresh oil. Each earlier rate that raised no doubt is weighed by the meter hours that it spans. The
+*usual* rate is the lowest that, with those below it, has at least half of all those hours. The
 *scatter* is `scatter` ppm or a tenth of the reading, whichever is more.
+
+**A short history catches only large rises.** If a rate spans more than twice all those hours,
+`scatter` is stretched in that proportion: after 20 hours of history, a 250-hour fill is allowed
+5 × 250 / 20 = 62.5 ppm more than the usual rate would add. A fast rate within that is "too early to
+say", and can become the usual. Limits on readings and rates apply all the same.
 
 ## As a library
 `logbook.review(text)` returns the judgments as data, and `report.text` puts them into words. To
@@ -139,9 +145,9 @@ These are proved of a `Machine`, for any profile and any entries.
 - A substance's trend follows from its figures, the machine's settings and its own earlier samples,
   by the rules above and in NOTES.md. It's never called rising unless it's faster than usual, and has
   gained more than `scatter` ppm.
-- The usual rate is the lower median of the earlier rates that raised no doubt. A rate is left out
-  just when its trend is neither steady nor too early to say, a reason names its substance, or
-  top-ups left less than half of `shortest` hours' worth of its wear.
+- The usual rate is the median by hours, as above, of the earlier rates that raised no doubt. A rate
+  is left out just when its trend is neither steady nor too early to say, a reason names its
+  substance, or top-ups left less than half of `shortest` hours' worth of its wear.
 - A rate starts from this oil's latest reading that's old enough and wasn't rising, up within scatter,
   a jump or high for new oil, or else from the oil change if that's old enough. There's a rate
   whenever there's such a start.

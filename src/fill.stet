@@ -90,6 +90,7 @@ pub data Wear {
   since: Hours,
   is_since_change: Bool,  // whether it's measured from the fresh oil or from a sample
   gain: PpmChange,        // how far the reading is above what it would be with no wear
+  hours_run: Interval,    // by the meter
   hours_kept: Hours,      // how many hours' worth of wear the top-ups left in the sump
   rate: Rate,
 }
@@ -178,6 +179,7 @@ pub fn Fill.measure(
 
   // Wear is never measured from before this oil went in.
   claim if result.wear is some(wear) { @started <= wear.since <= hours - shortest }
+  claim if result.wear is some(wear) { wear.hours_run == hours - wear.since }
 
   // There's a rate whenever this oil has a known level from long enough ago. It's measured from the
   // latest such reading, or else from the fresh oil.
@@ -519,6 +521,7 @@ fn Fill.wear(self, substance: Str, mark: Mark, reading: Ppm, hours: Hours) -> We
     since: mark.hours,
     is_since_change: mark.is_fresh_oil,
     gain,
+    hours_run: hours - mark.hours,
     hours_kept: Hours.units(divide_rounded(kept, fine)),
     rate: Rate.units(divide_rounded(gain.units * Hours(100).units * fine, kept)),
   }

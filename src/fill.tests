@@ -63,7 +63,14 @@ fn Fill.iron_wear(self, reading: Ppm, hours: Hours) -> Wear? {
 
 test "the first sample's wear is measured from the fresh oil" {
   wear = Fill.new(20, oil_with(6), 1000).measure("silicon", 16, 1050, 20).wear
-  expect wear == Wear { since: 1000, is_since_change: true, gain: 10, hours_kept: 50, rate: 20 }
+  expect wear == Wear {
+    since: 1000,
+    is_since_change: true,
+    gain: 10,
+    hours_run: 50,
+    hours_kept: 50,
+    rate: 20,
+  }
 }
 
 test "later wear is measured from the latest marked reading" {
@@ -71,8 +78,14 @@ test "later wear is measured from the latest marked reading" {
   fill.record("iron", 10, 1100)
   fill.record("iron", 20, 1200)
   fill.record("copper", 5, 1220)
-  expect fill.iron_wear(50, 1250)
-    == Wear { since: 1200, is_since_change: false, gain: 30, hours_kept: 50, rate: 60 }
+  expect fill.iron_wear(50, 1250) == Wear {
+    since: 1200,
+    is_since_change: false,
+    gain: 30,
+    hours_run: 50,
+    hours_kept: 50,
+    rate: 60,
+  }
 }
 
 test "a reading that top-ups held level still shows wear" {
@@ -80,8 +93,14 @@ test "a reading that top-ups held level still shows wear" {
   fill.top_up(1050, 5, oil_with(0))
   fill.record("iron", 30, 1100)
   fill.top_up(1150, 10, oil_with(0))
-  expect fill.iron_wear(30, 1200)
-    == Wear { since: 1100, is_since_change: false, gain: 15, hours_kept: 75, rate: 20 }
+  expect fill.iron_wear(30, 1200) == Wear {
+    since: 1100,
+    is_since_change: false,
+    gain: 15,
+    hours_run: 100,
+    hours_kept: 75,
+    rate: 20,
+  }
 }
 
 test "a top-up at a sample's hour counts only if it came after the sample" {

@@ -1,5 +1,5 @@
 // Turns the evidence from one sample into a verdict. Nothing here can see any other sample.
-import ./fill { Measurement }
+import ./fill { Measurement, Wear }
 import ./profile { Action, Limit, Pattern, Profile, RateLimit, Sign, Verdict }
 import ./trend { Trend }
 import ./units { Ppm, Rate }
@@ -58,8 +58,8 @@ pub fn Judgment.suspects(self, substance: Str) -> Bool {
     or @causes.any(cause => cause.signs.any(sign => sign.substance == substance))
 }
 
-// The substance's wear rate, if it has one that raised no doubt.
-pub spec fn Judgment.healthy_rate(self, substance: Text, profile: Profile) -> Rate? {
+// The substance's wear, if it has a rate that raised no doubt.
+pub spec fn Judgment.healthy_wear(self, substance: Text, profile: Profile) -> Wear? {
   shown = try @evidence.get(substance)
   wear = try shown.measurement.wear
   is_healthy = (shown.trend == :unknown or shown.trend == :steady)
@@ -69,7 +69,7 @@ pub spec fn Judgment.healthy_rate(self, substance: Text, profile: Profile) -> Ra
       every sign in cause.signs { sign.substance != substance }
     })
 
-  if is_healthy { wear.rate } else { none }
+  if is_healthy { wear } else { none }
 }
 
 // A reading above a limit gets at least the limit's action, whatever else the evidence says.

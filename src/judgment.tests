@@ -1,4 +1,3 @@
-import ./fill { Wear }
 import ./profile { Condition }
 import ./units { Concentration }
 
@@ -6,7 +5,15 @@ import ./units { Concentration }
 fn shown(reading: Ppm, trend: Trend = :steady, thinned: Concentration = 0) -> Evidence {
   corrected = reading + thinned
   rate = Rate.units(corrected.units)
-  wear = Wear { since: 0, is_since_change: true, gain: reading, hours_kept: 100, rate }
+  wear = Wear {
+    since: 0,
+    is_since_change: true,
+    gain: reading,
+    hours_run: 100,
+    hours_kept: 100,
+    rate,
+  }
+
   measurement = Measurement {
     reading,
     fresh: 0,

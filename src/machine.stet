@@ -199,7 +199,7 @@ fn Machine.learn(edit self, judgment: Judgment, substance: Text, shown: Evidence
   if shown.measurement.wear is some(wear)
       and not judgment.suspects(substance)
       and not wear.is_washed_out(@profile.sensitivity.shortest) {
-    history.add_healthy_rate(wear.rate)
+    history.add_healthy_rate(wear.rate, wear.hours_run)
   }
 }
 
@@ -238,7 +238,7 @@ spec fn Machine.has_learned(self, before: Machine, judgment: Judgment, substance
     had_fallen: shown.trend == :fell,
   }
 
-  history.adds_rate(old_history, judgment.healthy_rate(substance, @profile))
+  history.adds_rate(old_history, judgment.healthy_wear(substance, @profile))
     and history.remembers(old_history, shown.trend)
     and marks
       == if shown.trend is :unknown | :steady | :fell { old_marks + [mark] } else { old_marks }

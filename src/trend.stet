@@ -9,7 +9,7 @@ pub data Sensitivity {
 }
 
 pub type Trend =
-  | unknown  // there's no rate, or no usual rate to compare it with
+  | unknown  // there's no rate, or too little history to compare it with
   | steady
   | unclear  // the rate is high, but scatter could explain it
   | rising
@@ -28,11 +28,34 @@ pub fn Trend.standing(self) -> Standing {
   }
 }
 
+// A wear rate, and the meter hours that it was measured over.
+data PastRate { rate: Rate, hours: Interval }
+
+spec fn hours_of(rates: [PastRate]) -> Int { rates.sum(past => past.hours.units) }
+
 // What one machine has shown of one substance. It holds no concentrations, so it can outlast an oil
-// change.
-pub type History { sorted_rates: List<Rate> = [], was_rising: Bool = false }
-  claim @sorted_rates.is_sorted()
-  claim every rate in @sorted_rates { rate >= 0 }
+// change. Its totals are in hundredths, and save each sample from adding up all the earlier ones.
+pub type History {
+  sorted_rates: List<PastRate> = [],
+  all_hours: i128 = 0,
+  lower_count: Size = 0,  // how many of the lowest rates it takes to have half of all the hours
+  lower_hours: i128 = 0,
+  was_rising: Bool = false,
+}
+  claim every j in 0..@sorted_rates.size {
+    every i in 0..j { @sorted_rates[i].rate <= @sorted_rates[j].rate }
+  }
+
+  claim every past in @sorted_rates { past.rate >= 0 }
+  claim @all_hours == hours_of(@sorted_rates)
+  claim @lower_count <= @sorted_rates.size
+    and @lower_hours == hours_of(@sorted_rates[..@lower_count])
+    and 2 * @lower_hours >= @all_hours
+    and if @lower_count == 0 {
+      @sorted_rates.is_empty()
+    } else {
+      2 * (@lower_hours - @sorted_rates[@lower_count - 1].hours.units) < @all_hours
+    }
 
 pub fn History.new() -> History {
   claim result.sorted_rates.is_empty() and not result.was_rising
@@ -40,16 +63,16 @@ pub fn History.new() -> History {
   History {}
 }
 
-// The median of the healthy rates, or the lower of the middle two.
+// The lowest healthy rate that, with those below it, has at least half of all their hours.
 pub fn History.usual(self) -> Rate? {
   claim (result is none) == @sorted_rates.is_empty()
   claim if result is some(usual) {
-    @sorted_rates.has(usual)
-      and 2 * @sorted_rates.count(rate => rate < usual) < @sorted_rates.size
-      and 2 * @sorted_rates.count(rate => rate > usual) <= @sorted_rates.size
+    @sorted_rates.any(past => past.rate == usual)
+      and 2 * hours_of(@sorted_rates.filter(past => past.rate < usual)) < hours_of(@sorted_rates)
+      and 2 * hours_of(@sorted_rates.filter(past => past.rate <= usual)) >= hours_of(@sorted_rates)
   }
 
-  if @sorted_rates.is_empty() { none } else { @sorted_rates[(@sorted_rates.size - 1) / 2] }
+  if @lower_count == 0 { none } else { @sorted_rates[@lower_count - 1].rate }
 }
 
 pub fn History.trend(self, measurement: Measurement, sensitivity: Sensitivity) -> Trend {
@@ -75,6 +98,11 @@ pub fn History.trend(self, measurement: Measurement, sensitivity: Sensitivity) -
     if measurement.wear is some(found) and @usual() is some(before) {
       if found.rate.units * 100 <= steady_limit {
         result == if has_jumped { :jumped } else { :steady }
+      } else if found.hours_run.units > 2 * hours_of(@sorted_rates)
+          and (found.gain.units * 10_000 - before.units * found.hours_kept.units)
+              * hours_of(@sorted_rates)
+            <= sensitivity.scatter.units * found.hours_run.units * 10_000 {
+        result == if has_jumped { :jumped } else { :unknown }
       } else if (found.gain.units - slack) * 10_000 <= before.units * found.hours_kept.units {
         result == if has_jumped { :jumped } else { :unclear }
       } else {
@@ -120,8 +148,16 @@ fn History.rate_trend(
 
   usual = @usual() else return :unknown
   if not is_jump(wear.rate, usual, sensitivity.jump) { return :steady }
+  if @is_too_short_to_judge(wear, usual, sensitivity.scatter) { return :unknown }
   if not is_beyond_scatter(wear, usual, scatter) { return :unclear }
   if @was_rising { :still_rising } else { :rising }
+}
+
+// A usual rate from a few hours has their scatter in it, which grows in proportion over a long run.
+fn History.is_too_short_to_judge(self, wear: Wear, usual: Rate, scatter: Ppm) -> Bool {
+  if wear.hours_run.units <= 2 * @all_hours { return false }
+  excess = i128(wear.gain.units) * Hours(100).units - i128(usual.units) * wear.hours_kept.units
+  excess * @all_hours <= i128(scatter.units) * Hours(100).units * wear.hours_run.units
 }
 
 // Allows all the wear that would be steady over the shortest interval, or none if there's no
@@ -141,13 +177,12 @@ fn is_beyond_scatter(wear: Wear, usual: Rate, scatter: Ppm) -> Bool {
   i128((wear.gain - scatter).units) * Hours(100).units > i128(usual.units) * wear.hours_kept.units
 }
 
-// Whether this has the rates of `before`, and `rate` too if there is one. A negative one counts
-// as 0.
-pub spec fn History.adds_rate(self, before: History, rate: Rate?) -> Bool {
-  match rate {
-    some(added) => is_permutation(@sorted_rates, before.sorted_rates + [max(added, 0)])
-    none => @sorted_rates == before.sorted_rates
-  }
+// Whether this has the rates of `before`, and that of `wear` too if there is one. A negative one
+// counts as 0.
+pub spec fn History.adds_rate(self, before: History, wear: Wear?) -> Bool {
+  found = wear else return @sorted_rates == before.sorted_rates
+  added = PastRate { rate: max(found.rate, 0), hours: found.hours_run }
+  is_permutation(@sorted_rates, before.sorted_rates + [added])
 }
 
 // A rise is remembered until a sample is steady or has fallen.
@@ -164,8 +199,35 @@ pub fn History.note_trend(edit self, trend: Trend) {
   }
 }
 
-pub fn History.add_healthy_rate(edit self, rate: Rate) {
+pub fn History.add_healthy_rate(edit self, rate: Rate, hours: Interval) {
+  claim never panics
+  claim is_permutation(@sorted_rates, old @sorted_rates + [PastRate { rate: max(rate, 0), hours }])
+  claim @was_rising == old @was_rising
+
   // Scatter can make a measured rate negative, but a machine doesn't take metal back.
-  real_rate = max(rate, 0)
-  @sorted_rates.insert(@sorted_rates.partition_point(each => each <= real_rate), real_rate)
+  added = PastRate { rate: max(rate, 0), hours }
+  at = @sorted_rates.partition_point(past => past.rate <= added.rate)
+  @sorted_rates.insert(at, added)
+  @all_hours += hours.units
+  if at < @lower_count {
+    @lower_count += 1
+    @lower_hours += hours.units
+  }
+
+  // Go down to less than half the hours, and then up until there's half.
+  while 2 * @lower_hours >= @all_hours {
+    invariant @lower_count <= @sorted_rates.size
+    invariant @lower_hours == hours_of(@sorted_rates[..@lower_count])
+
+    @lower_count -= 1
+    @lower_hours -= @sorted_rates[@lower_count].hours.units
+  }
+
+  while 2 * @lower_hours < @all_hours {
+    invariant @lower_count <= @sorted_rates.size
+    invariant @lower_hours == hours_of(@sorted_rates[..@lower_count])
+
+    @lower_hours += @sorted_rates[@lower_count].hours.units
+    @lower_count += 1
+  }
 }

@@ -2,7 +2,7 @@ import ./fill { Fill, Oil }
 
 fn history_of(rates: [Rate]) -> History {
   var history = History.new()
-  for rate in rates { history.add_healthy_rate(rate) }
+  for rate in rates { history.add_healthy_rate(rate, 100) }
   history
 }
 
@@ -13,7 +13,7 @@ fn History.trend_between(self, earlier: Ppm, later: Ppm) -> Trend {
   @trend(fill.measure("iron", later, 200, 20), Sensitivity {})
 }
 
-test "the usual rate is the lower median, and is never negative" {
+test "over equal hours the usual rate is the lower median, and is never negative" {
   expect History.new().usual() is none
   expect history_of([30, 10, 20]).usual() == 20
   expect history_of([40, 10, 30, 20]).usual() == 20
