@@ -594,3 +594,29 @@ test "the scatter in a first sample never condemns steady wear" (
     expect sump.sample_after(steps, wear).verdict == :normal
   }
 }
+
+type Percent = Int where 0 <= it <= 100
+
+// A bottle from another machine, `shift` hours after a true sample. One substance has this share of
+// the most that would be a fall.
+data WrongBottle { shift: Shift, odd: Substance, share: Percent }
+
+test "a wrong bottle that fell costs a healthy machine no more than two resamples" (
+  part_size: PartSize,
+  mix_ups: List<(WrongBottle, List<Step>)>,
+) {
+  var sump = Sump.new(watchful(part_size))
+  wear: WearRates = [20; 3]
+  for (bottle, steps) in mix_ups {
+    before = measured(sump.sample_after([:run(100)], wear), bottle.odd).reading
+    _ = sump.step(:run(bottle.shift), wear)
+    level = (F64(before) - 6.0) / 1.1 * F64(bottle.share) / 100.0
+    var readings = sump.readings()
+    readings[bottle.odd.name] = Concentration.from_float(level, :half_up) else panic("it's finite")
+    expect sump.machine.add_sample(stamp(sump.hours), readings).verdict == :resample
+
+    later = (steps + [:sample, :run(25), :sample]).filter_map(step => sump.step(step, wear))
+    expect later[0].verdict is :normal | :resample
+    expect later[1..].all(judgment => judgment.verdict == :normal)
+  }
+}
