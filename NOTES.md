@@ -5,11 +5,6 @@
   since rule 8 can't hold otherwise. Read 80 ppm of iron, top up half the sump at once, and later read
   65: the corrected level is 105, and not 65. The owner once asked that corrected levels stay as they
   were. We take that to be about the fix in that ticket. None that follows an entered change differs.
-- **Is a reading that fell a wrong bottle, or an oil change that wasn't entered?** We take it as a
-  change, so it clears an earlier rise, and later rates start from it. If it was a wrong bottle, then
-  rising, fell, rising gets resample three times, and not inspect. And a healthy 60, 10, 73, 76 ends in
-  inspect, unless the resample came within `shortest` hours. We could wait for a second low reading
-  before believing the first. For now, delete a wrong bottle's line. Limits and patterns still apply.
 - **Does an absolute limit apply to the laboratory's number or to the corrected one?** We take the
   laboratory's number, so that nothing subtracted can excuse it. If only top-ups keep that number
   within the limit, the answer is resample.
@@ -37,7 +32,7 @@
    step. If that figure is above a limit, the sample isn't normal. Where my entries can't settle it,
    I'm told the most that it could be.
 9. A rate that raised a doubt never becomes part of the machine's usual rate.
-10. A short history doesn't excuse a reading or a rate above its limit.
+10. Neither a short history nor a fallen reading excuses a reading or a rate above its limit.
 
 ## Other rules
 - A value that equals a limit isn't above it. Rates and corrected levels are rounded to hundredths
@@ -65,13 +60,14 @@
   wear in the sump. It's still shown and judged.
 - With no rate, or no usual rate, a sign that needs one is absent. The sample can still be normal,
   and its trend is shown as "too early to say".
-- A reading that's rising, up within scatter, a jump or high for new oil is never the start of a later
-  rate. So a resample is compared with the reading before the doubtful one.
+- A reading that's rising, up within scatter, a jump or high for new oil doesn't start a later rate,
+  unless it replaced a fall. So a resample is compared with the reading before the doubtful one.
 - New oil reads high if it's above the fresh oil by more than the scatter plus what `jump` times the
   usual rate would add in `shortest` hours.
-- A sample within `shortest` hours of the last reading that was steady or too early to say is also
-  compared with that. It fell if it's lower by more than the scatter. It jumped if it's higher by more
-  than new oil may be, but only once there's a usual rate. A jump isn't a pattern's `rising`.
+- A sample within `shortest` hours of the last reading that was steady, was too early to say or
+  replaced a fall is also compared with that. It fell if it's lower by more than the scatter. It jumped
+  if it's higher by more than new oil may be, but only once there's a usual rate. A jump isn't a
+  pattern's `rising`.
 - Entries count in the order written. From one entry to the next, the meter may gain at most 24 hours
   for each calendar day, counting both ends. A run of entries isn't checked as a whole. After a new
   meter or an overhaul, start a new machine.

@@ -98,6 +98,13 @@ fresh oil. Each earlier rate that raised no doubt is weighed by the meter hours 
 5 × 250 / 20 = 62.5 ppm more than the usual rate would add. A fast rate within that is "too early to
 say", and can become the usual. Limits on readings and rates apply all the same.
 
+**Your entries can't tell a wrong bottle from an oil change that you forgot.** Both show as a reading
+that fell, so mend the logbook: delete the bottle's line, or add the change. Until then, a fall clears
+an earlier rise, and can start a rate only until a reading that didn't fall has been judged. If that
+one's rate started from a fall, it *replaces* the fall: later samples are measured from it and checked
+against it, as if it had been steady. Its own verdict stays, its rise is remembered, and a doubtful
+rate isn't learned.
+
 ## As a library
 `logbook.review(text)` returns the judgments as data, and `report.text` puts them into words. To
 keep the records some other way, drive a `Machine` from a module in src/:
@@ -148,11 +155,12 @@ These are proved of a `Machine`, for any profile and any entries.
 - The usual rate is the median by hours, as above, of the earlier rates that raised no doubt. A rate
   is left out just when its trend is neither steady nor too early to say, a reason names its
   substance, or top-ups left less than half of `shortest` hours' worth of its wear.
-- A rate starts from this oil's latest reading that's old enough and wasn't rising, up within scatter,
-  a jump or high for new oil, or else from the oil change if that's old enough. There's a rate
-  whenever there's such a start.
-- If this oil's latest reading that was steady or too early to say is too recent for a rate, a sample
-  is still checked against it for a fall or a jump.
+- A reading is *trusted* if it was steady, was too early to say or replaced a fall. A rate starts from
+  this oil's latest reading that's old enough, and either is trusted or fell with only falls since. If
+  there's none, it starts from the oil change if that's old enough. There's a rate whenever there's
+  such a start.
+- If this oil's latest trusted reading is too recent for a rate, a sample is still checked against it
+  for a fall or a jump.
 
 **Figures**
 - With no top-ups, the corrected level is the reading less the fresh oil's, or 0, and a rate is the

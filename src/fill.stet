@@ -25,7 +25,7 @@ pub data Mark {
 pub type Standing =
   | trusted
   | doubtful  // it counts toward their corrected levels, but no rate starts from it
-  | fallen    // a rate may start from it, but it may be the wrong bottle, so no level counts it
+  | fallen    // it may be the wrong bottle, so it only starts rates, until a reading doesn't fall
 
 // What the machine added to this oil from its change, or else its first sample, up to a reading.
 // It's the sum of the steps from each reading to the next, in ten-thousandths.
@@ -44,6 +44,9 @@ pub type Fill {
     every mark in list { mark.hours >= @started and not mark.is_fresh_oil }
   }
 
+  // A reading that fell never outlasts one that didn't.
+  claim every _, list in @marks { has_falls_last(list) }
+
   // The arithmetic relies on the top-ups being in order, among themselves and around each mark.
   claim are_in_order(@top_ups, @started)
   claim every top_up in @top_ups { top_up.amount < @capacity }
@@ -54,6 +57,12 @@ pub type Fill {
   claim every _, tally in @tallies {
     tally.last.hours >= @started and tally.last.is_among(@top_ups) and tally.is_in_range()
   }
+
+spec fn has_falls_last(marks: [Mark]) -> Bool {
+  every j in 0..marks.size {
+    every i in 0..j { marks[j].had_fallen or not marks[i].had_fallen }
+  }
+}
 
 spec fn Mark.is_among(self, top_ups: [TopUp]) -> Bool {
   @top_ups_before <= top_ups.size
@@ -88,10 +97,11 @@ pub data Recent { since: Hours, gain: PpmChange }
 
 pub data Wear {
   since: Hours,
-  is_since_change: Bool,  // whether it's measured from the fresh oil or from a sample
-  gain: PpmChange,        // how far the reading is above what it would be with no wear
-  hours_run: Interval,    // by the meter
-  hours_kept: Hours,      // how many hours' worth of wear the top-ups left in the sump
+  is_since_change: Bool,        // whether it's measured from the fresh oil or from a sample
+  is_since_fall: Bool = false,  // whether that sample had fallen
+  gain: PpmChange,              // how far the reading is above what it would be with no wear
+  hours_run: Interval,          // by the meter
+  hours_kept: Hours,            // how many hours' worth of wear the top-ups left in the sump
   rate: Rate,
 }
 
@@ -151,7 +161,16 @@ pub fn Fill.record(
 
   mark = Mark { ..@mark_now(reading, hours), had_fallen: standing == :fallen }
   if standing != :fallen { @tallies[substance] = @tally_to(substance, mark) }
-  if standing != :doubtful { @marks.get_or_insert(substance, []).push(mark) }
+  edit marks = @marks.get_or_insert(substance, [])
+  if standing != :fallen { drop_falls(edit marks) }
+  if standing != :doubtful { marks.push(mark) }
+}
+
+fn drop_falls(edit marks: List<Mark>) {
+  proved require has_falls_last(marks)
+  claim marks == (old marks).filter(mark => not mark.had_fallen)
+
+  marks.truncate(marks.partition_point(mark => not mark.had_fallen))
 }
 
 // Whether this fill's tally is that of `before`, with one more step that ends at `mark`.
@@ -187,11 +206,13 @@ pub fn Fill.measure(
   claim match @marks_of(substance).last_where(mark => hours - mark.hours >= shortest) {
     some(mark) => result.wear is some(wear)
       and not wear.is_since_change
+      and wear.is_since_fall == mark.had_fallen
       and wear.since == mark.hours
       and wear.fits(substance, mark.ppm, @top_ups[mark.top_ups_before..], reading, hours)
     none => if @started_fresh and hours - @started >= shortest {
       result.wear is some(wear)
         and wear.is_since_change
+        and not wear.is_since_fall
         and wear.since == @started
         and wear.fits(substance, own, @top_ups, reading, hours)
     } else {
@@ -199,7 +220,7 @@ pub fn Fill.measure(
     }
   }
 
-  // The latest reading that raised no doubt isn't passed over for being too recent.
+  // The latest reading that's trusted isn't passed over for being too recent.
   claim match @marks_of(substance).last_where(mark => not mark.had_fallen) {
     some(mark) if hours - mark.hours < shortest => result.recent is some(recent)
       and recent.since == mark.hours
@@ -520,6 +541,7 @@ fn Fill.wear(self, substance: Str, mark: Mark, reading: Ppm, hours: Hours) -> We
   Wear {
     since: mark.hours,
     is_since_change: mark.is_fresh_oil,
+    is_since_fall: mark.had_fallen,
     gain,
     hours_run: hours - mark.hours,
     hours_kept: Hours.units(divide_rounded(kept, fine)),

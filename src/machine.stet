@@ -190,7 +190,8 @@ fn Machine.learn(edit self, judgment: Judgment, substance: Text, shown: Evidence
   claim @has_learned(old self, judgment, substance)
   claim every other: Text { other == substance or @knows_same(old self, other) }
 
-  @fill.record(substance, shown.measurement.reading, @latest.hours, shown.trend.standing())
+  standing = shown.trend.standing(shown.measurement.wear)
+  @fill.record(substance, shown.measurement.reading, @latest.hours, standing)
 
   edit history = @histories.get_or_insert(substance, History.new())
   history.note_trend(shown.trend)
@@ -238,14 +239,17 @@ spec fn Machine.has_learned(self, before: Machine, judgment: Judgment, substance
     had_fallen: shown.trend == :fell,
   }
 
+  unfallen = old_marks.filter(earlier => not earlier.had_fallen)
+  is_start = shown.trend is :unknown | :steady
+    or (shown.measurement.wear is some(wear) and wear.is_since_fall)
   history.adds_rate(old_history, judgment.healthy_wear(substance, @profile))
     and history.remembers(old_history, shown.trend)
-    and marks
-      == if shown.trend is :unknown | :steady | :fell { old_marks + [mark] } else { old_marks }
     and if shown.trend == :fell {
-      @fill.tallies.get(substance) == before.fill.tallies.get(substance)
+      marks == old_marks + [mark]
+        and @fill.tallies.get(substance) == before.fill.tallies.get(substance)
     } else {
-      @fill.adds_step(before.fill, substance, mark)
+      marks == (if is_start { unfallen + [mark] } else { unfallen })
+        and @fill.adds_step(before.fill, substance, mark)
     }
 }
 

@@ -20,10 +20,16 @@ pub type Trend =
 
 // A high reading that's in doubt mustn't be the start of the next rate. Measuring from the reading
 // before it lets a resample confirm or clear it, and lets small steps add up until they show.
-pub fn Trend.standing(self) -> Standing {
+// But if that one fell, it may be the wrong bottle, and mustn't be what confirms the rise.
+pub fn Trend.standing(self, wear: Wear?) -> Standing {
   match self {
     :unknown | :steady => :trusted
-    :unclear | :rising | :still_rising | :high_for_new_oil | :jumped => :doubtful
+    :unclear | :rising | :still_rising | :high_for_new_oil | :jumped => if wear is some(found)
+        and found.is_since_fall {
+      :trusted
+    } else {
+      :doubtful
+    }
     :fell => :fallen
   }
 }
