@@ -1,19 +1,7 @@
 # Notes
 
 ## Open questions
-- **On oil of unknown age, may corrected levels allow for wear from before the first entry?** They do,
-  since rule 8 can't hold otherwise. Read 80 ppm of iron, top up half the sump at once, and later read
-  65: the corrected level is 105, and not 65. The owner once asked that corrected levels stay as they
-  were. We take that to be about the fix in that ticket. None that follows an entered change differs.
-- **Does an absolute limit apply to the laboratory's number or to the corrected one?** We take the
-  laboratory's number, so that nothing subtracted can excuse it. If only top-ups keep that number
-  within the limit, the answer is resample.
-- **Are the levels in a supplied warning pattern raw or corrected?** We take them as corrected, so
-  that an oil's own sodium or silicon isn't blamed on coolant or dirt.
-- **How much faster than before is too fast?** The spec doesn't say. We take more than twice the
-  machine's usual rate, by more than the laboratory's scatter. Each machine can set both.
-- **May wear rates from before an oil change count as history?** We say yes. Each rate is measured
-  within one fill of oil, and only the finished rates are compared.
+None.
 
 ## Rules that must always hold
 1. A reading above an absolute limit is never excused, however gentle the trend. It gets the
@@ -35,6 +23,13 @@
 10. Neither a short history nor a fallen reading excuses a reading or a rate above its limit.
 
 ## Other rules
+- An absolute limit applies to the laboratory's number, so that nothing subtracted can excuse it. If
+  only top-ups keep that number within the limit, the answer is resample.
+- The levels in a warning pattern are corrected ones, so that an oil's own sodium or silicon isn't
+  blamed on coolant or dirt.
+- Too fast is more than twice the usual rate, by more than the scatter. Each machine can set both.
+- Rates from before an oil change count as history. Each is measured within one fill of oil, and only
+  the finished rates are compared.
 - A value that equals a limit isn't above it. Rates and corrected levels are rounded to hundredths
   before they're compared.
 - The correction for top-ups takes the sump to be well mixed, and wear to be steady between samples.
@@ -48,7 +43,9 @@
 - A top-up or a change that names no oil uses the one that the sump was last filled with.
 - If a machine's entries don't begin with a change, its oil is of unknown age. Its first sample has
   no rate, and only the top-ups that were entered are corrected for.
-- On such oil, wear from before the first entry is what the first sample held, less what later
+- On such oil, corrected levels allow for wear from before the first entry. Read 80 ppm of iron, top up
+  half the sump at once, and later read 65: the corrected level is 105.
+- That wear from before the first entry is what the first sample held, less what later
   samples' rate would have added since that entry. That isn't known until the oil has run as long since
   its first sample as between the first entry and that sample. Until then the corrected level is the
   least that it could be, so a pattern's `over` may be missed, and its `under` may be met too easily.
