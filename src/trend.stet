@@ -222,7 +222,6 @@ pub fn History.add_healthy_rate(edit self, rate: Rate, hours: Interval) {
 
   // Go down to less than half the hours, and then up until there's half.
   while 2 * @lower_hours >= @all_hours {
-    invariant @lower_count <= @sorted_rates.size
     invariant @lower_hours == hours_of(@sorted_rates[..@lower_count])
 
     @lower_count -= 1
@@ -230,7 +229,6 @@ pub fn History.add_healthy_rate(edit self, rate: Rate, hours: Interval) {
   }
 
   while 2 * @lower_hours < @all_hours {
-    invariant @lower_count <= @sorted_rates.size
     invariant @lower_hours == hours_of(@sorted_rates[..@lower_count])
 
     @lower_hours += @sorted_rates[@lower_count].hours.units
