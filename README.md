@@ -186,9 +186,12 @@ These are proved of a `Machine`, for any profile and any entries.
 
 **Only tested**
 - The exact figures after top-ups: the "fresh oil" figure of mixed oils, the corrected level after
-  several top-ups, the gain since a sample, wear rates, and how many hours' worth of wear is left.
-  They're tried on simulated sumps of many sizes, with three substances that wear steadily, two oils,
-  and top-ups of up to half the sump. So are limits, rate limits and patterns, against the true wear.
+  several top-ups and its upper bound, the gain since a sample, wear rates, and how many hours' worth
+  of wear is left. They're tried on simulated sumps of many sizes, with three substances that wear
+  steadily, two oils, and top-ups of up to half the sump. So are limits, rate limits and patterns,
+  against the true wear.
+- That a healthy machine isn't condemned by a wrong bottle that fell, or by scatter in its first
+  sample. The second is only tried on fills that are no longer than that sample's run, or over twice it.
 - That the figure without top-ups is what a second sump with none reads, even if the wear changes at
   every sample.
 - How much wear came before the first entry, on oil of unknown age. If such oil was topped up before

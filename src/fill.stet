@@ -273,7 +273,7 @@ pub fn Fill.measure(
 
   // Top-ups can't hide what earlier samples found. A later corrected level is what the records
   // began with and every step since, as far as that lies between the excess and its undoing in
-  // full. If they began with a top-up, it may be more.
+  // full. If oil of unknown age was topped up before its first sample, it may be more.
   spec excess = max(reading.units - result.fresh.units, 0)
   claim if @tallies.get(substance) is some(tally) {
     origin = @origin(substance, @mark_now(reading, hours))
@@ -481,8 +481,8 @@ fn Fill.earlier_wear(self, substance: Str, reading: Ppm, hours: Hours) -> (Unthi
   (earlier, earlier)
 }
 
-// Returns what `added` would be with no top-ups before this oil's first sample, if the oil held
-// `earlier` when its records began. Every top-up has thinned that part, and the rest came steadily.
+// Returns what the excess of `added` in this oil's first reading would be with no top-ups. The oil
+// held `earlier` when its records began, which every top-up has thinned. The rest came steadily.
 fn Fill.unthinned(self, first: Mark, added: Excess, earlier: Unthinned) -> Int {
   proved require first.hours >= @started, first.is_among(@top_ups)
   claim result >= added
@@ -564,6 +564,7 @@ fn diluted(start: Ppm, substance: Str, top_ups: [TopUp], capacity: Volume) -> Pp
   Concentration.units(divide_rounded(finely_diluted(start, substance, top_ups, capacity), fine))
 }
 
+// The same, in ten-thousandths.
 fn finely_diluted(start: Ppm, substance: Str, top_ups: [TopUp], capacity: Volume) -> Fine {
   proved require every top_up in top_ups { top_up.amount < capacity }
 
