@@ -22,13 +22,11 @@ pub type Trend =
 // before it lets a resample confirm or clear it, and lets small steps add up until they show.
 // But if that one fell, it may be the wrong bottle, and mustn't be what confirms the rise.
 pub fn Trend.standing(self, wear: Wear?) -> Standing {
+  replaces_fall = wear is some(found) and found.is_since_fall
   match self {
     :unknown | :steady => :trusted
-    :unclear | :rising | :still_rising | :high_for_new_oil | :jumped => if wear is some(found)
-        and found.is_since_fall {
-      :trusted
-    } else {
-      :doubtful
+    :unclear | :rising | :still_rising | :high_for_new_oil | :jumped => {
+      if replaces_fall { :trusted } else { :doubtful }
     }
     :fell => :fallen
   }
