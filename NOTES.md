@@ -1,7 +1,10 @@
 # Notes
 
 ## Open questions
-None.
+- During break-in, should a reading that's both high for new oil and lower than a recent sample count
+  as a fall? Say 60 ppm at 5 h on the oil, and then 30 at 10 h. Outside break-in, "high for new oil"
+  comes first, and either means resample. Break-in replaces that trend but not "fell", so for now the
+  reading fell, and a wrong bottle isn't called normal.
 
 ## Rules that must always hold
 1. A reading above an absolute limit is never excused, however gentle the trend. It gets the
@@ -19,8 +22,13 @@ None.
    change, wear only has to be steady between one sample and the next, however it differs from step to
    step. If that figure is above a limit, the sample isn't normal. Where my entries can't settle it,
    I'm told the most that it could be.
-9. A rate that raised a doubt never becomes part of the machine's usual rate.
+9. A rate that raised a doubt never becomes part of the machine's usual rate. The one exception is a
+   remembered rise, when I enter `inspected`.
 10. Neither a short history nor a fallen reading excuses a reading or a rate above its limit.
+11. A machine whose sample called for INSPECT always has INSPECT in its report, until I enter shop work
+    after that sample.
+12. No shop entry or break-in excuses a reading or a rate above its limit.
+13. A rate that spans a repair, or starts during break-in, never becomes part of the usual.
 
 ## Other rules
 - An absolute limit applies to the laboratory's number, so that nothing subtracted can excuse it. If
@@ -58,16 +66,23 @@ None.
 - With no rate, or no usual rate, a sign that needs one is absent. The sample can still be normal,
   and its trend is shown as "too early to say".
 - A reading that's rising, up within scatter, a jump or high for new oil doesn't start a later rate,
-  unless it replaced a fall. So a resample is compared with the reading before the doubtful one.
+  unless it replaced a fall or its rate spans a repair. So a resample is compared with the reading
+  before the doubtful one.
 - New oil reads high if it's above the fresh oil by more than the scatter plus what `jump` times the
   usual rate would add in `shortest` hours.
-- A sample within `shortest` hours of the last reading that was steady, was too early to say or
-  replaced a fall is also compared with that. It fell if it's lower by more than the scatter. It jumped
-  if it's higher by more than new oil may be, but only once there's a usual rate. A jump isn't a
-  pattern's `rising`.
+- A sample within `shortest` hours of the last trusted reading is also compared with that. It fell if
+  it's lower by more than the scatter. It jumped if it's higher by more than new oil may be, but only
+  once there's a usual rate. A jump isn't a pattern's `rising`.
+- `inspected` makes a remembered rise the usual even if no INSPECT is open, the substance isn't watched,
+  or that rate broke a limit or was thinned by top-ups. It doesn't make a doubtful reading trusted.
+- A rate that starts at a repair's own meter reading doesn't span it, even if it starts from a sample
+  that was written before the repair.
+- A rate that starts before a break-in's end is "breaking in" however long after that end it's sampled.
+- A library caller is given the earliest open INSPECT even if the latest sample is an INSPECT too.
+- Shop work can be a machine's first entry. Its oil is then of unknown age until a change.
 - Entries count in the order written. From one entry to the next, the meter may gain at most 24 hours
   for each calendar day, counting both ends. A run of entries isn't checked as a whole. After a new
-  meter or an overhaul, start a new machine.
+  meter, start a new machine.
 - A machine's limits, patterns and settings apply to all its samples, wherever they're written. If
   `jump`, `scatter` or `shortest` is given twice, the last one counts.
 - A sample is refused if its machine watches nothing.
