@@ -7,6 +7,10 @@ import ./units { Ppm, Rate }
 // What one sample shows of one substance.
 pub data Evidence { measurement: Measurement, usual: Rate?, trend: Trend }
 
+pub spec fn Evidence.has_rate_if_rising(self) -> Bool {
+  if @trend is :rising | :still_rising { @measurement.wear is not none }
+}
+
 pub type Reason =
   | over_limit(Ppm)
   | over_limit_undiluted(Ppm)  // only top-ups keep the reading within the limit

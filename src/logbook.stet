@@ -7,6 +7,7 @@ import ./line { Line, Mistake }
 import ./machine { Machine, Stamp }
 import ./profile { Profile }
 import ./settings
+import ./shop { Work }
 import ./units { Readings, Volume }
 
 pub data BadLine { number: Int, message: Text }
@@ -51,7 +52,7 @@ fn with_plain_breaks(text: Str) -> Text {
 }
 
 // An event with no oil uses the one that the sump was last filled with.
-type Event = change(Oil?) | top_up(Volume, Oil?) | sample(Readings)
+type Event = change(Oil?) | top_up(Volume, Oil?) | sample(Readings) | shop(Work)
 
 data Entry { line_number: Int, when: Stamp, event: Event }
 
@@ -130,7 +131,8 @@ fn read_columns(edit line: Line) -> List<Text> {
 fn read_event(edit line: Line, columns: [Text], oils: Map<Text, Oil>) -> Event {
   if line.skip("sample") { return :sample(read_readings(edit line, columns)) }
   if line.skip("change") { return :change(read_optional_oil(edit line, oils)) }
-  if not line.skip("top-up") { fail line.expected("sample, change or top-up") }
+  if line.skip("inspected") { return :shop(:inspected) }
+  if not line.skip("top-up") { fail line.expected("sample, change, top-up or inspected") }
   amount = line.volume()
   :top_up(amount, read_optional_oil(edit line, oils))
 }
@@ -186,6 +188,7 @@ fn Entry.apply(self, edit machine: Machine) -> Judgment? {
     :change(oil) => machine.change_oil(@when, oil else machine.fill.oil)
     :top_up(amount, oil) => machine.top_up(@when, amount, oil else machine.fill.oil)
     :sample(readings) => return machine.add_sample(@when, readings)
+    :shop(work) => machine.add_shop_work(@when, work)
   }
 
   none

@@ -4,6 +4,7 @@ import time
 import ./fill { Fill, Mark, Oil, TopUp }
 import ./judgment { Evidence, Judgment, judge }
 import ./profile { Profile }
+import ./shop { Work }
 import ./trend { History }
 import ./units { Hours, Ppm, Readings, Volume }
 
@@ -84,6 +85,25 @@ pub fn Machine.top_up(edit self, when: Stamp, amount: Volume, take oil: Oil) {
   @fill.top_up(when.hours, amount, oil)
 }
 
+pub fn Machine.add_shop_work(edit self, when: Stamp, work: Work) {
+  claim never panics
+  claim succeeds == can_follow(old @latest, when)
+  claim if fails { identical(self, old self) }
+  claim if succeeds { @latest == when }
+
+  // It's no oil change, so corrected levels go on adding up.
+  claim identical(@fill, old @fill)
+  claim if succeeds {
+    every substance: Text {
+      @history(substance).follows_work((old self).history(substance), work)
+    }
+  }
+
+  check_order(@latest, when)
+  @latest = when
+  for _, edit history in @histories { history.note_work(work) }
+}
+
 // Judges a sample, and adds it to the machine's history.
 pub fn Machine.add_sample(edit self, when: Stamp, readings: Readings) -> Judgment {
   claim never panics
@@ -159,6 +179,7 @@ pub fn Machine.add_sample(edit self, when: Stamp, readings: Readings) -> Judgmen
 
 // Adds the latest sample to what's known of the fill and the machine.
 fn Machine.learn_from(edit self, judgment: Judgment) {
+  proved require every _, shown in judgment.evidence { shown.has_rate_if_rising() }
   claim every substance: Text { @has_learned(old self, judgment, substance) }
   claim @latest == old @latest
   claim @fill.began_as(old @fill) and identical(@fill.top_ups, old @fill.top_ups)
@@ -186,7 +207,7 @@ fn Machine.learn_from(edit self, judgment: Judgment) {
 }
 
 fn Machine.learn(edit self, judgment: Judgment, substance: Text, shown: Evidence) {
-  proved require judgment.evidence.get(substance) == shown
+  proved require judgment.evidence.get(substance) == shown, shown.has_rate_if_rising()
   claim @has_learned(old self, judgment, substance)
   claim every other: Text { other == substance or @knows_same(old self, other) }
 
@@ -194,7 +215,7 @@ fn Machine.learn(edit self, judgment: Judgment, substance: Text, shown: Evidence
   @fill.record(substance, shown.measurement.reading, @latest.hours, standing)
 
   edit history = @histories.get_or_insert(substance, History.new())
-  history.note_trend(shown.trend)
+  history.note_trend(shown.trend, shown.measurement.wear)
 
   // If suspect rates counted, a failure that went on long enough would become the usual.
   if shown.measurement.wear is some(wear)
@@ -243,7 +264,7 @@ spec fn Machine.has_learned(self, before: Machine, judgment: Judgment, substance
   is_start = shown.trend is :unknown | :steady
     or (shown.measurement.wear is some(wear) and wear.is_since_fall)
   history.adds_rate(old_history, judgment.healthy_wear(substance, @profile))
-    and history.remembers(old_history, shown.trend)
+    and history.remembers(old_history, shown.trend, shown.measurement.wear)
     and if shown.trend == :fell {
       marks == old_marks + [mark]
         and @fill.tallies.get(substance) == before.fill.tallies.get(substance)

@@ -146,13 +146,14 @@ test "entries that can't be true are refused" {
   machine.top_up(Stamp { ..at(101), hours: 148 }, 19.99, plain)
 }
 
-type Entry = change | top_up | sample
+type Entry = change | top_up | sample | inspected
 
 fn Machine.enter(edit self, entry: Entry, when: Stamp) {
   match entry {
     :change => @change_oil(when, plain)
     :top_up => @top_up(when, 5, plain)
     :sample => _ = @add_sample(when, Map.of_pairs([("iron", 10)]))
+    :inspected => @add_shop_work(when, :inspected)
   }
 }
 

@@ -1,5 +1,6 @@
 // Compares a substance's wear rate with the rates that the same machine had before.
 import ./fill { Measurement, Standing, Wear }
+import ./shop { Work }
 import ./units { Concentration, Factor, Hours, Interval, Ppm, Rate }
 
 pub data Sensitivity {
@@ -44,7 +45,7 @@ pub type History {
   all_hours: i128 = 0,
   lower_count: Size = 0,  // how many of the lowest rates it takes to have half of all the hours
   lower_hours: i128 = 0,
-  was_rising: Bool = false,
+  rise: PastRate? = none,  // the latest rising rate, for as long as it's remembered
 }
   claim every j in 0..@sorted_rates.size {
     every i in 0..j { @sorted_rates[i].rate <= @sorted_rates[j].rate }
@@ -62,7 +63,7 @@ pub type History {
     }
 
 pub fn History.new() -> History {
-  claim result.sorted_rates.is_empty() and not result.was_rising
+  claim result.sorted_rates.is_empty() and result.rise is none
 
   History {}
 }
@@ -110,7 +111,7 @@ pub fn History.trend(self, measurement: Measurement, sensitivity: Sensitivity) -
       } else if (found.gain.units - slack) * 10_000 <= before.units * found.hours_kept.units {
         result == if has_jumped { :jumped } else { :unclear }
       } else {
-        result == if @was_rising { :still_rising } else { :rising }
+        result == if @rise is not none { :still_rising } else { :rising }
       }
     } else {
       result == if has_jumped { :jumped } else { :unknown }
@@ -154,7 +155,7 @@ fn History.rate_trend(
   if not is_jump(wear.rate, usual, sensitivity.jump) { return :steady }
   if @is_too_short_to_judge(wear, usual, sensitivity.scatter) { return :unknown }
   if not is_beyond_scatter(wear, usual, scatter) { return :unclear }
-  if @was_rising { :still_rising } else { :rising }
+  if @rise is not none { :still_rising } else { :rising }
 }
 
 // A usual rate from a few hours has their scatter in it, which grows in proportion over a long run.
@@ -189,24 +190,54 @@ pub spec fn History.adds_rate(self, before: History, wear: Wear?) -> Bool {
   is_permutation(@sorted_rates, before.sorted_rates + [added])
 }
 
-// A rise is remembered until a sample is steady or has fallen.
-pub spec fn History.remembers(self, before: History, trend: Trend) -> Bool {
-  @was_rising
-    == (trend is :rising | :still_rising or (before.was_rising and trend is not :steady | :fell))
+// The latest rise is remembered until a sample is steady or has fallen.
+pub spec fn History.remembers(self, before: History, trend: Trend, wear: Wear?) -> Bool {
+  if trend is :rising | :still_rising {
+    wear is some(found) and @rise == PastRate { rate: found.rate, hours: found.hours_run }
+  } else {
+    @rise == if trend is :steady | :fell { none } else { before.rise }
+  }
 }
 
-pub fn History.note_trend(edit self, trend: Trend) {
+pub fn History.note_trend(edit self, trend: Trend, wear: Wear?) {
+  proved require if trend is :rising | :still_rising { wear is not none }
+
   match trend {
-    :rising | :still_rising => @was_rising = true
-    :steady | :fell => @was_rising = false
+    :rising | :still_rising => {
+      @rise = wear.map(found => PastRate { rate: found.rate, hours: found.hours_run })
+    }
+    :steady | :fell => @rise = none
     :unknown | :unclear | :high_for_new_oil | :jumped => {}
+  }
+}
+
+// Whether this is what the shop's work leaves of `before`.
+pub spec fn History.follows_work(self, before: History, work: Work) -> Bool {
+  @rise is none and match work {
+    :inspected => if before.rise is some(rise) {
+      @sorted_rates is [only] and only.rate == max(rise.rate, 0) and only.hours == rise.hours
+    } else {
+      @sorted_rates == before.sorted_rates
+    }
+  }
+}
+
+pub fn History.note_work(edit self, work: Work) {
+  claim @follows_work(old self, work)
+
+  match work {
+    // The machine is sound, so it's the earlier rates that no longer describe it.
+    :inspected => if @rise is some(rise) {
+      self = History.new()
+      @add_healthy_rate(rise.rate, rise.hours)
+    }
   }
 }
 
 pub fn History.add_healthy_rate(edit self, rate: Rate, hours: Interval) {
   claim never panics
   claim is_permutation(@sorted_rates, old @sorted_rates + [PastRate { rate: max(rate, 0), hours }])
-  claim @was_rising == old @was_rising
+  claim @rise == old @rise
 
   // Scatter can make a measured rate negative, but a machine doesn't take metal back.
   added = PastRate { rate: max(rate, 0), hours }

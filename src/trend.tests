@@ -51,10 +51,11 @@ test "an additive that's used up from fresh oil isn't a fall" {
 
 test "a rise is remembered until a sample clears it" {
   var history = history_of([10])
-  history.note_trend(:rising)
-  history.note_trend(each(Trend.unknown, Trend.unclear, Trend.still_rising))
+  wear = Fill.new(20, Oil { name: "plain" }, 0).measure("iron", 40, 100, 20).wear
+  history.note_trend(:rising, wear)
+  history.note_trend(each(Trend.unknown, Trend.unclear, Trend.still_rising), wear)
   expect history.trend_between(10, 50) == :still_rising
-  history.note_trend(each(Trend.steady, Trend.fell))
+  history.note_trend(each(Trend.steady, Trend.fell), wear)
   expect history.trend_between(10, 50) == :rising
 }
 
