@@ -1,11 +1,17 @@
 // Turns the evidence from one sample into a verdict. Nothing here can see any other sample.
 import ./fill { Measurement, Wear }
 import ./profile { Action, Limit, Pattern, Profile, RateLimit, Sign, Verdict }
+import ./shop { Period }
 import ./trend { Trend }
 import ./units { Ppm, Rate }
 
 // What one sample shows of one substance.
-pub data Evidence { measurement: Measurement, usual: Rate?, trend: Trend }
+pub data Evidence {
+  measurement: Measurement,
+  usual: Rate?,
+  trend: Trend,
+  period: Period = :ordinary,
+}
 
 pub spec fn Evidence.has_rate_if_rising(self) -> Bool {
   if @trend is :rising | :still_rising { @measurement.wear is not none }
@@ -17,6 +23,7 @@ pub type Reason =
   | over_rate_limit(Rate)
   | rising
   | still_rising
+  | up_across_repair
   | high_for_new_oil
   | jumped
   | fell
@@ -67,6 +74,7 @@ pub spec fn Judgment.healthy_wear(self, substance: Text, profile: Profile) -> We
   shown = try @evidence.get(substance)
   wear = try shown.measurement.wear
   is_healthy = (shown.trend == :unknown or shown.trend == :steady)
+    and shown.period == :ordinary
     and 2 * wear.hours_kept.units >= profile.sensitivity.shortest.units
     and (every finding in @findings { finding.substance != substance })
     and (every cause in @causes {
@@ -150,6 +158,7 @@ spec fn is_warranted(finding: Finding, profile: Profile, evidence: Map<Text, Evi
       profile.rate_limits.has(RateLimit { substance, rate, action }) and shown.is_faster_than(rate)
     :rising => is_watched and shown.trend == :rising and action == :resample
     :still_rising => is_watched and shown.trend == :still_rising and action == :inspect
+    :up_across_repair => is_watched and shown.trend == :up_across_repair and action == :resample
     :high_for_new_oil => is_watched and shown.trend == :high_for_new_oil and action == :resample
     :jumped => is_watched and shown.trend == :jumped and action == :resample
     :fell => is_watched and shown.trend == :fell and action == :resample
@@ -250,6 +259,7 @@ fn watch_finding(substance: Str, evidence: Map<Text, Evidence>) -> Finding? {
   match shown.trend {
     :rising => Finding { substance, reason: :rising, action: :resample }
     :still_rising => Finding { substance, reason: :still_rising, action: :inspect }
+    :up_across_repair => Finding { substance, reason: :up_across_repair, action: :resample }
     :high_for_new_oil => Finding { substance, reason: :high_for_new_oil, action: :resample }
     :jumped => Finding { substance, reason: :jumped, action: :resample }
     :fell => Finding { substance, reason: :fell, action: :resample }

@@ -132,7 +132,12 @@ fn read_event(edit line: Line, columns: [Text], oils: Map<Text, Oil>) -> Event {
   if line.skip("sample") { return :sample(read_readings(edit line, columns)) }
   if line.skip("change") { return :change(read_optional_oil(edit line, oils)) }
   if line.skip("inspected") { return :shop(:inspected) }
-  if not line.skip("top-up") { fail line.expected("sample, change, top-up or inspected") }
+  if line.skip("repaired") { return :shop(:repaired) }
+  if line.skip("overhauled") { return :shop(:overhauled) }
+  if not line.skip("top-up") {
+    fail line.expected("sample, change, top-up, inspected, repaired or overhauled")
+  }
+
   amount = line.volume()
   :top_up(amount, read_optional_oil(edit line, oils))
 }

@@ -96,7 +96,10 @@ test "a mistake is refused with its line" {
       "2026-02-30 1000 change",
       `expected a setting, or a date such as 2026-04-30, but found "2026-02-30"`,
     ),
-    ("2026-03-01 1000 drain", `expected sample, change, top-up or inspected, but found "drain"`),
+    (
+      "2026-03-01 1000 drain",
+      `expected sample, change, top-up, inspected, repaired or overhauled, but found "drain"`,
+    ),
     ("2026-03-01 1000 inspected break-in 50", `expected the end of the line, but found "break-in"`),
     ("2026-03-01 1000 change 10w30", `expected an oil that's described above, but found "10w30"`),
     ("2026-03-01 1000 top-up 0", `expected an amount of oil from 0.01 to 1000000, but found "0"`),

@@ -4,7 +4,7 @@ import time
 import ./fill { Fill, Mark, Oil, TopUp }
 import ./judgment { Evidence, Judgment, judge }
 import ./profile { Profile }
-import ./shop { Work }
+import ./shop { Repairs, Work }
 import ./trend { History }
 import ./units { Hours, Ppm, Readings, Volume }
 
@@ -23,10 +23,12 @@ pub type Machine {
   pub readonly profile: Profile,
   pub readonly fill: Fill,
   pub readonly latest: Stamp,
+  pub readonly repairs: Repairs = Repairs {},
   histories: Map<Text, History> = Map(),
 }
   claim @fill.capacity == @profile.capacity
   claim @fill.has_nothing_after(@latest.hours)
+  claim @repairs.latest <= @latest.hours
 
   // No entry can loosen the limits that it's judged by.
   claim every method { identical(@profile, old @profile) }
@@ -36,7 +38,7 @@ pub type Machine {
 pub fn Machine.new(take profile: Profile, take oil: Oil, start: Stamp) -> Machine {
   claim identical(result.profile, old profile) and result.latest == start
   claim identical(result.fill, Fill.new(result.profile.capacity, old oil, start.hours, false))
-  claim result.histories.is_empty()
+  claim result.histories.is_empty() and result.repairs == Repairs { latest: 0 }
 
   fill = Fill.new(profile.capacity, oil, start.hours, started_fresh: false)
   Machine { profile, fill, latest: start }
@@ -49,7 +51,7 @@ pub fn Machine.change_oil(edit self, when: Stamp, oil: Oil) {
   claim if succeeds { @latest == when }
 
   // New oil doesn't mend a machine, so its usual rates and any rise are remembered.
-  claim identical(@histories, old @histories)
+  claim @has_same_past(old self)
 
   // No concentration is left of the old oil, so none can be compared with the new.
   claim if succeeds {
@@ -77,7 +79,7 @@ pub fn Machine.top_up(edit self, when: Stamp, amount: Volume, take oil: Oil) {
 
   claim @fill.began_as(old @fill) and identical(@fill.marks, old @fill.marks)
   claim identical(@fill.tallies, old @fill.tallies)
-  claim identical(@histories, old @histories)
+  claim @has_same_past(old self)
 
   check_order(@latest, when)
   if amount >= @fill.capacity { fail Refusal.top_up_too_large }
@@ -99,8 +101,13 @@ pub fn Machine.add_shop_work(edit self, when: Stamp, work: Work) {
     }
   }
 
+  claim if succeeds {
+    @repairs.latest == if work == :inspected { old @repairs.latest } else { when.hours }
+  }
+
   check_order(@latest, when)
   @latest = when
+  @repairs.note_work(when.hours, work)
   for _, edit history in @histories { history.note_work(work) }
 }
 
@@ -111,6 +118,7 @@ pub fn Machine.add_sample(edit self, when: Stamp, readings: Readings) -> Judgmen
   claim if fails { identical(self, old self) }
   claim if succeeds { @latest == when }
   claim @fill.began_as(old @fill) and identical(@fill.top_ups, old @fill.top_ups)
+  claim @repairs == old @repairs
 
   // The evidence is this sample's readings, all of them, measured against this fill alone.
   claim if succeeds {
@@ -135,8 +143,17 @@ pub fn Machine.add_sample(edit self, when: Stamp, readings: Readings) -> Judgmen
   claim if succeeds {
     every substance, shown in result.evidence {
       shown.usual == (old self).history(substance).usual()
-        and shown.trend
-          == (old self).history(substance).trend(shown.measurement, @profile.sensitivity)
+        and shown.trend == (old self).history(substance)
+          .trend(shown.measurement, @profile.sensitivity, shown.period)
+    }
+  }
+
+  claim if succeeds {
+    every _, shown in result.evidence {
+      shown.period == match shown.measurement.wear {
+        some(wear) if wear.since < @repairs.latest => :spans_repair
+        else => :ordinary
+      }
     }
   }
 
@@ -181,7 +198,7 @@ pub fn Machine.add_sample(edit self, when: Stamp, readings: Readings) -> Judgmen
 fn Machine.learn_from(edit self, judgment: Judgment) {
   proved require every _, shown in judgment.evidence { shown.has_rate_if_rising() }
   claim every substance: Text { @has_learned(old self, judgment, substance) }
-  claim @latest == old @latest
+  claim @latest == old @latest and @repairs == old @repairs
   claim @fill.began_as(old @fill) and identical(@fill.top_ups, old @fill.top_ups)
 
   // A failure that goes on can't teach the machine that it's usual.
@@ -192,7 +209,7 @@ fn Machine.learn_from(edit self, judgment: Judgment) {
   }
 
   for substance, shown in judgment.evidence {
-    invariant @latest == old @latest
+    invariant @latest == old @latest and @repairs == old @repairs
     invariant @fill.began_as(old @fill) and identical(@fill.top_ups, old @fill.top_ups)
     invariant every name: Text {
       if _rest.has(name) {
@@ -211,7 +228,7 @@ fn Machine.learn(edit self, judgment: Judgment, substance: Text, shown: Evidence
   claim @has_learned(old self, judgment, substance)
   claim every other: Text { other == substance or @knows_same(old self, other) }
 
-  standing = shown.trend.standing(shown.measurement.wear)
+  standing = shown.trend.standing(shown.measurement.wear, shown.period)
   @fill.record(substance, shown.measurement.reading, @latest.hours, standing)
 
   edit history = @histories.get_or_insert(substance, History.new())
@@ -219,6 +236,7 @@ fn Machine.learn(edit self, judgment: Judgment, substance: Text, shown: Evidence
 
   // If suspect rates counted, a failure that went on long enough would become the usual.
   if shown.measurement.wear is some(wear)
+      and shown.period == :ordinary
       and not judgment.suspects(substance)
       and not wear.is_washed_out(@profile.sensitivity.shortest) {
     history.add_healthy_rate(wear.rate, wear.hours_run)
@@ -230,15 +248,22 @@ fn Machine.evidence(self, substance: Str, reading: Ppm, hours: Hours) -> Evidenc
 
   measurement = @fill.measure(substance, reading, hours, @profile.sensitivity.shortest)
   history = @histories.get(substance) else History.new()
+  period = @repairs.period_from(measurement.wear?.since else hours)
   Evidence {
     measurement,
     usual: history.usual(),
-    trend: history.trend(measurement, @profile.sensitivity),
+    trend: history.trend(measurement, @profile.sensitivity, period),
+    period,
   }
 }
 
 spec fn Machine.history(self, substance: Text) -> History {
   @histories.get(substance) else History.new()
+}
+
+// Whether two machines agree in all that outlasts an oil change.
+spec fn Machine.has_same_past(self, other: Machine) -> Bool {
+  identical(@histories, other.histories) and @repairs == other.repairs
 }
 
 spec fn Machine.knows_same(self, before: Machine, substance: Text) -> Bool {

@@ -146,7 +146,7 @@ test "entries that can't be true are refused" {
   machine.top_up(Stamp { ..at(101), hours: 148 }, 19.99, plain)
 }
 
-type Entry = change | top_up | sample | inspected
+type Entry = change | top_up | sample | inspected | repaired | overhauled
 
 fn Machine.enter(edit self, entry: Entry, when: Stamp) {
   match entry {
@@ -154,6 +154,8 @@ fn Machine.enter(edit self, entry: Entry, when: Stamp) {
     :top_up => @top_up(when, 5, plain)
     :sample => _ = @add_sample(when, Map.of_pairs([("iron", 10)]))
     :inspected => @add_shop_work(when, :inspected)
+    :repaired => @add_shop_work(when, :repaired)
+    :overhauled => @add_shop_work(when, :overhauled)
   }
 }
 

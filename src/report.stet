@@ -83,6 +83,7 @@ fn finding_words(finding: Finding, judgment: Judgment) -> Text {
     :over_rate_limit(limit) => "{gaining(shown)}, above its limit of {number(limit)}"
     :rising => rising(shown)
     :still_rising => "{rising(shown)}, and was rising before too"
+    :up_across_repair => "{rising(shown)}, counting hours before the repair"
     :high_for_new_oil => "{reads} in new oil, so check that it was sampled after the change"
     :jumped => {
       recent = shown.measurement.recent else panic("a jump is from a recent sample")
@@ -136,6 +137,7 @@ table trend_words(trend: Trend) -> Str {
   :unclear          => "up, within scatter"
   :rising           => "rising"
   :still_rising     => "still rising"
+  :up_across_repair => "up, across a repair"
   :high_for_new_oil => "high for new oil"
   :jumped           => "jumped"
   :fell             => "fell"

@@ -1,4 +1,4 @@
-import ./iron_log { answer }
+import ./iron_log { answer, answers }
 import ./logbook
 
 // Iron's usual rate is 10, and then it rises to 25.
@@ -63,4 +63,96 @@ test "an inspection takes up each substance's own rise, and the others keep thei
     """
   expect logbook.review(text)[0].samples[3].judgment.evidence.map((_, shown) => shown.usual)
     == [40, 15, 40]
+}
+
+const worn_liners = "pattern worn liners: inspect if iron rising"
+
+// Iron's usual rate is 10, and then it rises to 40.
+const failing = "0 change, 100 sample 10, 200 sample 50"
+
+test "a repaired engine isn't sent back for wear from before its repair" {
+  later = "300 sample 70, 310 sample 73, 310 top-up 14, 410 sample 46.5"
+  reason = "- iron is gaining 30 ppm per 100 h, against a usual 10, counting hours before the repair (resample)"
+  reports = answers("{failing}, 225 repaired, {later}", worn_liners)
+  expect reports[1][0] == "INSPECT"
+  expect reports[2..] == [
+    ["RESAMPLE", reason, "iron 70 0 70 30 10 100 h up, across a repair"],
+    ["RESAMPLE", reason, "iron 73 0 73 30 10 100 h up, across a repair"],
+    ["NORMAL", "iron 46.5 0 83 10 10 310 h steady"],
+  ]
+}
+
+test "a repair that mended nothing takes two rises to call for inspection again" {
+  entries = "{failing}, 200 change, 200 repaired, 300 sample 40, 350 sample 60"
+  expect answers(entries)[2..] == [
+    [
+      "RESAMPLE",
+      "- iron is gaining 40 ppm per 100 h, against a usual 10 (resample)",
+      "iron 40 0 40 40 10 oil change rising",
+    ],
+    [
+      "INSPECT",
+      "- iron is gaining 40 ppm per 100 h, against a usual 10, and was rising before too (inspect)",
+      "iron 60 0 60 40 10 oil change still rising",
+    ],
+  ]
+}
+
+test "a steady rate that spans a repair isn't learned" {
+  expect answer("0 change, 100 sample 10, 100 change, 110 repaired, 400 sample 54, 500 sample 64")
+    == ["NORMAL", "iron 64 0 64 10 10 400 h steady"]
+}
+
+test "a rise across a repair isn't remembered, so an inspection can't take it up" {
+  entries = "{failing}, 225 repaired, 300 sample 70{each("", ", 300 inspected")}"
+  expect answer("{entries}, 350 sample 90").last() == "iron 90 0 90 40 10 300 h rising"
+}
+
+// The sample at 320 h is measured from the fall, and the one at 330 h from before the repair.
+test "a rise across a repair doesn't clear one that came after it" {
+  entries = "0 change, 200 sample 20, 250 repaired, 300 sample 5, 320 sample 60, 330 sample 64"
+  expect answers("{entries}, 380 sample 84")[2..].map(lines => lines[2]) == [
+    "iron 60 0 60 275 10 300 h rising",
+    "iron 64 0 64 33.85 10 200 h up, across a repair",
+    "iron 84 0 84 40 10 330 h still rising",
+  ]
+}
+
+test "a reading whose rate spans a repair is trusted, unless it fell" {
+  entries = "0 change, 200 sample 20, 205 repaired"
+  (later, rows) = each(
+    (
+      "220 sample 26, 320 sample 36",
+      ["iron 26 0 26 30 10 200 h up, within scatter", "iron 36 0 36 10 10 220 h steady"],
+    ),
+    (
+      "210 sample 35, 215 sample 25",
+      ["iron 35 0 35 16.67 10 oil change jumped", "iron 25 0 25 11.63 10 oil change fell"],
+    ),
+    (
+      "300 sample 5, 305 sample 30.5",
+      ["iron 5 0 5 -15 10 200 h fell", "iron 30.5 0 30.5 10 10 200 h steady"],
+    ),
+  )
+  reports = answers("{entries}, {later}")
+  for at, row in rows { expect reports[at + 1].last() == row }
+}
+
+test "an overhaul forgets the usual rates, and learns none from before it" {
+  entries = "{failing}, 225 overhauled, 300 sample 70, 400 sample 75, 500 sample 81"
+  expect answers(entries)[2..] == [
+    ["NORMAL", "iron 70 0 70 30 - 100 h too early to say"],
+    ["NORMAL", "iron 75 0 75 5 - 300 h too early to say"],
+    ["NORMAL", "iron 81 0 81 6 5 400 h steady"],
+  ]
+}
+
+test "a repair excuses no limit, and no sign but a rise" {
+  entries = "{failing}, 225 {each("repaired", "overhauled")}"
+  expect answer("{entries}, 300 sample 101")[0] == "CHANGE OIL"
+  setting = each(
+    "rate-limit iron 29 inspect",
+    "pattern wear: inspect if iron over 69 and iron faster-than 29",
+  )
+  expect answer("{entries}, 300 sample 70", setting)[0] == "INSPECT"
 }

@@ -1,6 +1,6 @@
 // Compares a substance's wear rate with the rates that the same machine had before.
 import ./fill { Measurement, Standing, Wear }
-import ./shop { Work }
+import ./shop { Period, Work }
 import ./units { Concentration, Factor, Hours, Interval, Ppm, Rate }
 
 pub data Sensitivity {
@@ -15,6 +15,7 @@ pub type Trend =
   | unclear  // the rate is high, but scatter could explain it
   | rising
   | still_rising      // and it hasn't been steady or fallen since it was last rising
+  | up_across_repair  // it would be rising, but the rate counts hours from before a repair
   | high_for_new_oil  // it's too soon for a rate, but there's already more than there should be
   | jumped            // it's too soon after a sample for a rate, but it has gained too much since
   | fell              // the reading dropped by more than top-ups and scatter can explain
@@ -22,12 +23,13 @@ pub type Trend =
 // A high reading that's in doubt mustn't be the start of the next rate. Measuring from the reading
 // before it lets a resample confirm or clear it, and lets small steps add up until they show.
 // But if that one fell, it may be the wrong bottle, and mustn't be what confirms the rise.
-pub fn Trend.standing(self, wear: Wear?) -> Standing {
+// Nor should later rates go on reaching back past a repair.
+pub fn Trend.standing(self, wear: Wear?, period: Period) -> Standing {
   replaces_fall = wear is some(found) and found.is_since_fall
   match self {
     :unknown | :steady => :trusted
-    :unclear | :rising | :still_rising | :high_for_new_oil | :jumped => {
-      if replaces_fall { :trusted } else { :doubtful }
+    :unclear | :rising | :still_rising | :up_across_repair | :high_for_new_oil | :jumped => {
+      if replaces_fall or period == :spans_repair { :trusted } else { :doubtful }
     }
     :fell => :fallen
   }
@@ -80,7 +82,12 @@ pub fn History.usual(self) -> Rate? {
   if @lower_count == 0 { none } else { @sorted_rates[@lower_count - 1].rate }
 }
 
-pub fn History.trend(self, measurement: Measurement, sensitivity: Sensitivity) -> Trend {
+pub fn History.trend(
+  self,
+  measurement: Measurement,
+  sensitivity: Sensitivity,
+  period: Period = :ordinary,
+) -> Trend {
   claim never panics
 
   // These are all in hundredths. With no usual rate, new oil is allowed no wear.
@@ -110,6 +117,8 @@ pub fn History.trend(self, measurement: Measurement, sensitivity: Sensitivity) -
         result == if has_jumped { :jumped } else { :unknown }
       } else if (found.gain.units - slack) * 10_000 <= before.units * found.hours_kept.units {
         result == if has_jumped { :jumped } else { :unclear }
+      } else if period == :spans_repair {
+        result == :up_across_repair
       } else {
         result == if @rise is not none { :still_rising } else { :rising }
       }
@@ -120,7 +129,7 @@ pub fn History.trend(self, measurement: Measurement, sensitivity: Sensitivity) -
 
   // Whatever the settings, wear is only called rising if it's faster than before, and the reading
   // has gained more than the laboratory's scatter.
-  claim if result is :rising | :still_rising {
+  claim if result is :rising | :still_rising | :up_across_repair {
     measurement.wear is some(found)
       and @usual() is some(before)
       and found.rate > before
@@ -133,7 +142,7 @@ pub fn History.trend(self, measurement: Measurement, sensitivity: Sensitivity) -
     return :high_for_new_oil
   }
 
-  by_rate = @rate_trend(measurement, sensitivity, scatter)
+  by_rate = @rate_trend(measurement, sensitivity, scatter, period)
   recent = measurement.recent else return by_rate
   if recent.gain < -scatter { return :fell }
 
@@ -147,6 +156,7 @@ fn History.rate_trend(
   measurement: Measurement,
   sensitivity: Sensitivity,
   scatter: Ppm,
+  period: Period,
 ) -> Trend {
   wear = measurement.wear else return :unknown
   if not wear.is_since_change and wear.gain < -scatter { return :fell }
@@ -155,6 +165,7 @@ fn History.rate_trend(
   if not is_jump(wear.rate, usual, sensitivity.jump) { return :steady }
   if @is_too_short_to_judge(wear, usual, sensitivity.scatter) { return :unknown }
   if not is_beyond_scatter(wear, usual, scatter) { return :unclear }
+  if period == :spans_repair { return :up_across_repair }
   if @rise is not none { :still_rising } else { :rising }
 }
 
@@ -207,7 +218,7 @@ pub fn History.note_trend(edit self, trend: Trend, wear: Wear?) {
       @rise = wear.map(found => PastRate { rate: found.rate, hours: found.hours_run })
     }
     :steady | :fell => @rise = none
-    :unknown | :unclear | :high_for_new_oil | :jumped => {}
+    :unknown | :unclear | :up_across_repair | :high_for_new_oil | :jumped => {}
   }
 }
 
@@ -219,6 +230,8 @@ pub spec fn History.follows_work(self, before: History, work: Work) -> Bool {
     } else {
       @sorted_rates == before.sorted_rates
     }
+    :repaired => @sorted_rates == before.sorted_rates
+    :overhauled => @sorted_rates.is_empty()
   }
 }
 
@@ -231,6 +244,8 @@ pub fn History.note_work(edit self, work: Work) {
       self = History.new()
       @add_healthy_rate(rise.rate, rise.hours)
     }
+    :repaired => @rise = none
+    :overhauled => self = History.new()
   }
 }
 
