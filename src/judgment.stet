@@ -107,7 +107,7 @@ pub spec fn Judgment.respects_rate_limits(self, profile: Profile) -> Bool {
 pub spec fn Judgment.respects_trends(self, profile: Profile) -> Bool {
   every substance, shown in @evidence {
     if profile.watches(substance) {
-      (if @verdict == :normal { shown.trend is :unknown | :steady | :unclear })
+      (if @verdict == :normal { shown.trend is :unknown | :breaking_in | :steady | :unclear })
         and (if shown.trend == :still_rising { @verdict == :inspect })
     }
   }
@@ -117,7 +117,8 @@ pub spec fn Judgment.respects_trends(self, profile: Profile) -> Bool {
 pub spec fn Judgment.is_clean(self, profile: Profile) -> Bool {
   (every substance: Text {
     if profile.watches(substance) {
-      @evidence.get(substance) is some(shown) and shown.trend is :unknown | :steady | :unclear
+      @evidence.get(substance) is some(shown)
+        and shown.trend is :unknown | :breaking_in | :steady | :unclear
     }
   })
     and (every limit in profile.limits {
@@ -263,7 +264,7 @@ fn watch_finding(substance: Str, evidence: Map<Text, Evidence>) -> Finding? {
     :high_for_new_oil => Finding { substance, reason: :high_for_new_oil, action: :resample }
     :jumped => Finding { substance, reason: :jumped, action: :resample }
     :fell => Finding { substance, reason: :fell, action: :resample }
-    :unknown | :steady | :unclear => none
+    :unknown | :breaking_in | :steady | :unclear => none
   }
 }
 

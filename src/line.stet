@@ -1,6 +1,6 @@
 // Reads one line of a logbook, a word at a time.
 import unicode
-import ./units { Amount, Concentration, Hours, Ppm, Rate, Time, Volume }
+import ./units { Amount, Concentration, Hours, Interval, Ppm, Rate, Time, Volume }
 
 pub data Mistake { message: Text }
 
@@ -81,6 +81,10 @@ pub fn Line.rate(edit self) -> Rate {
 
 pub fn Line.hours(edit self) -> Hours {
   @read("hours from 0 to 1000000, with up to two decimals", word => Hours.of(try Time.read(word)))
+}
+
+pub fn Line.interval(edit self) -> Interval {
+  @read("hours from 0.01 to 1000000", word => Interval.of(try Time.read(word)))
 }
 
 pub fn Line.volume(edit self) -> Volume {

@@ -8,7 +8,7 @@ import ./machine { Machine, Stamp }
 import ./profile { Profile }
 import ./settings
 import ./shop { Work }
-import ./units { Readings, Volume }
+import ./units { Interval, Readings, Volume }
 
 pub data BadLine { number: Int, message: Text }
 
@@ -132,14 +132,18 @@ fn read_event(edit line: Line, columns: [Text], oils: Map<Text, Oil>) -> Event {
   if line.skip("sample") { return :sample(read_readings(edit line, columns)) }
   if line.skip("change") { return :change(read_optional_oil(edit line, oils)) }
   if line.skip("inspected") { return :shop(:inspected) }
-  if line.skip("repaired") { return :shop(:repaired) }
-  if line.skip("overhauled") { return :shop(:overhauled) }
+  if line.skip("repaired") { return :shop(:repaired(read_break_in(edit line))) }
+  if line.skip("overhauled") { return :shop(:overhauled(read_break_in(edit line))) }
   if not line.skip("top-up") {
     fail line.expected("sample, change, top-up, inspected, repaired or overhauled")
   }
 
   amount = line.volume()
   :top_up(amount, read_optional_oil(edit line, oils))
+}
+
+fn read_break_in(edit line: Line) -> Interval? {
+  if line.skip("break-in") { line.interval() } else { none }
 }
 
 fn read_optional_oil(edit line: Line, oils: Map<Text, Oil>) -> Oil? {

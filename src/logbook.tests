@@ -107,6 +107,16 @@ test "a mistake is refused with its line" {
       "2026-03-01 1000 top-up 20",
       "a top-up has to be less than the sump holds, or else it's an oil change",
     ),
+    ("2026-03-01 1000 repaired 50", `expected the end of the line, but found "50"`),
+    ("2026-03-01 1000 repaired break-in 0", `expected hours from 0.01 to 1000000, but found "0"`),
+    (
+      "2026-03-01 1000 repaired break-in 1000000.01",
+      `expected hours from 0.01 to 1000000, but found "1000000.01"`,
+    ),
+    (
+      "2026-03-01 1000 overhauled break-in",
+      "expected hours from 0.01 to 1000000, but found the end of the line",
+    ),
     ("columns iron Iron", "iron is given twice"),
     ("oil 15W40", "the oil 15w40 is given twice"),
     ("oil 10w30 zinc 1 zinc 2", "zinc is given twice"),
@@ -122,4 +132,6 @@ test "lines that come too early or out of order are refused" {
     == `line 3: a sample needs a "columns" line above it`
   expect refusal_of(heading + "2026-03-01 1000 change\n\n2026-03-09 900 change")
     == "line 8: the hour meter reads less than in the previous entry"
+  expect refusal_of(heading + "2026-03-01 101 repaired\n2026-03-01 100 sample 10 5")
+    == "line 7: the hour meter reads less than in the previous entry"
 }

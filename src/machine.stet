@@ -38,7 +38,7 @@ pub type Machine {
 pub fn Machine.new(take profile: Profile, take oil: Oil, start: Stamp) -> Machine {
   claim identical(result.profile, old profile) and result.latest == start
   claim identical(result.fill, Fill.new(result.profile.capacity, old oil, start.hours, false))
-  claim result.histories.is_empty() and result.repairs == Repairs { latest: 0 }
+  claim result.histories.is_empty() and result.repairs == Repairs { latest: 0, break_in_end: 0 }
 
   fill = Fill.new(profile.capacity, oil, start.hours, started_fresh: false)
   Machine { profile, fill, latest: start }
@@ -105,6 +105,15 @@ pub fn Machine.add_shop_work(edit self, when: Stamp, work: Work) {
     @repairs.latest == if work == :inspected { old @repairs.latest } else { when.hours }
   }
 
+  // No entry brings the end of a break-in forward.
+  claim if succeeds {
+    @repairs.break_in_end == match work {
+      :repaired(some(length)) | :overhauled(some(length)) =>
+        max(old @repairs.break_in_end, when.hours + length)
+      else => old @repairs.break_in_end
+    }
+  }
+
   check_order(@latest, when)
   @latest = when
   @repairs.note_work(when.hours, work)
@@ -151,8 +160,21 @@ pub fn Machine.add_sample(edit self, when: Stamp, readings: Readings) -> Judgmen
   claim if succeeds {
     every _, shown in result.evidence {
       shown.period == match shown.measurement.wear {
+        some(wear) if wear.since < @repairs.break_in_end => :breaking_in
+        none if when.hours < @repairs.break_in_end => :breaking_in
         some(wear) if wear.since < @repairs.latest => :spans_repair
         else => :ordinary
+      }
+    }
+  }
+
+  // A rate that spans a repair or starts during break-in doesn't join the usual ones. Nor is it
+  // remembered as a rise, which an inspection could make the usual later.
+  claim if succeeds {
+    every substance, shown in result.evidence {
+      if shown.measurement.wear is some(wear)
+          and (wear.since < @repairs.latest or wear.since < @repairs.break_in_end) {
+        @history(substance).has_no_new_rate((old self).history(substance))
       }
     }
   }
@@ -286,7 +308,8 @@ spec fn Machine.has_learned(self, before: Machine, judgment: Judgment, substance
   }
 
   unfallen = old_marks.filter(earlier => not earlier.had_fallen)
-  is_start = shown.trend is :unknown | :steady
+  is_start = shown.trend is :unknown | :breaking_in | :steady
+    or shown.period == :spans_repair
     or (shown.measurement.wear is some(wear) and wear.is_since_fall)
   history.adds_rate(old_history, judgment.healthy_wear(substance, @profile))
     and history.remembers(old_history, shown.trend, shown.measurement.wear)

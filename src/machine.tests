@@ -154,8 +154,8 @@ fn Machine.enter(edit self, entry: Entry, when: Stamp) {
     :top_up => @top_up(when, 5, plain)
     :sample => _ = @add_sample(when, Map.of_pairs([("iron", 10)]))
     :inspected => @add_shop_work(when, :inspected)
-    :repaired => @add_shop_work(when, :repaired)
-    :overhauled => @add_shop_work(when, :overhauled)
+    :repaired => @add_shop_work(when, :repaired(none))
+    :overhauled => @add_shop_work(when, :overhauled(50))
   }
 }
 

@@ -133,6 +133,7 @@ fn evidence_table(judgment: Judgment) -> Text {
 
 table trend_words(trend: Trend) -> Str {
   :unknown          => "too early to say"
+  :breaking_in      => "breaking in"
   :steady           => "steady"
   :unclear          => "up, within scatter"
   :rising           => "rising"

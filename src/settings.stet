@@ -1,7 +1,7 @@
 // Reads the lines of a logbook that make up a machine's profile.
 import ./line { Line, Mistake }
 import ./profile { Action, Condition, Limit, Pattern, Profile, RateLimit, Sign }
-import ./units { Factor, Interval, Ratio, Time }
+import ./units { Factor, Ratio }
 
 // Returns false, having read nothing, if the line is of some other kind.
 pub fn read_setting(edit line: Line, edit profile: Profile) -> Bool {
@@ -24,8 +24,7 @@ pub fn read_setting(edit line: Line, edit profile: Profile) -> Bool {
   } else if line.skip("scatter") {
     profile.sensitivity.scatter = line.ppm()
   } else if line.skip("shortest") {
-    profile.sensitivity.shortest =
-      line.read("hours from 0.01 to 1000000", word => Interval.of(try Time.read(word)))
+    profile.sensitivity.shortest = line.interval()
   } else {
     return false
   }

@@ -147,12 +147,67 @@ test "an overhaul forgets the usual rates, and learns none from before it" {
   ]
 }
 
-test "a repair excuses no limit, and no sign but a rise" {
-  entries = "{failing}, 225 {each("repaired", "overhauled")}"
+test "a repair or a break-in excuses no limit, and no sign but a rise" {
+  entries = "{failing}, 225 {each("repaired", "overhauled")} {each("", "break-in 500")}"
   expect answer("{entries}, 300 sample 101")[0] == "CHANGE OIL"
   setting = each(
     "rate-limit iron 29 inspect",
     "pattern wear: inspect if iron over 69 and iron faster-than 29",
   )
   expect answer("{entries}, 300 sample 70", setting)[0] == "INSPECT"
+}
+
+test "a rebuilt engine isn't sent back for breaking in, and learns its usual afterward" {
+  first_fill = "200 overhauled break-in 150, 200 change, 210 sample 30, 300 sample 111"
+  second_fill = "300 change, 310 repaired, 350 sample 25, 450 sample 33, 550 sample 42"
+  expect answers("0 change, 200 sample 40, {first_fill}, {second_fill}", worn_liners) == [
+    ["NORMAL", "iron 40 0 40 20 - oil change too early to say"],
+    ["NORMAL", "iron 30 0 30 - - - breaking in"],
+    [
+      "CHANGE OIL",
+      "- iron reads 111 ppm, above its limit of 100 (change oil)",
+      "iron 111 0 111 90 - 210 h breaking in",
+    ],
+    ["NORMAL", "iron 25 0 25 50 - oil change breaking in"],
+    ["NORMAL", "iron 33 0 33 8 - 350 h too early to say"],
+    ["NORMAL", "iron 42 0 42 9 8 450 h steady"],
+  ]
+}
+
+test "a rate is breaking in only if it starts before the end" {
+  entries = "{failing}, 225 repaired break-in"
+  expect answer("{entries} 25.01, 250 change, 350 sample 40", worn_liners)
+    == ["NORMAL", "iron 40 0 40 40 10 oil change breaking in"]
+  expect answer("{entries} 25, 250 change, 350 sample 40").last()
+    == "iron 40 0 40 40 10 oil change rising"
+}
+
+test "a sample with no rate is breaking in only if it's taken before the end" {
+  entries = "{failing}, 200 change, 200 repaired break-in"
+  expect answer("{entries} 10.01, 210 sample 40") == ["NORMAL", "iron 40 0 40 - 10 - breaking in"]
+  expect answer("{entries} 10, 210 sample 40").last() == "iron 40 0 40 - 10 - high for new oil"
+}
+
+test "of two break-ins, the one that ends later counts" {
+  work = each(
+    "200 repaired break-in 1000000, 210 repaired break-in 0.01",
+    "200 repaired break-in 20, 210 repaired break-in 100",
+    "200 repaired break-in 100, 210 inspected",
+  )
+  expect answer("{failing}, {work}, 250 change, 350 sample 40")
+    == ["NORMAL", "iron 40 0 40 40 10 oil change breaking in"]
+}
+
+test "break-in replaces a jump" {
+  expect answer("0 change, 200 sample 20, 205 repaired break-in 50, 210 sample 35")
+    == ["NORMAL", "iron 35 0 35 16.67 10 oil change breaking in"]
+}
+
+test "break-in doesn't hide a fall, even in new oil that reads high" {
+  reason =
+    "- iron fell more than top-ups explain, so check the label and for a missing entry (resample)"
+  expect answer("0 change, 300 sample 60, 310 repaired break-in 100, 350 sample 12")
+    == ["RESAMPLE", reason, "iron 12 0 12 -96 20 300 h fell"]
+  expect answer("0 overhauled break-in 100, 0 change, 5 sample 60, 10 sample 30")
+    == ["RESAMPLE", reason, "iron 30 0 30 - - - fell"]
 }

@@ -10,7 +10,8 @@ pub data Sensitivity {
 }
 
 pub type Trend =
-  | unknown  // there's no rate, or too little history to compare it with
+  | unknown      // there's no rate, or too little history to compare it with
+  | breaking_in  // new parts wear fast, so there's nothing to compare it with
   | steady
   | unclear  // the rate is high, but scatter could explain it
   | rising
@@ -27,7 +28,7 @@ pub type Trend =
 pub fn Trend.standing(self, wear: Wear?, period: Period) -> Standing {
   replaces_fall = wear is some(found) and found.is_since_fall
   match self {
-    :unknown | :steady => :trusted
+    :unknown | :breaking_in | :steady => :trusted
     :unclear | :rising | :still_rising | :up_across_repair | :high_for_new_oil | :jumped => {
       if replaces_fall or period == :spans_repair { :trusted } else { :doubtful }
     }
@@ -94,6 +95,7 @@ pub fn History.trend(
   spec slack = max(sensitivity.scatter.units, measurement.reading.units / 10)
   spec steady_limit = (@usual() else 0).units * sensitivity.jump.units
   spec is_high = measurement.is_new_oil
+    and period != :breaking_in
     and (measurement.reading.units - measurement.fresh.units - slack) * 1_000_000
       > steady_limit * sensitivity.shortest.units
   spec has_fallen = (measurement.wear is some(found)
@@ -106,7 +108,8 @@ pub fn History.trend(
 
   claim (result == :high_for_new_oil) == is_high
   claim (result == :fell) == (has_fallen and not is_high)
-  claim if not is_high and not has_fallen {
+  claim (result == :breaking_in) == (period == :breaking_in and not has_fallen)
+  claim if not is_high and not has_fallen and period != :breaking_in {
     if measurement.wear is some(found) and @usual() is some(before) {
       if found.rate.units * 100 <= steady_limit {
         result == if has_jumped { :jumped } else { :steady }
@@ -138,17 +141,25 @@ pub fn History.trend(
 
   scatter = max(sensitivity.scatter, measurement.reading.div(10, :down))
   if measurement.is_new_oil
+      and period != :breaking_in
       and @is_too_much_too_soon(measurement.reading - measurement.fresh - scatter, sensitivity) {
     return :high_for_new_oil
   }
 
+  if is_fall(measurement, scatter) { return :fell }
+  if period == :breaking_in { return :breaking_in }
+
   by_rate = @rate_trend(measurement, sensitivity, scatter, period)
   recent = measurement.recent else return by_rate
-  if recent.gain < -scatter { return :fell }
 
   // A rate over many hours can average away what happened in the last few.
   is_sudden = @usual() is not none and @is_too_much_too_soon(recent.gain - scatter, sensitivity)
   if is_sudden and by_rate is :unknown | :steady | :unclear { :jumped } else { by_rate }
+}
+
+fn is_fall(measurement: Measurement, scatter: Ppm) -> Bool {
+  (measurement.wear is some(wear) and not wear.is_since_change and wear.gain < -scatter)
+    or (measurement.recent is some(recent) and recent.gain < -scatter)
 }
 
 fn History.rate_trend(
@@ -159,8 +170,6 @@ fn History.rate_trend(
   period: Period,
 ) -> Trend {
   wear = measurement.wear else return :unknown
-  if not wear.is_since_change and wear.gain < -scatter { return :fell }
-
   usual = @usual() else return :unknown
   if not is_jump(wear.rate, usual, sensitivity.jump) { return :steady }
   if @is_too_short_to_judge(wear, usual, sensitivity.scatter) { return :unknown }
@@ -201,6 +210,11 @@ pub spec fn History.adds_rate(self, before: History, wear: Wear?) -> Bool {
   is_permutation(@sorted_rates, before.sorted_rates + [added])
 }
 
+// Whether every rate that this holds, as a usual one or as a rise, was held so by `before`.
+pub spec fn History.has_no_new_rate(self, before: History) -> Bool {
+  @sorted_rates == before.sorted_rates and (@rise is none or @rise == before.rise)
+}
+
 // The latest rise is remembered until a sample is steady or has fallen.
 pub spec fn History.remembers(self, before: History, trend: Trend, wear: Wear?) -> Bool {
   if trend is :rising | :still_rising {
@@ -218,7 +232,7 @@ pub fn History.note_trend(edit self, trend: Trend, wear: Wear?) {
       @rise = wear.map(found => PastRate { rate: found.rate, hours: found.hours_run })
     }
     :steady | :fell => @rise = none
-    :unknown | :unclear | :up_across_repair | :high_for_new_oil | :jumped => {}
+    :unknown | :breaking_in | :unclear | :up_across_repair | :high_for_new_oil | :jumped => {}
   }
 }
 
@@ -230,8 +244,8 @@ pub spec fn History.follows_work(self, before: History, work: Work) -> Bool {
     } else {
       @sorted_rates == before.sorted_rates
     }
-    :repaired => @sorted_rates == before.sorted_rates
-    :overhauled => @sorted_rates.is_empty()
+    :repaired(_) => @sorted_rates == before.sorted_rates
+    :overhauled(_) => @sorted_rates.is_empty()
   }
 }
 
@@ -244,8 +258,8 @@ pub fn History.note_work(edit self, work: Work) {
       self = History.new()
       @add_healthy_rate(rise.rate, rise.hours)
     }
-    :repaired => @rise = none
-    :overhauled => self = History.new()
+    :repaired(_) => @rise = none
+    :overhauled(_) => self = History.new()
   }
 }
 
