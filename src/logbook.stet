@@ -25,7 +25,9 @@ pub data JudgedSample {
 pub data Review {
   name: Text,
   samples: List<JudgedSample> = [],
-  changed_since: Stamp? = none,  // the latest oil change, if it came after the last sample
+  changed_since: Stamp? = none,       // the latest oil change, if it came after the last sample
+  work_since: (Stamp, Work)? = none,  // the latest shop work, likewise
+  open_inspect: Stamp? = none,        // the earliest INSPECT with no shop work after it
 }
 
 // Returns a review of each machine, in the logbook's order. One mistake refuses the whole logbook,
@@ -183,12 +185,15 @@ fn Page.replay(self) -> Review {
       reviewed.changed_since = when
     }
 
+    if entry.event is :shop(work) { reviewed.work_since = (when, work) }
     if judged is some(judgment) {
       reviewed.samples.push(JudgedSample { when, changed, judgment })
       reviewed.changed_since = none
+      reviewed.work_since = none
     }
   }
 
+  reviewed.open_inspect = machine.open_inspect
   reviewed
 }
 

@@ -24,6 +24,7 @@ pub type Machine {
   pub readonly fill: Fill,
   pub readonly latest: Stamp,
   pub readonly repairs: Repairs = Repairs {},
+  pub readonly open_inspect: Stamp? = none,  // the earliest INSPECT with no shop work after it
   histories: Map<Text, History> = Map(),
 }
   claim @fill.capacity == @profile.capacity
@@ -39,6 +40,7 @@ pub fn Machine.new(take profile: Profile, take oil: Oil, start: Stamp) -> Machin
   claim identical(result.profile, old profile) and result.latest == start
   claim identical(result.fill, Fill.new(result.profile.capacity, old oil, start.hours, false))
   claim result.histories.is_empty() and result.repairs == Repairs { latest: 0, break_in_end: 0 }
+  claim result.open_inspect is none
 
   fill = Fill.new(profile.capacity, oil, start.hours, started_fresh: false)
   Machine { profile, fill, latest: start }
@@ -91,7 +93,7 @@ pub fn Machine.add_shop_work(edit self, when: Stamp, work: Work) {
   claim never panics
   claim succeeds == can_follow(old @latest, when)
   claim if fails { identical(self, old self) }
-  claim if succeeds { @latest == when }
+  claim if succeeds { @latest == when and @open_inspect is none }
 
   // It's no oil change, so corrected levels go on adding up.
   claim identical(@fill, old @fill)
@@ -116,6 +118,7 @@ pub fn Machine.add_shop_work(edit self, when: Stamp, work: Work) {
 
   check_order(@latest, when)
   @latest = when
+  @open_inspect = none
   @repairs.note_work(when.hours, work)
   for _, edit history in @histories { history.note_work(work) }
 }
@@ -128,6 +131,13 @@ pub fn Machine.add_sample(edit self, when: Stamp, readings: Readings) -> Judgmen
   claim if succeeds { @latest == when }
   claim @fill.began_as(old @fill) and identical(@fill.top_ups, old @fill.top_ups)
   claim @repairs == old @repairs
+
+  // No sample closes an INSPECT, or takes the place of an earlier one.
+  claim if old @open_inspect is none and succeeds and result.verdict == :inspect {
+    @open_inspect == when
+  } else {
+    @open_inspect == old @open_inspect
+  }
 
   // The evidence is this sample's readings, all of them, measured against this fill alone.
   claim if succeeds {
@@ -213,6 +223,7 @@ pub fn Machine.add_sample(edit self, when: Stamp, readings: Readings) -> Judgmen
 
   @latest = when
   @learn_from(judgment)
+  if judgment.verdict == :inspect and @open_inspect is none { @open_inspect = when }
   judgment
 }
 
@@ -285,7 +296,9 @@ spec fn Machine.history(self, substance: Text) -> History {
 
 // Whether two machines agree in all that outlasts an oil change.
 spec fn Machine.has_same_past(self, other: Machine) -> Bool {
-  identical(@histories, other.histories) and @repairs == other.repairs
+  identical(@histories, other.histories)
+    and @repairs == other.repairs
+    and @open_inspect == other.open_inspect
 }
 
 spec fn Machine.knows_same(self, before: Machine, substance: Text) -> Bool {

@@ -5,6 +5,7 @@ import ./judgment { Evidence, Finding, Judgment }
 import ./logbook { JudgedSample, Review }
 import ./machine { Stamp }
 import ./profile { Sign }
+import ./shop { Work }
 import ./trend { Trend }
 import ./units { Rate }
 
@@ -15,14 +16,28 @@ pub fn text(reviews: [Review], scope: Scope) -> Text {
 }
 
 fn sections(review: Review, scope: Scope) -> List<Text> {
-  if review.samples.is_empty() { return [as_text(["{review.name}: no samples yet"])] }
+  last = review.samples.last() else return [as_text(["{review.name}: no samples yet"])]
   samples = if scope == :every_sample { review.samples[..] } else { review.samples.last_items(1) }
   var texts = samples.map(sample => as_text(sample_lines(review.name, sample)))
   if review.changed_since is some(when) {
     texts.push(as_text(["  The oil has been changed since, on {stamp(when)}."]))
   }
 
+  if review.open_inspect is some(when) and last.judgment.verdict != :inspect {
+    texts.push(as_text(["  The INSPECT of {stamp(when)} is still open."]))
+  }
+
+  if review.work_since is some((when, work)) {
+    texts.push(as_text(["  It has been {work_word(work)} since, on {stamp(when)}."]))
+  }
+
   texts
+}
+
+table work_word(work: Work) -> Str {
+  :inspected     => "inspected"
+  :repaired(_)   => "repaired"
+  :overhauled(_) => "overhauled"
 }
 
 // Names come from the logbook, so they may hold anything.

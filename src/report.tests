@@ -88,3 +88,63 @@ test "a sample of the old oil that's entered after the change isn't normal, or a
     == ["- iron reads 60 ppm in new oil, so check that it was sampled after the change (resample)"]
   expect reasons(swapped + "2026-06-01 1300 sample 10 6 -") == []
 }
+
+// What follows the last sample's table, which ends with zinc.
+fn footer(lines: Str, scope: Scope) -> Text {
+  whole = text(logbook.review(heading + lines), scope)
+  whole.split_text("not watched\n").last() else panic("there's always a last part")
+}
+
+const two_inspects = """
+  2026-05-01 1200 sample 50 6 1190
+  2026-05-10 1225 sample 60 6 1190
+  2026-05-20 1250 sample 70 6 1190
+
+  """
+
+test "the earliest open INSPECT is named, unless the latest sample is one" {
+  scope = each(Scope.all)
+  expect footer(two_inspects, scope) == ""
+  ignored = """
+    2026-05-20 1250 change
+    2026-05-25 1260 sample 4 4 1200
+    2026-06-10 1300 change
+    """
+  expect footer(two_inspects + ignored, scope) == """
+
+      The oil has been changed since, on 2026-06-10 at 1300 h.
+
+      The INSPECT of 2026-05-10 at 1225 h is still open.
+
+    """
+}
+
+test "the last shop work since the latest sample is named, after any oil change" {
+  answered = """
+    2026-05-21 1251 inspected
+    2026-05-22 1255 overhauled break-in 100
+    2026-05-23 1255 change
+    """
+  expect latest(two_inspects + answered).starts_with("tractor: INSPECT")
+  expect footer(two_inspects + answered, each(Scope.all)) == """
+
+      The oil has been changed since, on 2026-05-23 at 1255 h.
+
+      It has been overhauled since, on 2026-05-22 at 1255 h.
+
+    """
+}
+
+test "shop work closes an INSPECT only if it's written after the sample" {
+  work = "2026-05-01 1200 {each("inspected", "repaired", "overhauled")}\n"
+  sample = "limit iron 150 inspect\n2026-05-01 1200 sample 151 6 1190\n"
+  later = "2026-05-01 1200 change\n2026-06-01 1300 sample 10 6 1190"
+  expect footer(sample + work + later, :latest_sample) == ""
+  expect footer(work + sample + later, :latest_sample)
+    == "\n  The INSPECT of 2026-05-01 at 1200 h is still open.\n"
+}
+
+test "shop work isn't named for a machine with no samples" {
+  reviews = logbook.review("oil a\nmachine baler: holds 5 of a\n2026-03-06 10 repaired")
+  expect text(reviews, each(Scope.all)) == "baler: no samples yet\n"
+}
