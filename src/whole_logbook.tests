@@ -7,13 +7,16 @@ import ./logbook
 import ./machine { Machine, Stamp }
 import ./profile { Action, Condition, Limit, Pattern, Profile, RateLimit, Sign, Verdict }
 import ./report
-import ./units { Hours, Ppm, Rate, Readings, Volume }
+import ./shop { Work }
+import ./units { Hours, Interval, Ppm, Rate, Readings, Volume }
 
 type Metal = iron | lead | tin
 type Brand = shop | coop
 type Level = Ppm where it <= 150
 type Quarts = Volume where it < 20
 type Shift = Int where 0 <= it <= 120
+type BreakIn = Interval where it <= 300
+type WorkKind = inspected | repaired | overhauled
 type SignKind = over | under | faster_than | rising
 type PlannedSigns = List<(Metal, SignKind, Level)> where 1 <= it.size <= 3
 
@@ -24,7 +27,11 @@ type Setting =
   | watch(Metal)
 
 // If a sample's Bool is true, a new "columns" line comes before it.
-type Event = change(Brand?) | top_up(Quarts, Brand?) | sample([Level?; 3], Bool)
+type Event =
+  | change(Brand?)
+  | top_up(Quarts, Brand?)
+  | sample([Level?; 3], Bool)
+  | shop(WorkKind, BreakIn?)
 
 data Plan { brand: Brand, above: List<Setting>, events: List<(Shift, Event)>, below: List<Setting> }
 
@@ -78,6 +85,15 @@ fn sign_and_words(metal: Metal, kind: SignKind, level: Level) -> (Sign, Text) {
   (Sign { substance: metal.name, condition }, "{metal} {words}")
 }
 
+fn work_and_words(kind: WorkKind, break_in: BreakIn?) -> (Work, Text) {
+  ending = if break_in is some(hours) { " break-in {hours}" } else { "" }
+  match kind {
+    :inspected => (:inspected, "inspected")
+    :repaired => (:repaired(break_in), "repaired{ending}")
+    :overhauled => (:overhauled(break_in), "overhauled{ending}")
+  }
+}
+
 // Writes a machine's lines, and returns what a Machine answers if it's told the same directly.
 fn Plan.write(self, name: Str, edit lines: List<Text>) -> List<Judgment> {
   var profile = Profile { capacity: 20, also_watched: ["iron"] }
@@ -101,6 +117,11 @@ fn Plan.write(self, name: Str, edit lines: List<Text>) -> List<Judgment> {
       :top_up(quarts, brand) => {
         lines.push("{when.date} {hours} top-up {quarts} {brand?.name else ""}")
         machine.top_up(when, quarts, (brand else filled_with).oil())
+      }
+      :shop(kind, break_in) => {
+        (work, words) = work_and_words(kind, break_in)
+        lines.push("{when.date} {hours} {words}")
+        machine.add_shop_work(when, work)
       }
       :sample(levels, has_new_columns) => {
         if has_new_columns {
@@ -179,4 +200,27 @@ test "a logbook is judged as its machines would be, and the report leaves out no
     expect sections.size == shown.size
     for at, judgment in shown { expect_reported(judgment, sections[at]) }
   }
+}
+
+test "a report has INSPECT in it until shop work follows the sample that called for it" (
+  plan: Plan,
+  limit: Level,
+) {
+  var lines: List<Text> = ["oil shop iron 2", "oil coop tin 9"]
+  strict = Plan { ..plan, above: plan.above + [:limit(:iron, limit, :inspect)] }
+  judgments = strict.write("tractor", edit lines)
+  var hours = 0, sampled = 0, unanswered = List<Stamp>()
+  for (shift, event) in plan.events {
+    hours += shift
+    if event is :shop(_, _) { unanswered.clear() }
+    if event is :sample(_, _) {
+      if judgments[sampled].verdict == :inspect { unanswered.push(stamp(hours)) }
+      sampled += 1
+    }
+  }
+
+  reviews = logbook.review(lines.join("\n"))
+  expect reviews[0].open_inspect == unanswered.first()
+  expect report.text(reviews, :latest_sample).contains("INSPECT")
+    == (not unanswered.is_empty() or judgments.last()?.verdict == :inspect)
 }
