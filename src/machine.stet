@@ -52,7 +52,7 @@ pub fn Machine.change_oil(edit self, when: Stamp, oil: Oil) {
   claim if fails { identical(self, old self) }
   claim if succeeds { @latest == when }
 
-  // New oil doesn't mend a machine, so its usual rates and any rise are remembered.
+  // New oil doesn't mend a machine, so its usual rates, any rise and any open INSPECT remain.
   claim @has_same_past(old self)
 
   // No concentration is left of the old oil, so none can be compared with the new.
@@ -216,6 +216,10 @@ pub fn Machine.add_sample(edit self, when: Stamp, readings: Readings) -> Judgmen
   if @profile.watches_nothing() { fail Refusal.nothing_watched }
   var evidence = Map<Text, Evidence>()
   for substance, reading in readings {
+    invariant every name, shown in evidence {
+      shown == @evidence(name, shown.measurement.reading, when.hours)
+    }
+
     evidence[substance] = @evidence(substance, reading, when.hours)
   }
 
