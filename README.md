@@ -54,6 +54,9 @@ gives:
 | `DATE HOURS sample PPM ...` | The results. Write `-` for one that wasn't measured, and 0 for "<1". |
 | `DATE HOURS top-up AMOUNT [OIL]` | In the same unit as the machine's amount. |
 | `DATE HOURS change [OIL]` | An oil change. Enter a sample of the drained oil *before* it. |
+| `DATE HOURS inspected` | The shop found nothing wrong. |
+| `DATE HOURS repaired [break-in N]` | A repair, with N hours of break-in, from 0.01 to 1000000. |
+| `DATE HOURS overhauled [break-in N]` | A repair that also forgets the usual rates. |
 | `# ...` | A comment. |
 
 An ACTION is `resample`, `change-oil` or `inspect`. A SIGN is a substance and then `over PPM` or
@@ -70,7 +73,8 @@ The verdict is the most serious of these, in the order inspect, change oil, resa
 | All of a pattern's signs | the pattern's action |
 | A reading that would be above its limit without the top-ups | resample |
 | A rising rate: over `jump` times the usual one, by more than the scatter | resample |
-| A rate that's rising again, with no steady or fallen reading in between | inspect |
+| A rate that's rising again, with no steady or fallen reading or shop work in between | inspect |
+| A rate that would be rising, but spans a repair | resample |
 | A reading that fell more than top-ups and scatter explain | resample |
 | Oil that's too new for a rate, and already reads high | resample |
 | A reading too soon after a sample for a rate, that has already gained too much | resample |
@@ -105,6 +109,41 @@ one's rate started from a fall, it *replaces* the fall: later samples are measur
 against it, as if it had been steady. Its own verdict stays, its rise is remembered, and a doubtful
 rate isn't learned.
 
+## Answering an INSPECT
+An INSPECT stays open until you write `inspected`, `repaired` or `overhauled` after its sample. Nothing
+else closes it. If the latest sample has another verdict, the report names the earliest open one:
+
+      The INSPECT of 2026-10-25 at 4450 h is still open.
+
+Shop entries affect only the samples written after them. If any follow the latest sample, its verdict
+stays, and the report names the last:
+
+      It has been repaired since, on 2026-11-02 at 4450 h.
+
+Each forgets every remembered rise, so the next rise is a first one. None is an oil change: corrected
+levels go on adding up, so if the shop changed the oil, enter a `change` too.
+
+- **`inspected`** is for a sound machine, such as one on heavier work. For each substance whose rise was
+  remembered, its latest rising rate, with that rate's hours, replaces all the rates behind its usual.
+  Other substances keep theirs.
+- **`repaired`** keeps the usual rates, and **`overhauled`** forgets them all.
+- A rate **spans a repair** if it starts at a lower meter reading than the latest repair or overhaul.
+  It's never learned, and later samples are measured from its reading unless that fell. If it would be
+  rising, its trend is "up, across a repair". That calls for a resample, isn't a pattern's `rising`, and
+  neither sets nor clears a remembered rise.
+- **Break-in** ends at HOURS + N, and no later entry brings that forward. If a rate starts before then,
+  or a sample with no rate is taken before then, the trend is "breaking in" unless the reading fell.
+  That counts as "too early to say" does, but its rate is never learned. A rate that starts during
+  break-in is treated so however long it runs, so take a sample or change the oil when break-in ends.
+
+**`inspected` takes the shop's word.** If the shop missed a fault, that fault's wear becomes the usual,
+and is called steady until it gets worse again. Your limits, rate limits and patterns' other signs
+still apply.
+
+**Metal left in the oil after a repair can still meet a limit or a pattern,** and so can a rate that
+counts hours before the repair. No shop entry or break-in excuses that, and it can open a new INSPECT.
+Changing the oil at the repair avoids it.
+
 ## As a library
 `logbook.review(text)` returns the judgments as data, and `report.text` puts them into words. To
 keep the records some other way, drive a `Machine` from a module in src/:
@@ -128,6 +167,10 @@ fn main() {
 }
 ```
 
+Enter shop work with `engine.add_shop_work(when, work)`, where `work` is `:inspected`, or `:repaired` or
+`:overhauled` with its hours of break-in, as in `:repaired(none)` and `:overhauled(100)`. A `Machine`
+and a `Review` both have `open_inspect`: the date and hours of the earliest open INSPECT, or none.
+
 ## What's proved, and what's tested
 These are proved of a `Machine`, for any profile and any entries.
 
@@ -140,8 +183,17 @@ These are proved of a `Machine`, for any profile and any entries.
 - An oil change discards every concentration of the old oil, and no wear is measured from an hour
   before the change. Neither a change nor a top-up alters the usual rates, or forgets a rise.
 
+**Shop work**
+- A sample that calls for INSPECT opens one, unless an earlier one is open. Shop work closes it, and no
+  other entry does. That the report names it is only tested.
+- Shop work forgets every rise, does just what's said above to the usual rates and the end of break-in,
+  and changes nothing that's known of the oil.
+- A rate that spans a repair or starts during break-in is neither learned nor remembered as a rise, so
+  a later inspection can't make it the usual either.
+
 **Verdicts**, given the sample's figures
-- A reading or a rate above a limit gets at least that limit's action, whatever the trend.
+- A reading or a rate above a limit gets at least that limit's action, whatever the trend, shop work
+  or break-in.
 - A cause is named when, and only when, the evidence from that one sample has all its signs.
 - Every other reason in the table above is listed when, and only when, the sample shows it, and with
   the action given there. So a sample isn't normal if a watched substance is missing from it.
@@ -153,14 +205,15 @@ These are proved of a `Machine`, for any profile and any entries.
   by the rules above and in NOTES.md. It's never called rising unless it's faster than usual, and has
   gained more than `scatter` ppm.
 - The usual rate is the median by hours, as above, of the earlier rates that raised no doubt. A rate
-  is left out just when its trend is neither steady nor too early to say, a reason names its
-  substance, or top-ups left less than half of `shortest` hours' worth of its wear.
-- A reading is *trusted* if it was steady, was too early to say or replaced a fall. A rate starts from
-  this oil's latest reading that's old enough, and either is trusted or fell with only falls since. If
-  there's none, it starts from the oil change if that's old enough. There's a rate whenever there's
-  such a start.
+  is left out just when its trend is neither steady nor too early to say, it spans a repair, a reason
+  names its substance, or top-ups left less than half of `shortest` hours' worth of its wear. Only
+  `inspected` and `overhauled` otherwise change those rates.
+- A reading that didn't fall is *trusted* if it was steady, too early to say or breaking in, if it
+  replaced a fall, or if its rate spans a repair. A rate starts from this oil's latest reading that's
+  old enough, and either is trusted or fell with only falls since. If there's none, it starts from the
+  oil change if that's old enough. There's a rate whenever there's such a start.
 - If this oil's latest trusted reading is too recent for a rate, a sample is still checked against it
-  for a fall or a jump.
+  for a fall, and outside break-in for a jump.
 
 **Figures**
 - With no top-ups, the corrected level is the reading less the fresh oil's, or 0, and a rate is the
@@ -192,6 +245,8 @@ These are proved of a `Machine`, for any profile and any entries.
   against the true wear.
 - That a healthy machine isn't condemned by a wrong bottle that fell, or by scatter in its first
   sample. The second is only tried on fills that are no longer than that sample's run, or over twice it.
+- That steady wear is normal once an inspection has made it the usual, and that its trend alone never
+  sends a mended or breaking-in machine back to the shop.
 - That the figure without top-ups is what a second sump with none reads, even if the wear changes at
   every sample.
 - How much wear came before the first entry, on oil of unknown age. If such oil was topped up before
@@ -199,4 +254,5 @@ These are proved of a `Machine`, for any profile and any entries.
 - The shortfall of a reading below the fresh oil's.
 - Everything outside a `Machine`: reading the logbook, the report and the exit codes. Generated
   logbooks check that the text gives the judgments that a `Machine` would, and that the report has
-  each verdict and reason. In that code, overflow and indexes are checked at run time.
+  each verdict and reason, and has INSPECT while one is open. In that code, overflow and indexes are
+  checked at run time.
