@@ -142,7 +142,7 @@ still apply.
 
 **Metal left in the oil after a repair can still meet a limit or a pattern,** and so can a rate that
 counts hours before the repair. No shop entry or break-in excuses that, and it can open a new INSPECT.
-Changing the oil at the repair avoids it.
+A rate never counts those hours if you change the oil at the repair.
 
 ## As a library
 `logbook.review(text)` returns the judgments as data, and `report.text` puts them into words. To
