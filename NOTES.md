@@ -1,10 +1,13 @@
 # Notes
 
 ## Open questions
-- During break-in, should a reading that's both high for new oil and lower than a recent sample count
-  as a fall? Say 60 ppm at 5 h on the oil, and then 30 at 10 h. Outside break-in, "high for new oil"
-  comes first, and either means resample. Break-in replaces that trend but not "fell", so for now the
-  reading fell, and a wrong bottle isn't called normal.
+- What should a result get if it could be on either side of a limit? Say `>500` with a limit of 600,
+  or `<5` with a limit of 2. The limit's action might be undeserved, and normal might excuse a level
+  above it. So for now it "could be above its limit", which calls for a resample. A limit below what the
+  laboratory can detect, such as 0 with `<1`, then asks for a resample every time.
+- Should a pattern, a rate limit or the figure without top-ups allow for what a sign leaves open? For now
+  they use the figures worked out from 0 or N. So `>500` can meet `under 600`, and `<20` after a top-up
+  of half the sump isn't said to be up to 40 without it.
 
 ## Rules that must always hold
 1. A reading above an absolute limit is never excused, however gentle the trend. It gets the
@@ -29,10 +32,14 @@
     after that sample.
 12. No shop entry or break-in excuses a reading or a rate above its limit.
 13. A rate that spans a repair, or starts during break-in, never becomes part of the usual.
+14. A result that I entered with a sign is never shown as a reading without it.
+15. A logbook with no such results gets exactly the report that it would if signs weren't allowed.
 
 ## Other rules
 - An absolute limit applies to the laboratory's number, so that nothing subtracted can excuse it. If
   only top-ups keep that number within the limit, the answer is resample.
+- `>N` is above a limit of N or less, and `<N` is within a limit of N or more.
+- If `>N` could be above a limit, and its figure without top-ups is, only the second reason is given.
 - The levels in a warning pattern are corrected ones, so that an oil's own sodium or silicon isn't
   blamed on coolant or dirt.
 - Too fast is more than twice the usual rate, by more than the scatter. Each machine can set both.
@@ -78,6 +85,8 @@
 - A rate that starts at a repair's own meter reading doesn't span it, even if it starts from a sample
   that was written before the repair.
 - A rate that starts before a break-in's end is "breaking in" however long after that end it's sampled.
+- During break-in, a reading that fell is "fell" even if it's also high for new oil. Outside break-in,
+  "high for new oil" comes first.
 - A library caller is given the earliest open INSPECT even if the latest sample is an INSPECT too.
 - Shop work can be a machine's first entry. Its oil is then of unknown age until a change.
 - Entries count in the order written. From one entry to the next, the meter may gain at most 24 hours
