@@ -162,7 +162,7 @@ fn main() {
 
   var engine = Machine.new(Profile { capacity: 28, limits: [limit] }, oil, spring)
   engine.change_oil(spring, oil)
-  judgment = engine.add_sample(fall, Map.of_pairs([("iron", 120)]))
+  judgment = engine.add_sample(fall, Map.of_pairs([("iron", :exactly(120))]))
   Console.print(judgment.verdict.words)  // change oil
 }
 ```

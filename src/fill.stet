@@ -3,9 +3,10 @@
 //
 // The sump is taken to be well mixed. A top-up replaces lost oil, which took its share of every
 // substance with it. Wear is taken to be steady between the two readings that are being compared.
-import ./units { Concentration, Hours, Interval, Ppm, PpmChange, Rate, Readings, Volume }
+import ./reading { Reading }
+import ./units { Concentration, Contents, Hours, Interval, Ppm, PpmChange, Rate, Volume }
 
-pub data Oil { name: Text, contents: Readings = Map() }
+pub data Oil { name: Text, contents: Contents = Map() }
 
 // A substance that an oil doesn't list isn't in it.
 fn Oil.content(self, substance: Str) -> Ppm { @contents.get(substance) else 0 }
@@ -82,7 +83,7 @@ spec fn are_in_order(top_ups: [TopUp], from: Hours) -> Bool {
 }
 
 pub data Measurement {
-  reading: Ppm,                // as the laboratory gave it
+  reading: Reading,            // as the laboratory gave it
   fresh: Ppm,                  // what the fill and its top-ups brought with them
   corrected: Concentration,    // what the machine added, including what top-ups thinned away
   undiluted: Concentration,    // what it would read with no top-ups, or the reading if that's more
@@ -188,13 +189,16 @@ pub spec fn Fill.adds_step(self, before: Fill, substance: Str, mark: Mark) -> Bo
 pub fn Fill.measure(
   self,
   substance: Str,
-  reading: Ppm,
+  reading: Reading,
   hours: Hours,
   shortest: Interval,
 ) -> Measurement {
   proved require @has_nothing_after(hours)
   claim never panics
+
+  // The reading keeps its sign, and every figure is worked out from its level.
   claim result.reading == reading
+  spec ppm = reading.level()
 
   // Wear is never measured from before this oil went in.
   claim if result.wear is some(wear) { @started <= wear.since <= hours - shortest }
@@ -208,13 +212,13 @@ pub fn Fill.measure(
       and not wear.is_since_change
       and wear.is_since_fall == mark.had_fallen
       and wear.since == mark.hours
-      and wear.fits(substance, mark.ppm, @top_ups[mark.top_ups_before..], reading, hours)
+      and wear.fits(substance, mark.ppm, @top_ups[mark.top_ups_before..], ppm, hours)
     none => if @started_fresh and hours - @started >= shortest {
       result.wear is some(wear)
         and wear.is_since_change
         and not wear.is_since_fall
         and wear.since == @started
-        and wear.fits(substance, own, @top_ups, reading, hours)
+        and wear.fits(substance, own, @top_ups, ppm, hours)
     } else {
       result.wear is none
     }
@@ -224,7 +228,7 @@ pub fn Fill.measure(
   claim match @marks_of(substance).last_where(mark => not mark.had_fallen) {
     some(mark) if hours - mark.hours < shortest => result.recent is some(recent)
       and recent.since == mark.hours
-      and (if mark.top_ups_before == @top_ups.size { recent.gain == reading - mark.ppm })
+      and (if mark.top_ups_before == @top_ups.size { recent.gain == ppm - mark.ppm })
     else => result.recent is none
   }
 
@@ -233,18 +237,18 @@ pub fn Fill.measure(
   // What's put down to the oils is between the least and the most that any of them contains.
   claim result.fresh >= own or any top_up in @top_ups { result.fresh >= top_up.brings(substance) }
   claim result.fresh <= own or any top_up in @top_ups { result.fresh <= top_up.brings(substance) }
-  claim (result.corrected > 0) == (reading > result.fresh)
+  claim (result.corrected > 0) == (ppm > result.fresh)
 
   // Correcting for dilution never lowers a figure.
-  claim result.undiluted >= reading
-  claim result.corrected >= max(reading - result.fresh, 0)
+  claim result.undiluted >= ppm
+  claim result.corrected >= max(ppm - result.fresh, 0)
 
   // No top-up is overlooked. The corrected level of this oil's first sample is at least what each
   // would call for by itself, and if there's only one since an oil change, it's no more than that.
   // Either may be half a hundredth off.
   spec is_first = not @tallies.has(substance)
   spec twice_worn =
-    2 * max(reading.units - result.fresh.units, 0) * (hours.units - @started.units) * 100
+    2 * max(ppm.units - result.fresh.units, 0) * (hours.units - @started.units) * 100
   claim if is_first {
     every top_up in @top_ups {
       (2 * result.corrected.units + 1) * top_up.leaves(@started, hours, @capacity) >= twice_worn
@@ -256,7 +260,7 @@ pub fn Fill.measure(
   }
 
   claim if is_first and @started_fresh and hours == @started {
-    result.corrected == max(reading - result.fresh, 0)
+    result.corrected == max(ppm - result.fresh, 0)
   }
 
   // The first sample of oil of unknown age may hold nothing but wear from before the records began.
@@ -264,20 +268,20 @@ pub fn Fill.measure(
   claim if is_first
       and not @started_fresh
       and @marks_of(substance).is_empty()
-      and reading > result.fresh {
+      and ppm > result.fresh {
     every top_up in @top_ups {
       (2 * (result.undiluted.units - own.units) + 1) * top_up.share_left(@capacity)
-        >= 2 * (reading.units - result.fresh.units) * whole
+        >= 2 * (ppm.units - result.fresh.units) * whole
     }
   }
 
   // Top-ups can't hide what earlier samples found. A later corrected level is what the records
   // began with and every step since, as far as that lies between the excess and its undoing in
   // full. If oil of unknown age was topped up before its first sample, it may be more.
-  spec excess = max(reading.units - result.fresh.units, 0)
+  spec excess = max(ppm.units - result.fresh.units, 0)
   claim if @tallies.get(substance) is some(tally) {
-    origin = @origin(substance, @mark_now(reading, hours))
-    steps = tally.added + @step(substance, tally.last, reading, hours)
+    origin = @origin(substance, @mark_now(ppm, hours))
+    steps = tally.added + @step(substance, tally.last, ppm, hours)
     total = @excess(substance, origin) + (steps + 50).floor_div(100)
     bounded = min(max(total, excess), in_full(excess, @top_ups, @capacity))
     result.corrected.units >= bounded
@@ -288,7 +292,7 @@ pub fn Fill.measure(
   // The figure without top-ups leaves out nothing that this oil came with or the machine added. And
   // nothing else, such as what a top-up brought, can put it above the reading.
   claim if result.corrected > 0 { result.undiluted >= own + result.corrected }
-  claim if result.undiluted > reading and not result.is_undiluted_a_bound {
+  claim if result.undiluted > ppm and not result.is_undiluted_a_bound {
     result.undiluted <= own + result.corrected
   }
 
@@ -306,16 +310,17 @@ pub fn Fill.measure(
   // Without top-ups, the only correction is to subtract the fresh oil.
   claim if @top_ups.is_empty() {
     result.fresh == own
-      and result.corrected == max(reading - result.fresh, 0)
-      and result.undiluted == reading
+      and result.corrected == max(ppm - result.fresh, 0)
+      and result.undiluted == ppm
   }
 
+  level = reading.level()
   filled_with = @oil.content(substance)
   fresh = diluted(filled_with, substance, @top_ups, @capacity)
-  added = max(reading.units - fresh.units, 0)
-  shortfall = max(fresh.units - reading.units, 0)
-  now = @mark_now(reading, hours)
-  (least_earlier, most_earlier) = @earlier_wear(substance, reading, hours)
+  added = max(level.units - fresh.units, 0)
+  shortfall = max(fresh.units - level.units, 0)
+  now = @mark_now(level, hours)
+  (least_earlier, most_earlier) = @earlier_wear(substance, level, hours)
   corrected = @corrected(substance, now, added, least_earlier)
   most = if most_earlier == least_earlier {
     corrected
@@ -327,12 +332,12 @@ pub fn Fill.measure(
     reading,
     fresh,
     corrected: Concentration.units(corrected),
-    undiluted: Concentration.units(max(filled_with.units + most - shortfall, reading.units)),
+    undiluted: Concentration.units(max(filled_with.units + most - shortfall, level.units)),
     is_undiluted_a_bound: most > corrected,
     is_new_oil: @started_fresh and hours - @started < shortest,
     wear: @latest_mark(substance, hours, shortest)
-      .map(mark => @wear(substance, mark, reading, hours)),
-    recent: @recent(substance, reading, hours, shortest),
+      .map(mark => @wear(substance, mark, level, hours)),
+    recent: @recent(substance, level, hours, shortest),
   }
 }
 

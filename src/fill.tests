@@ -4,13 +4,13 @@ fn oil_with(silicon: Ppm) -> Oil {
 
 test "what fresh oil contains is subtracted" {
   fill = Fill.new(20, oil_with(6), 1000)
-  silicon = fill.measure("silicon", 10, 1100, 20)
+  silicon = fill.measure("silicon", :exactly(10), 1100, 20)
   expect (silicon.fresh, silicon.corrected, silicon.undiluted) == (6, 4, 10)
-  expect fill.measure("iron", 10, 1100, 20).corrected == 10
+  expect fill.measure("iron", :exactly(10), 1100, 20).corrected == 10
 }
 
 test "a reading below the fresh oil's means that nothing was added" {
-  silicon = Fill.new(20, oil_with(6), 1000).measure("silicon", 4, 1100, 20)
+  silicon = Fill.new(20, oil_with(6), 1000).measure("silicon", :exactly(4), 1100, 20)
   expect (silicon.corrected, silicon.undiluted) == (0, 4)
 }
 
@@ -19,7 +19,7 @@ test "a top-up just before the sample is undone in full" {
   fill.top_up(1100, 5, oil_with(6))
 
   // 40 ppm on top of the oil's 6 was thinned to 30.
-  silicon = fill.measure("silicon", 36, 1100, 20)
+  silicon = fill.measure("silicon", :exactly(36), 1100, 20)
   expect (silicon.fresh, silicon.corrected, silicon.undiluted) == (6, 40, 46)
 }
 
@@ -28,41 +28,41 @@ test "an earlier top-up thins only the wear that came before it" {
   fill.top_up(1050, 10, oil_with(0))
 
   // 20 ppm was halved, and then 20 more were added.
-  expect fill.measure("iron", 30, 1100, 20).corrected == 40
+  expect fill.measure("iron", :exactly(30), 1100, 20).corrected == 40
 }
 
 test "what a different top-up oil brings isn't wear" {
   var fill = Fill.new(20, oil_with(4), 1000)
   fill.top_up(1050, 5, oil_with(44))
-  silicon = fill.measure("silicon", 14, 1100, 20)
+  silicon = fill.measure("silicon", :exactly(14), 1100, 20)
   expect (silicon.fresh, silicon.corrected) == (14, 0)
 }
 
 test "a shortfall never takes the figure without top-ups below the reading" {
   var fill = Fill.new(20, oil_with(4), 1000)
   fill.top_up(1050, 5, oil_with(44))
-  expect fill.measure("silicon", 3, 1100, 20).undiluted == 3
+  expect fill.measure("silicon", :exactly(3), 1100, 20).undiluted == 3
 }
 
 test "oil that hasn't run yet needs no correction for dilution" {
   var fill = Fill.new(20, oil_with(4), 1000)
   fill.top_up(1000, 5, oil_with(4))
-  expect fill.measure("silicon", 9, 1000, 20).corrected == 5
+  expect fill.measure("silicon", :exactly(9), 1000, 20).corrected == 5
 }
 
 test "the largest numbers don't overflow" {
   var fill = Fill.new(1_000_000, oil_with(1_000_000), 0)
   for _ in 0..5 { fill.top_up(1_000_000, 999_999.99, oil_with(1_000_000)) }
-  expect fill.measure("silicon", 1_000_000, 1_000_000, 20).corrected == 0
-  expect fill.measure("iron", 1_000_000, 1_000_000, 20).corrected > 1_000_000
+  expect fill.measure("silicon", :exactly(1_000_000), 1_000_000, 20).corrected == 0
+  expect fill.measure("iron", :exactly(1_000_000), 1_000_000, 20).corrected > 1_000_000
 }
 
 fn Fill.iron_wear(self, reading: Ppm, hours: Hours) -> Wear? {
-  @measure("iron", reading, hours, 20).wear
+  @measure("iron", :exactly(reading), hours, 20).wear
 }
 
 test "the first sample's wear is measured from the fresh oil" {
-  wear = Fill.new(20, oil_with(6), 1000).measure("silicon", 16, 1050, 20).wear
+  wear = Fill.new(20, oil_with(6), 1000).measure("silicon", :exactly(16), 1050, 20).wear
   expect wear == Wear {
     since: 1000,
     is_since_change: true,

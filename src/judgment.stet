@@ -88,8 +88,9 @@ pub spec fn Judgment.healthy_wear(self, substance: Text, profile: Profile) -> We
 pub spec fn Judgment.respects_limits(self, profile: Profile) -> Bool {
   every limit in profile.limits {
     if @evidence.get(limit.substance) is some(shown) {
-      (if shown.measurement.reading > limit.ppm { @verdict.severity >= limit.action.severity })
-        and (if shown.measurement.undiluted > limit.ppm { @verdict != :normal })
+      (if shown.measurement.reading.is_above(limit.ppm) {
+        @verdict.severity >= limit.action.severity
+      }) and (if shown.measurement.undiluted > limit.ppm { @verdict != :normal })
     }
   }
 }
@@ -123,7 +124,8 @@ pub spec fn Judgment.is_clean(self, profile: Profile) -> Bool {
   })
     and (every limit in profile.limits {
       if @evidence.get(limit.substance) is some(shown) {
-        shown.measurement.reading <= limit.ppm and shown.measurement.undiluted <= limit.ppm
+        not shown.measurement.reading.is_above(limit.ppm)
+          and shown.measurement.undiluted <= limit.ppm
       }
     })
     and (every limit in profile.rate_limits {
@@ -150,11 +152,12 @@ spec fn is_warranted(finding: Finding, profile: Profile, evidence: Map<Text, Evi
   shown = evidence.get(substance)
     else return is_watched and finding.reason == :not_measured and action == :resample
   match finding.reason {
-    :over_limit(ppm) =>
-      profile.limits.has(Limit { substance, ppm, action }) and shown.measurement.reading > ppm
+    :over_limit(ppm) => profile.limits.has(Limit { substance, ppm, action })
+      and shown.measurement.reading.is_above(ppm)
     :over_limit_undiluted(ppm) => action == :resample
       and (any limit in profile.limits { limit.substance == substance and limit.ppm == ppm })
-      and shown.measurement.reading <= ppm < shown.measurement.undiluted
+      and not shown.measurement.reading.is_above(ppm)
+      and ppm < shown.measurement.undiluted
     :over_rate_limit(rate) =>
       profile.rate_limits.has(RateLimit { substance, rate, action }) and shown.is_faster_than(rate)
     :rising => is_watched and shown.trend == :rising and action == :resample
@@ -239,7 +242,7 @@ fn all_findings(
 fn limit_finding(limit: Limit, evidence: Map<Text, Evidence>) -> Finding? {
   measurement = (try evidence.get(limit.substance)).measurement
   substance = limit.substance
-  if measurement.reading > limit.ppm {
+  if measurement.reading.is_above(limit.ppm) {
     Finding { substance, reason: :over_limit(limit.ppm), action: limit.action }
   } else if measurement.undiluted > limit.ppm {
     Finding { substance, reason: :over_limit_undiluted(limit.ppm), action: :resample }

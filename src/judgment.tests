@@ -15,7 +15,7 @@ fn shown(reading: Ppm, trend: Trend = :steady, thinned: Concentration = 0) -> Ev
   }
 
   measurement = Measurement {
-    reading,
+    reading: :exactly(reading),
     fresh: 0,
     corrected,
     undiluted: corrected,

@@ -6,9 +6,10 @@ import ./judgment { Judgment }
 import ./line { Line, Mistake }
 import ./machine { Machine, Stamp }
 import ./profile { Profile }
+import ./reading { Readings }
 import ./settings
 import ./shop { Work }
-import ./units { Interval, Readings, Volume }
+import ./units { Contents, Interval, Volume }
 
 pub data BadLine { number: Int, message: Text }
 
@@ -94,7 +95,7 @@ fn Logbook.read_line(edit self, take line: Line, number: Int) {
 fn Logbook.read_oil(edit self, edit line: Line) {
   name = line.name("the oil's name")
   if @oils.has(name) { fail given_twice("the oil {name}") }
-  var contents = Readings()
+  var contents = Contents()
   while not line.is_done() {
     substance = line.substance()
     if contents.has(substance) { fail given_twice(substance) }
@@ -161,7 +162,7 @@ fn read_readings(edit line: Line, columns: [Text]) -> Readings {
   var readings = Readings()
   for substance in columns {
     if line.is_done() { fail line.expected("a number or - for {substance}") }
-    if not line.skip("-") { readings[substance] = line.ppm() }
+    if not line.skip("-") { readings[substance] = :exactly(line.ppm()) }
   }
 
   readings

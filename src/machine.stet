@@ -4,9 +4,10 @@ import time
 import ./fill { Fill, Mark, Oil, TopUp }
 import ./judgment { Evidence, Judgment, judge }
 import ./profile { Profile }
+import ./reading { Reading, Readings }
 import ./shop { Repairs, Work }
 import ./trend { History }
-import ./units { Hours, Ppm, Readings, Volume }
+import ./units { Hours, Volume }
 
 // When something happened, by the calendar and by the hour meter.
 pub data Stamp { date: time.Date, hours: Hours }
@@ -192,7 +193,7 @@ pub fn Machine.add_sample(edit self, when: Stamp, readings: Readings) -> Judgmen
   // A machine with a reading above one of its limits is never called normal.
   claim if succeeds {
     every limit in @profile.limits {
-      if readings.get(limit.substance) is some(reading) and reading > limit.ppm {
+      if readings.get(limit.substance) is some(reading) and reading.is_above(limit.ppm) {
         result.verdict != :normal
       }
     }
@@ -266,7 +267,7 @@ fn Machine.learn(edit self, judgment: Judgment, substance: Text, shown: Evidence
   claim every other: Text { other == substance or @knows_same(old self, other) }
 
   standing = shown.trend.standing(shown.measurement.wear, shown.period)
-  @fill.record(substance, shown.measurement.reading, @latest.hours, standing)
+  @fill.record(substance, shown.measurement.reading.level(), @latest.hours, standing)
 
   edit history = @histories.get_or_insert(substance, History.new())
   history.note_trend(shown.trend, shown.measurement.wear)
@@ -280,7 +281,7 @@ fn Machine.learn(edit self, judgment: Judgment, substance: Text, shown: Evidence
   }
 }
 
-fn Machine.evidence(self, substance: Str, reading: Ppm, hours: Hours) -> Evidence {
+fn Machine.evidence(self, substance: Str, reading: Reading, hours: Hours) -> Evidence {
   proved require @latest.hours <= hours
 
   measurement = @fill.measure(substance, reading, hours, @profile.sensitivity.shortest)
@@ -318,7 +319,7 @@ spec fn Machine.has_learned(self, before: Machine, judgment: Judgment, substance
   shown = judgment.evidence.get(substance) else return @knows_same(before, substance)
   mark = Mark {
     hours: @latest.hours,
-    ppm: shown.measurement.reading,
+    ppm: shown.measurement.reading.level(),
     top_ups_before: @fill.top_ups.size,
     is_fresh_oil: false,
     had_fallen: shown.trend == :fell,

@@ -1,4 +1,5 @@
 import ./profile { Limit, Pattern, RateLimit, Sign, Verdict }
+import ./units { Ppm, Rate }
 
 const plain = Oil { name: "plain" }
 
@@ -20,7 +21,7 @@ fn freshly_changed(profile: Profile = engine) -> Machine {
 }
 
 fn Machine.iron(edit self, hours: Int, reading: Ppm) -> Verdict {
-  @add_sample(at(hours), Map.of_pairs([("iron", reading)])).verdict
+  @add_sample(at(hours), Map.of_pairs([("iron", :exactly(reading))])).verdict
 }
 
 test "a gentle trend doesn't excuse a reading above the limit" {
@@ -123,6 +124,27 @@ test "a prompt resample clears a bottle that read too low" {
   expect machine.iron(800, 80) == :normal
 }
 
+fn Machine.judge_iron(edit self, hours: Int, reading: Reading) -> Judgment {
+  @add_sample(at(hours), Map.of_pairs([("iron", reading)]))
+}
+
+test "a result with a sign comes back with it, and counts as 0 or its number, later on too" {
+  (reading, corrected, next_rate) =
+    each((Reading.less_than(8), Ppm(0), Rate(12)), (Reading.more_than(8), Ppm(8), Rate(4)))
+  var machine = freshly_changed()
+  first = machine.judge_iron(100, reading).evidence["iron"].measurement
+  expect (first.reading, first.corrected) == (reading, corrected)
+  second = machine.judge_iron(200, :exactly(12)).evidence["iron"].measurement
+  expect second.corrected == 12 and second.wear?.rate == next_rate
+}
+
+test "more than a limit's own number is above that limit, however gentle the trend" {
+  var machine = freshly_changed()
+  for step in 1..=9 { _ = machine.iron(step * 100, Ppm(step * 10)) }
+  judgment = machine.judge_iron(1000, :more_than(100))
+  expect (judgment.verdict, judgment.evidence["iron"].trend) == (:change_oil, :steady)
+}
+
 test "signs from different samples don't add up to a cause" {
   signs: List<Sign> = [
     Sign { substance: "sodium", condition: :over(20) },
@@ -130,10 +152,12 @@ test "signs from different samples don't add up to a cause" {
   ]
   coolant = Pattern { cause: "coolant", signs, action: :inspect }
   var machine = freshly_changed(Profile { capacity: 20, patterns: [coolant] })
-  expect machine.add_sample(at(100), Map.of_pairs([("sodium", 50)])).causes == []
-  expect machine.add_sample(at(100), Map.of_pairs([("potassium", 50)])).causes == []
-  expect machine.add_sample(at(100), Map.of_pairs([("sodium", 50), ("potassium", 50)])).causes
-    == [coolant]
+  expect machine.add_sample(at(100), Map.of_pairs([("sodium", :exactly(50))])).causes == []
+  expect machine.add_sample(at(100), Map.of_pairs([("potassium", :exactly(50))])).causes == []
+  expect machine.add_sample(
+    at(100),
+    Map.of_pairs([("sodium", :exactly(50)), ("potassium", :exactly(50))]),
+  ).causes == [coolant]
 }
 
 test "entries that can't be true are refused" {
@@ -152,7 +176,7 @@ fn Machine.enter(edit self, entry: Entry, when: Stamp) {
   match entry {
     :change => @change_oil(when, plain)
     :top_up => @top_up(when, 5, plain)
-    :sample => _ = @add_sample(when, Map.of_pairs([("iron", 10)]))
+    :sample => _ = @add_sample(when, Map.of_pairs([("iron", :exactly(10))]))
     :inspected => @add_shop_work(when, :inspected)
     :repaired => @add_shop_work(when, :repaired(none))
     :overhauled => @add_shop_work(when, :overhauled(50))

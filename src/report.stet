@@ -5,6 +5,7 @@ import ./judgment { Evidence, Finding, Judgment }
 import ./logbook { JudgedSample, Review }
 import ./machine { Stamp }
 import ./profile { Sign }
+import ./reading { Reading }
 import ./shop { Work }
 import ./trend { Trend }
 import ./units { Rate }
@@ -87,7 +88,7 @@ fn sign_words(sign: Sign, shown: Evidence) -> Text {
 fn finding_words(finding: Finding, judgment: Judgment) -> Text {
   if finding.reason is :not_measured { return "is watched, but wasn't measured" }
   shown = judgment.evidence[finding.substance]
-  reads = "reads {number(shown.measurement.reading)} ppm"
+  reads = "reads {reading_text(shown.measurement.reading)} ppm"
   match finding.reason {
     :over_limit(limit) => "{reads}, above its limit of {number(limit)}"
     :over_limit_undiluted(limit) => {
@@ -133,7 +134,7 @@ fn evidence_table(judgment: Judgment) -> Text {
 
     rows.push([
       substance,
-      number(measurement.reading),
+      reading_text(measurement.reading),
       number(measurement.fresh),
       number(measurement.corrected),
       rate_cell(measurement.wear?.rate),
@@ -157,6 +158,14 @@ table trend_words(trend: Trend) -> Str {
   :high_for_new_oil => "high for new oil"
   :jumped           => "jumped"
   :fell             => "fell"
+}
+
+fn reading_text(reading: Reading) -> Text {
+  match reading {
+    :exactly(ppm) => number(ppm)
+    :less_than(ppm) => "<{number(ppm)}"
+    :more_than(ppm) => ">{number(ppm)}"
+  }
 }
 
 fn rate_cell(rate: Rate?) -> Text {

@@ -5,8 +5,9 @@ import ./fill { Mark, Measurement, Oil, Wear }
 import ./judgment { Judgment }
 import ./machine { Machine, Stamp }
 import ./profile { Condition, Limit, Pattern, Profile, RateLimit, Sign }
+import ./reading { Readings }
 import ./shop { Work }
-import ./units { Concentration, Hours, Ppm, Rate, Readings, Volume }
+import ./units { Concentration, Hours, Ppm, Rate, Volume }
 
 // A sump holds 20 parts, and is topped up by whole ones. A part's size is in hundredths.
 const parts_in_sump = 20
@@ -100,7 +101,7 @@ fn Sump.readings(self) -> Readings {
   var readings = Readings()
   for at, substance in Substance.all {
     reading = Concentration.from_float(@amounts[at] / F64(parts_in_sump), :half_up)
-    readings[substance.name] = reading else panic("it's finite")
+    readings[substance.name] = :exactly(reading else panic("it's finite"))
   }
 
   readings
@@ -163,7 +164,7 @@ test "steady wear is found exactly, whatever the top-ups and changes" (
 // What a second sump reads, which wears alike and is never topped up.
 fn read_without_top_ups(substance: Substance, steps: [Step], wear: WearRates) -> Ppm {
   twin = judge_after(watchful(100), steps.filter(step => step is not :top_up(_, _)), wear)
-  measured(twin, substance).reading
+  measured(twin, substance).reading.level()
 }
 
 test "the figure without top-ups is what the sump would read with none, or else the reading" (
@@ -174,7 +175,7 @@ test "the figure without top-ups is what the sump would read with none, or else 
   judgment = judge_after(watchful(part_size), steps, wear)
   for substance in Substance.all {
     measurement = measured(judgment, substance)
-    truth = max(read_without_top_ups(substance, steps, wear), measurement.reading)
+    truth = max(read_without_top_ups(substance, steps, wear), measurement.reading.level())
     expect F64(measurement.undiluted - truth).abs() <= tolerance(steps)
   }
 }
@@ -194,7 +195,7 @@ test "a limit is judged by the reading, and then by what the sump would read wit
     limit = Limit { substance: substance.name, ppm, action: :change_oil }
     profile = Profile { ..watchful(part_size), limits: [limit], also_watched: [] }
     judgment = judge_after(profile, steps, wear)
-    if measured(judgment, substance).reading > ppm {
+    if measured(judgment, substance).reading.level() > ppm {
       expect judgment.verdict == :change_oil
     } else if F64(truth - ppm) > tolerance(steps) {
       expect judgment.verdict == :resample
@@ -312,13 +313,14 @@ test "a reading that wear and scatter can't explain is caught, however soon afte
   wear: WearRates = [20; 3]
   _ = sump.sample_after([:run(100), :sample] + steps + [:run(20)], wear)
   if top_up is some((parts, brand)) { _ = sump.step(:top_up(parts, brand), wear) }
-  unworn = F64(sump.readings()[odd.name])
+  unworn = F64(sump.readings()[odd.name].level())
   _ = sump.step(:run(shift), wear)
 
   twice_the_wear = 0.4 * F64(max(shift, 20))
   level = if is_high { (unworn + twice_the_wear + 6.0) / 0.9 } else { (unworn - 6.0) / 1.1 }
   var readings = sump.readings()
-  readings[odd.name] = Concentration.from_float(max(level, 0.0), :half_up) else panic("it's finite")
+  readings[odd.name] =
+    :exactly(Concentration.from_float(max(level, 0.0), :half_up) else panic("it's finite"))
   judgment = sump.machine.add_sample(stamp(sump.hours), readings)
   if level >= 0.0 {
     expect judgment.verdict == :resample
@@ -490,7 +492,7 @@ test "on oil of unknown age, no top-up makes a sump that would be over its limit
   for substance in Substance.all {
     var twin = Sump.in_use(watchful(part_size), age, wear)
     untouched = twin.sample_after(steps.filter(step => step is :run(_)), wear)
-    truth = measured(untouched, substance).reading
+    truth = measured(untouched, substance).reading.level()
     ppm = max(truth - Concentration.units(gap.abs()), 0)
     limit = Limit { substance: substance.name, ppm, action: :change_oil }
     profile = Profile { ..watchful(part_size), limits: [limit], also_watched: [] }
@@ -521,13 +523,13 @@ test "on oil of unknown age, steady wear is found exactly once the samples can s
     for at, substance in Substance.all {
       measurement = measured(judgment, substance)
       truly_added = F64(wear[at] * sump.oil_hours) / 100.0
-      truth = max(F64(content(:mineral, substance)) + truly_added, F64(measurement.reading))
+      truth = max(F64(content(:mineral, substance)) + truly_added, F64(measurement.reading.level()))
       expect F64(measurement.corrected) <= truly_added + margin
       expect F64(measurement.undiluted) >= truth - margin
       if is_known { expect not measurement.is_undiluted_a_bound }
       if measurement.is_undiluted_a_bound {
         // Oil of any age would read no more than this without the top-ups.
-        excess = F64(measurement.reading - measurement.fresh)
+        excess = F64(measurement.reading.level() - measurement.fresh)
         most = F64(content(:mineral, substance)) + excess / share_kept(all_steps[..done])
         expect F64(measurement.undiluted) <= max(most, truth) + margin
       } else {
@@ -565,7 +567,7 @@ test "however wear differs from sample to sample, top-ups neither hide it nor ad
     _ = twin.sample_after(spell.steps.filter(step => step is not :top_up(_, _)), spell.wear)
     for substance in Substance.all {
       measurement = measured(judgment, substance)
-      truth = max(twin.readings()[substance.name], measurement.reading)
+      truth = max(twin.readings()[substance.name].level(), measurement.reading.level())
       expect F64(measurement.undiluted - truth).abs() <= tolerance(done)
       expect not measurement.is_undiluted_a_bound
       if F64(truth) > 100.0 + tolerance(done) { expect judgment.verdict != :normal }
@@ -587,7 +589,10 @@ test "the scatter in a first sample never condemns steady wear" (
   var sump = Sump.new(watchful(100))
   for _ in 0..early { _ = sump.step(:run(1), wear) }
   var readings = Readings()
-  for substance, reading in sump.readings() { readings[substance] = max(reading + error, 0) }
+  for substance, reading in sump.readings() {
+    readings[substance] = :exactly(max(reading.level() + error, 0))
+  }
+
   _ = sump.machine.add_sample(stamp(sump.hours), readings)
   for (shift, is_long) in fills {
     hours = if is_long { 2 * early + 1 + 4 * shift } else { max(early - shift, 20) }
@@ -609,11 +614,12 @@ test "a wrong bottle that fell costs a healthy machine no more than two resample
   var sump = Sump.new(watchful(part_size))
   wear: WearRates = [20; 3]
   for (bottle, steps) in mix_ups {
-    before = measured(sump.sample_after([:run(100)], wear), bottle.odd).reading
+    before = measured(sump.sample_after([:run(100)], wear), bottle.odd).reading.level()
     _ = sump.step(:run(bottle.shift), wear)
     level = (F64(before) - 6.0) / 1.1 * F64(bottle.share) / 100.0
     var readings = sump.readings()
-    readings[bottle.odd.name] = Concentration.from_float(level, :half_up) else panic("it's finite")
+    readings[bottle.odd.name] =
+      :exactly(Concentration.from_float(level, :half_up) else panic("it's finite"))
     expect sump.machine.add_sample(stamp(sump.hours), readings).verdict == :resample
 
     later = (steps + [:sample, :run(25), :sample]).filter_map(step => sump.step(step, wear))
@@ -641,7 +647,7 @@ test "shop work hides no wear, and excuses no limit" (
     found = iron.wear else panic("this oil has run long enough")
     expect (F64(iron.corrected) - true_rate * F64(sump.oil_hours) / 100.0).abs() <= tolerance(done)
     expect (F64(found.rate) - true_rate).abs() <= rate_tolerance(found)
-    if iron.reading > 100 or found.rate > 50 { expect judgment.verdict == :inspect }
+    if iron.reading.level() > 100 or found.rate > 50 { expect judgment.verdict == :inspect }
   }
 }
 

@@ -92,11 +92,11 @@ pub fn History.trend(
   claim never panics
 
   // These are all in hundredths. With no usual rate, new oil is allowed no wear.
-  spec slack = max(sensitivity.scatter.units, measurement.reading.units / 10)
+  spec slack = max(sensitivity.scatter.units, measurement.reading.level().units / 10)
   spec steady_limit = (@usual() else 0).units * sensitivity.jump.units
   spec is_high = measurement.is_new_oil
     and period != :breaking_in
-    and (measurement.reading.units - measurement.fresh.units - slack) * 1_000_000
+    and (measurement.reading.level().units - measurement.fresh.units - slack) * 1_000_000
       > steady_limit * sensitivity.shortest.units
   spec has_fallen = (measurement.wear is some(found)
       and not found.is_since_change
@@ -139,10 +139,11 @@ pub fn History.trend(
       and found.gain > sensitivity.scatter
   }
 
-  scatter = max(sensitivity.scatter, measurement.reading.div(10, :down))
+  level = measurement.reading.level()
+  scatter = max(sensitivity.scatter, level.div(10, :down))
   if measurement.is_new_oil
       and period != :breaking_in
-      and @is_too_much_too_soon(measurement.reading - measurement.fresh - scatter, sensitivity) {
+      and @is_too_much_too_soon(level - measurement.fresh - scatter, sensitivity) {
     return :high_for_new_oil
   }
 

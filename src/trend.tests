@@ -10,7 +10,7 @@ fn history_of(rates: [Rate]) -> History {
 fn History.trend_between(self, earlier: Ppm, later: Ppm) -> Trend {
   var fill = Fill.new(20, Oil { name: "plain" }, 0)
   fill.record("iron", earlier, 100)
-  @trend(fill.measure("iron", later, 200, 20), Sensitivity {})
+  @trend(fill.measure("iron", :exactly(later), 200, 20), Sensitivity {})
 }
 
 test "over equal hours the usual rate is the lower median, and is never negative" {
@@ -46,12 +46,13 @@ test "a drop beyond the scatter is a fall, even with no usual rate" {
 
 test "an additive that's used up from fresh oil isn't a fall" {
   fill = Fill.new(20, Oil { name: "15w40", contents: Map.of_pairs([("silicon", 12)]) }, 0)
-  expect history_of([1]).trend(fill.measure("silicon", 2, 100, 20), Sensitivity {}) == :steady
+  expect history_of([1]).trend(fill.measure("silicon", :exactly(2), 100, 20), Sensitivity {})
+    == :steady
 }
 
 test "a rise is remembered until a sample clears it" {
   var history = history_of([10])
-  wear = Fill.new(20, Oil { name: "plain" }, 0).measure("iron", 40, 100, 20).wear
+  wear = Fill.new(20, Oil { name: "plain" }, 0).measure("iron", :exactly(40), 100, 20).wear
   history.note_trend(:rising, wear)
   history.note_trend(each(Trend.unknown, Trend.unclear, Trend.still_rising), wear)
   expect history.trend_between(10, 50) == :still_rising
@@ -62,7 +63,7 @@ test "a rise is remembered until a sample clears it" {
 test "oil that's too new for a rate may hold the scatter and twice the usual wear of 20 hours" {
   (history, allowed) = each((History.new(), Ppm(5)), (history_of([10]), Ppm(9)))
   fill = Fill.new(20, Oil { name: "plain" }, 0)
-  expect history.trend(fill.measure("iron", allowed, 10, 20), Sensitivity {}) == :unknown
-  expect history.trend(fill.measure("iron", allowed + 0.01, 10, 20), Sensitivity {})
+  expect history.trend(fill.measure("iron", :exactly(allowed), 10, 20), Sensitivity {}) == :unknown
+  expect history.trend(fill.measure("iron", :exactly(allowed + 0.01), 10, 20), Sensitivity {})
     == :high_for_new_oil
 }

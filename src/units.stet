@@ -28,4 +28,4 @@ pub type Ratio = Decimal(2)
 pub type Factor = Ratio where 1 <= it <= 1000
 
 // Concentrations by the name of the substance.
-pub type Readings = Map<Text, Ppm>
+pub type Contents = Map<Text, Ppm>

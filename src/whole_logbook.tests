@@ -6,9 +6,10 @@ import ./judgment { Judgment }
 import ./logbook
 import ./machine { Machine, Stamp }
 import ./profile { Action, Condition, Limit, Pattern, Profile, RateLimit, Sign, Verdict }
+import ./reading { Readings }
 import ./report
 import ./shop { Work }
-import ./units { Hours, Interval, Ppm, Rate, Readings, Volume }
+import ./units { Hours, Interval, Ppm, Rate, Volume }
 
 type Metal = iron | lead | tin
 type Brand = shop | coop
@@ -132,7 +133,7 @@ fn Plan.write(self, name: Str, edit lines: List<Text>) -> List<Judgment> {
         var readings = Readings(), line = "{when.date} {hours} sample"
         for at, metal in columns {
           if levels[at] is some(level) {
-            readings[metal.name] = level
+            readings[metal.name] = :exactly(level)
             line.add(" {level}")
           } else {
             line.add(" -")

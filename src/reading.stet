@@ -1,0 +1,37 @@
+// A laboratory's result for one substance, as its sheet gives it.
+import ./units { Ppm }
+
+// No oil has less than none of a substance, or more than a million ppm.
+pub type LeastDetected = Ppm where it > 0
+pub type MostRead = Ppm where it < 1_000_000
+
+pub type Reading =
+  | exactly(Ppm)
+  | less_than(LeastDetected)  // "<1": there's too little to detect
+  | more_than(MostRead)       // ">500": there's more than the instrument reads
+
+// One sample's results, by the name of the substance.
+pub type Readings = Map<Text, Reading>
+
+// The level that corrected levels, rates and trends are worked out from. It has lost the sign, so
+// it isn't for showing, or for comparing with a limit.
+pub fn Reading.level(self) -> Ppm {
+  claim if self is :exactly(ppm) { result == ppm }
+  claim if self is :less_than(_) { result == 0 }
+  claim if self is :more_than(ppm) { result == ppm }
+
+  match self {
+    :exactly(ppm) => ppm
+    :less_than(_) => 0
+    :more_than(ppm) => ppm
+  }
+}
+
+// Whether the oil is sure to be above a limit.
+pub fn Reading.is_above(self, limit: Ppm) -> Bool {
+  match self {
+    :exactly(ppm) => ppm > limit
+    :less_than(_) => false
+    :more_than(ppm) => ppm >= limit
+  }
+}
