@@ -20,6 +20,7 @@ pub spec fn Evidence.has_rate_if_rising(self) -> Bool {
 pub type Reason =
   | over_limit(Ppm)
   | over_limit_undiluted(Ppm)  // only top-ups keep the reading within the limit
+  | maybe_over_limit(Ppm)      // the reading has a sign, and could be on either side of the limit
   | over_rate_limit(Rate)
   | rising
   | still_rising
@@ -124,7 +125,7 @@ pub spec fn Judgment.is_clean(self, profile: Profile) -> Bool {
   })
     and (every limit in profile.limits {
       if @evidence.get(limit.substance) is some(shown) {
-        not shown.measurement.reading.is_above(limit.ppm)
+        not shown.measurement.reading.could_be_above(limit.ppm)
           and shown.measurement.undiluted <= limit.ppm
       }
     })
@@ -158,6 +159,11 @@ spec fn is_warranted(finding: Finding, profile: Profile, evidence: Map<Text, Evi
       and (any limit in profile.limits { limit.substance == substance and limit.ppm == ppm })
       and not shown.measurement.reading.is_above(ppm)
       and ppm < shown.measurement.undiluted
+    :maybe_over_limit(ppm) => action == :resample
+      and (any limit in profile.limits { limit.substance == substance and limit.ppm == ppm })
+      and shown.measurement.reading.could_be_above(ppm)
+      and not shown.measurement.reading.is_above(ppm)
+      and shown.measurement.undiluted <= ppm
     :over_rate_limit(rate) =>
       profile.rate_limits.has(RateLimit { substance, rate, action }) and shown.is_faster_than(rate)
     :rising => is_watched and shown.trend == :rising and action == :resample
@@ -246,6 +252,8 @@ fn limit_finding(limit: Limit, evidence: Map<Text, Evidence>) -> Finding? {
     Finding { substance, reason: :over_limit(limit.ppm), action: limit.action }
   } else if measurement.undiluted > limit.ppm {
     Finding { substance, reason: :over_limit_undiluted(limit.ppm), action: :resample }
+  } else if measurement.reading.could_be_above(limit.ppm) {
+    Finding { substance, reason: :maybe_over_limit(limit.ppm), action: :resample }
   } else {
     none
   }

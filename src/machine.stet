@@ -4,7 +4,7 @@ import time
 import ./fill { Fill, Mark, Oil, TopUp }
 import ./judgment { Evidence, Judgment, judge }
 import ./profile { Profile }
-import ./reading { Reading, Readings }
+import ./reading { Reading, Readings, thousandths }
 import ./shop { Repairs, Work }
 import ./trend { History }
 import ./units { Hours, Volume }
@@ -195,6 +195,15 @@ pub fn Machine.add_sample(edit self, when: Stamp, readings: Readings) -> Judgmen
     every limit in @profile.limits {
       if readings.get(limit.substance) is some(reading) and reading.is_above(limit.ppm) {
         result.verdict != :normal
+      }
+    }
+  }
+
+  // Nor is one whose oil might really be above a limit, for all that the laboratory could tell.
+  claim if succeeds and result.verdict == :normal {
+    every limit in @profile.limits {
+      readings.get(limit.substance) is some(reading) and every truth: Int {
+        if reading.allows(truth) { truth <= thousandths(limit.ppm) }
       }
     }
   }

@@ -145,6 +145,20 @@ test "more than a limit's own number is above that limit, however gentle the tre
   expect (judgment.verdict, judgment.evidence["iron"].trend) == (:change_oil, :steady)
 }
 
+test "a result that could be on either side of a limit calls for a resample, and isn't learned" {
+  var machine = freshly_changed()
+  judgment =
+    machine.judge_iron(100, each(Reading.more_than(0), :more_than(99.99), :less_than(100.01)))
+  expect judgment.verdict == :resample
+  expect judgment.findings.map(finding => finding.reason) == [:maybe_over_limit(100)]
+  expect machine.histories["iron"].usual() is none
+}
+
+test "less than a limit's own number is within that limit" {
+  var machine = freshly_changed()
+  expect machine.judge_iron(100, :less_than(100)).verdict == :normal
+}
+
 test "signs from different samples don't add up to a cause" {
   signs: List<Sign> = [
     Sign { substance: "sodium", condition: :over(20) },

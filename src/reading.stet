@@ -27,11 +27,37 @@ pub fn Reading.level(self) -> Ppm {
   }
 }
 
+// Whether oil that gave this result might really hold this much. It's in thousandths of a ppm, so
+// that there's a level between any two that can be written.
+pub spec fn Reading.allows(self, truth: Int) -> Bool {
+  0 <= truth <= thousandths(1_000_000) and match self {
+    :exactly(ppm) => truth == thousandths(ppm)
+    :less_than(ppm) => truth < thousandths(ppm)
+    :more_than(ppm) => truth > thousandths(ppm)
+  }
+}
+
+pub spec fn thousandths(ppm: Ppm) -> Int { ppm.units * 10 }
+
 // Whether the oil is sure to be above a limit.
 pub fn Reading.is_above(self, limit: Ppm) -> Bool {
+  claim result == every truth: Int {
+    if @allows(truth) { truth > thousandths(limit) }
+  }
+
   match self {
     :exactly(ppm) => ppm > limit
     :less_than(_) => false
     :more_than(ppm) => ppm >= limit
+  }
+}
+
+pub fn Reading.could_be_above(self, limit: Ppm) -> Bool {
+  claim result == any truth: Int { @allows(truth) and truth > thousandths(limit) }
+
+  match self {
+    :exactly(ppm) => ppm > limit
+    :less_than(ppm) => ppm > limit
+    :more_than(_) => limit < 1_000_000
   }
 }

@@ -96,6 +96,7 @@ fn finding_words(finding: Finding, judgment: Judgment) -> Text {
       verb = if shown.measurement.is_undiluted_a_bound { "could be up to" } else { "would be" }
       "{reads}, but without top-ups {verb} {undiluted}, above its limit of {number(limit)}"
     }
+    :maybe_over_limit(limit) => "{reads}, which could be above its limit of {number(limit)}"
     :over_rate_limit(limit) => "{gaining(shown)}, above its limit of {number(limit)}"
     :rising => rising(shown)
     :still_rising => "{rising(shown)}, and was rising before too"
