@@ -1,5 +1,6 @@
 // Reads one line of a logbook, a word at a time.
 import unicode
+import ./reading { LeastDetected, MostRead, Reading }
 import ./units { Amount, Concentration, Hours, Interval, Ppm, Rate, Time, Volume }
 
 pub data Mistake { message: Text }
@@ -70,6 +71,27 @@ pub fn Line.ppm(edit self) -> Ppm {
     "ppm from 0 to 1000000, with up to two decimals",
     word => Ppm.of(try Concentration.read(word)),
   )
+}
+
+// A sample's result is the only number that may have < or > before it.
+pub fn Line.reading(edit self) -> Reading {
+  if @next_starts_with("<") {
+    @read(
+      "ppm from 0.01 to 1000000 right after <, with up to two decimals",
+      word => Reading.less_than(try LeastDetected.of(try Concentration.read(word[1..]))),
+    )
+  } else if @next_starts_with(">") {
+    @read(
+      "ppm from 0 to 999999.99 right after >, with up to two decimals",
+      word => Reading.more_than(try MostRead.of(try Concentration.read(word[1..]))),
+    )
+  } else {
+    :exactly(@ppm())
+  }
+}
+
+fn Line.next_starts_with(self, prefix: Str) -> Bool {
+  @words.get(@at) is some(word) and word.starts_with(prefix)
 }
 
 pub fn Line.rate(edit self) -> Rate {

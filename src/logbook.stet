@@ -162,7 +162,7 @@ fn read_readings(edit line: Line, columns: [Text]) -> Readings {
   var readings = Readings()
   for substance in columns {
     if line.is_done() { fail line.expected("a number or - for {substance}") }
-    if not line.skip("-") { readings[substance] = :exactly(line.ppm()) }
+    if not line.skip("-") { readings[substance] = line.reading() }
   }
 
   readings
