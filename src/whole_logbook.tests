@@ -6,7 +6,7 @@ import ./judgment { Judgment }
 import ./logbook
 import ./machine { Machine, Stamp }
 import ./profile { Action, Condition, Limit, Pattern, Profile, RateLimit, Sign, Verdict }
-import ./reading { Readings }
+import ./reading { Reading, Readings }
 import ./report
 import ./shop { Work }
 import ./units { Hours, Interval, Ppm, Rate, Volume }
@@ -14,6 +14,8 @@ import ./units { Hours, Interval, Ppm, Rate, Volume }
 type Metal = iron | lead | tin
 type Brand = shop | coop
 type Level = Ppm where it <= 150
+type Detected = Level where it > 0
+type LabResult = plain(Level) | less_than(Detected) | more_than(Level)
 type Quarts = Volume where it < 20
 type Shift = Int where 0 <= it <= 120
 type BreakIn = Interval where it <= 300
@@ -31,7 +33,7 @@ type Setting =
 type Event =
   | change(Brand?)
   | top_up(Quarts, Brand?)
-  | sample([Level?; 3], Bool)
+  | sample([LabResult?; 3], Bool)
   | shop(WorkKind, BreakIn?)
 
 data Plan { brand: Brand, above: List<Setting>, events: List<(Shift, Event)>, below: List<Setting> }
@@ -95,6 +97,14 @@ fn work_and_words(kind: WorkKind, break_in: BreakIn?) -> (Work, Text) {
   }
 }
 
+fn LabResult.reading_and_word(self) -> (Reading, Text) {
+  match self {
+    :plain(level) => (:exactly(level), "{level}")
+    :less_than(level) => (:less_than(level), "<{level}")
+    :more_than(level) => (:more_than(level), ">{level}")
+  }
+}
+
 // Writes a machine's lines, and returns what a Machine answers if it's told the same directly.
 fn Plan.write(self, name: Str, edit lines: List<Text>) -> List<Judgment> {
   var profile = Profile { capacity: 20, also_watched: ["iron"] }
@@ -124,7 +134,7 @@ fn Plan.write(self, name: Str, edit lines: List<Text>) -> List<Judgment> {
         lines.push("{when.date} {hours} {words}")
         machine.add_shop_work(when, work)
       }
-      :sample(levels, has_new_columns) => {
+      :sample(results, has_new_columns) => {
         if has_new_columns {
           columns.reverse()
           lines.push("columns {columns.map(metal => metal.name).join(" ")}")
@@ -132,9 +142,10 @@ fn Plan.write(self, name: Str, edit lines: List<Text>) -> List<Judgment> {
 
         var readings = Readings(), line = "{when.date} {hours} sample"
         for at, metal in columns {
-          if levels[at] is some(level) {
-            readings[metal.name] = :exactly(level)
-            line.add(" {level}")
+          if results[at] is some(given) {
+            (reading, word) = given.reading_and_word()
+            readings[metal.name] = reading
+            line.add(" {word}")
           } else {
             line.add(" -")
           }
@@ -175,9 +186,27 @@ fn expect_reported(judgment: Judgment, section: Str) {
         and line.ends_with("({finding.action.words})")
     )
   }
+
+  for substance, shown in judgment.evidence {
+    (sign, ppm): (Str, Ppm) = match shown.measurement.reading {
+      :exactly(number) => ("", number)
+      :less_than(number) => ("<", number)
+      :more_than(number) => (">", number)
+    }
+
+    written = "{sign}{ppm.text().without_trailing_zeros()}"
+    row = lines.first_where(line => line.starts_with("  {substance} "))
+      else panic("a row is missing")
+    expect row.words().list()[1] == written
+    for line in lines {
+      if line.strip_prefix("  - {substance} reads ") is some(rest) {
+        expect rest.starts_with("{written} ppm")
+      }
+    }
+  }
 }
 
-test "a logbook is judged as its machines would be, and the report leaves out no reason" (
+test "a logbook is judged as its machines would be, and the report omits no reason or sign" (
   tractor: Plan,
   combine: Plan,
 ) {
@@ -224,4 +253,36 @@ test "a report has INSPECT in it until shop work follows the sample that called 
   expect reviews[0].open_inspect == unanswered.first()
   expect report.text(reviews, :latest_sample).contains("INSPECT")
     == (not unanswered.is_empty() or judgments.last()?.verdict == :inspect)
+}
+
+// The same entry, with 0 for "<N" and N for ">N".
+fn Event.retyped(self) -> Event {
+  :sample(results, has_new_columns) = self else return self
+  var plain = copy results
+  for at, given in results {
+    if given is some(:less_than(_)) { plain[at] = LabResult.plain(0) }
+    if given is some(:more_than(level)) { plain[at] = LabResult.plain(level) }
+  }
+
+  :sample(plain, has_new_columns)
+}
+
+test "with no absolute limits, signs change nothing but the readings themselves" (plan: Plan) {
+  signed = Plan {
+    ..plan,
+    above: plan.above.filter(setting => setting is not :limit(_, _, _)),
+    below: plan.below.filter(setting => setting is not :limit(_, _, _)),
+  }
+
+  retyped = Plan { ..signed, events: plan.events.map(((shift, event)) => (shift, event.retyped())) }
+  var lines = List<Text>()
+  var judgments = signed.write("signed", edit lines)
+  for edit judgment in judgments {
+    for _, edit shown in judgment.evidence {
+      shown.measurement.reading = :exactly(shown.measurement.reading.level())
+    }
+  }
+
+  of_retyped = retyped.write("retyped", edit lines)
+  expect judgments == of_retyped
 }
