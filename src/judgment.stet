@@ -86,12 +86,17 @@ pub spec fn Judgment.healthy_wear(self, substance: Text, profile: Profile) -> We
 }
 
 // A reading above a limit gets at least the limit's action, whatever else the evidence says.
+// One that could be above it, or would be without top-ups, isn't normal.
 pub spec fn Judgment.respects_limits(self, profile: Profile) -> Bool {
   every limit in profile.limits {
     if @evidence.get(limit.substance) is some(shown) {
       (if shown.measurement.reading.is_above(limit.ppm) {
         @verdict.severity >= limit.action.severity
-      }) and (if shown.measurement.undiluted > limit.ppm { @verdict != :normal })
+      })
+        and (if shown.measurement.undiluted > limit.ppm
+            or shown.measurement.reading.could_be_above(limit.ppm) {
+              @verdict != :normal
+            })
     }
   }
 }

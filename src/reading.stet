@@ -45,6 +45,7 @@ pub fn Reading.is_above(self, limit: Ppm) -> Bool {
     if @allows(truth) { truth > thousandths(limit) }
   }
 
+  prove @allows(thousandths(@level()) + if self is :more_than(_) { 1 } else { 0 })
   match self {
     :exactly(ppm) => ppm > limit
     :less_than(_) => false
@@ -54,6 +55,12 @@ pub fn Reading.is_above(self, limit: Ppm) -> Bool {
 
 pub fn Reading.could_be_above(self, limit: Ppm) -> Bool {
   claim result == any truth: Int { @allows(truth) and truth > thousandths(limit) }
+
+  prove match self {
+    :exactly(ppm) => @allows(thousandths(ppm))
+    :less_than(ppm) => @allows(thousandths(ppm) - 1)
+    :more_than(_) => @allows(thousandths(1_000_000))
+  }
 
   match self {
     :exactly(ppm) => ppm > limit
