@@ -51,7 +51,7 @@ gives:
 | `watch SUBSTANCE ...` | Judges a substance that has no limit or pattern by its trend. |
 | `jump 2`, `scatter 5`, `shortest 20` | Change these three defaults, which are explained below. |
 | `columns SUBSTANCE ...` | The order of the numbers in the samples that follow. |
-| `DATE HOURS sample PPM ...` | The results. Write `-` for one that wasn't measured, and 0 for "<1". |
+| `DATE HOURS sample PPM ...` | The results, such as `13`, `<1` or `>500`. Write `-` for one that wasn't measured. |
 | `DATE HOURS top-up AMOUNT [OIL]` | In the same unit as the machine's amount. |
 | `DATE HOURS change [OIL]` | An oil change. Enter a sample of the drained oil *before* it. |
 | `DATE HOURS inspected` | The shop found nothing wrong. |
@@ -63,6 +63,23 @@ An ACTION is `resample`, `change-oil` or `inspect`. A SIGN is a substance and th
 `under PPM` (both about the corrected level), `faster-than RATE` or `rising`. HOURS is the hour
 meter. Concentrations are in ppm, so 0.2% water is 2000. Numbers may have two decimals.
 
+## Results with `<` or `>`
+Write a result as the laboratory does, with no space after the sign: `<N` if there was too little to
+detect, and `>N` if there was more than its instrument reads. Both count as measured. `<0` and
+`>1000000` can't be true, so they're mistakes, as is a sign before any number that isn't a result.
+
+- The report keeps the sign wherever it gives the reading itself:
+  `iron reads >500 ppm, above its limit of 100 (change oil)`.
+- Corrected levels, rates and trends take `<N` as 0 and `>N` as N, and so do later samples that are
+  measured from it. Those figures are printed with no sign.
+- An absolute limit goes by what the result says. `>500` is above a limit of 500 or less, and `<5` is
+  within a limit of 5 or more. But `>500` *could be above* a limit of 600, as `<5` could one of 2, and
+  that calls for a resample. Ask the laboratory for a test that reads as far as your limit.
+
+**Wear beyond what the instrument reads can't be seen.** The figures from `>500` are those of 500, however
+much more there was. So it can look steady or seem to have fallen, miss a rate limit or a pattern's
+`over`, or meet its `under`.
+
 ## How a sample is judged
 A substance is *watched* if a limit, a pattern or a `watch` line names it. The others are only shown.
 The verdict is the most serious of these, in the order inspect, change oil, resample:
@@ -72,6 +89,7 @@ The verdict is the most serious of these, in the order inspect, change oil, resa
 | A reading or a rate above its limit | the limit's action |
 | All of a pattern's signs | the pattern's action |
 | A reading that would be above its limit without the top-ups | resample |
+| Any other `<N` or `>N` that could be on either side of its limit | resample |
 | A rising rate: over `jump` times the usual one, by more than the scatter | resample |
 | A rate that's rising again, with no steady or fallen reading or shop work in between | inspect |
 | A rate that would be rising, but spans a repair | resample |
@@ -167,6 +185,9 @@ fn main() {
 }
 ```
 
+A result is a `Reading`: `:exactly(120)`, `:less_than(1)` or `:more_than(500)`. It comes back as it was
+given, in `judgment.evidence["iron"].measurement.reading`.
+
 Enter shop work with `engine.add_shop_work(when, work)`, where `work` is `:inspected`, or `:repaired` or
 `:overhauled` with its hours of break-in, as in `:repaired(none)` and `:overhauled(100)`. A `Machine`
 and a `Review` both have `open_inspect`: the date and hours of the earliest open INSPECT, or none.
@@ -193,7 +214,8 @@ These are proved of a `Machine`, for any profile and any entries.
 
 **Verdicts**, given the sample's figures
 - A reading or a rate above a limit gets at least that limit's action, whatever the trend, shop work
-  or break-in.
+  or break-in. A result with `<` or `>` is above a limit just when every level that it allows is.
+- A sample isn't normal if any level that one of its results allows is above an absolute limit.
 - A cause is named when, and only when, the evidence from that one sample has all its signs.
 - Every other reason in the table above is listed when, and only when, the sample shows it, and with
   the action given there. So a sample isn't normal if a watched substance is missing from it.
@@ -216,6 +238,8 @@ These are proved of a `Machine`, for any profile and any entries.
   for a fall, and outside break-in for a jump.
 
 **Figures**
+- The evidence has each result as it was given, with any `<` or `>`. In the figures and trends, "the
+  reading" is 0 for `<N`, and N for `>N`.
 - With no top-ups, the corrected level is the reading less the fresh oil's, or 0, and a rate is the
   rise divided by the hours, to the nearest hundredth.
 - The "fresh oil" figure is between the least and the most that the oils in the sump contain. The
@@ -254,5 +278,5 @@ These are proved of a `Machine`, for any profile and any entries.
 - The shortfall of a reading below the fresh oil's.
 - Everything outside a `Machine`: reading the logbook, the report and the exit codes. Generated
   logbooks check that the text gives the judgments that a `Machine` would, and that the report has
-  each verdict and reason, and has INSPECT while one is open. In that code, overflow and indexes are
-  checked at run time.
+  each verdict and reason, keeps each reading's `<` or `>`, and has INSPECT while one is open. In that
+  code, overflow and indexes are checked at run time.
