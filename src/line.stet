@@ -78,16 +78,20 @@ pub fn Line.reading(edit self) -> Reading {
   if @next_starts_with("<") {
     @read(
       "ppm from 0.01 to 1000000 right after <, with up to two decimals",
-      word => Reading.less_than(try LeastDetected.of(try Concentration.read(word[1..]))),
+      word => Reading.less_than(try LeastDetected.of(try number_after("<", word))),
     )
   } else if @next_starts_with(">") {
     @read(
       "ppm from 0 to 999999.99 right after >, with up to two decimals",
-      word => Reading.more_than(try MostRead.of(try Concentration.read(word[1..]))),
+      word => Reading.more_than(try MostRead.of(try number_after(">", word))),
     )
   } else {
     :exactly(@ppm())
   }
+}
+
+fn number_after(sign: Str, word: Str) -> Concentration? {
+  Concentration.read(try word.strip_prefix(sign))
 }
 
 fn Line.next_starts_with(self, prefix: Str) -> Bool {

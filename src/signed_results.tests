@@ -157,6 +157,11 @@ test "a sign needs a number right after it that can be true" {
     == "line 7: expected ppm from {range}, with up to two decimals, but found \"{word}\""
 }
 
+// Unicode makes one character of the two, such as "not less than".
+test "a sign with a stroke through it is a mistake" {
+  expect mistake_in("2026-07-01 4200 sample 21 {each("<", ">")}\u{338}1").starts_with("line 7: ")
+}
+
 test "a sign is a mistake before a space, or outside a sample's results" {
   line = each(
     "2026-07-01 4200 sample ? 1",
