@@ -193,7 +193,9 @@ Enter shop work with `engine.add_shop_work(when, work)`, where `work` is `:inspe
 and a `Review` both have `open_inspect`: the date and hours of the earliest open INSPECT, or none.
 
 ## What's proved, and what's tested
-These are proved of a `Machine`, for any profile and any entries.
+These are proved of a `Machine`, for any profile and any entries. Only absolute limits allow for all
+that `<N` or `>N` could mean. What's proved of rate limits, patterns, trends and figures takes `<N` as 0
+and `>N` as N, whatever the oil really held.
 
 **Entries**
 - An entry is refused if its date or hours go backward, if the meter ran faster than the calendar
@@ -213,10 +215,12 @@ These are proved of a `Machine`, for any profile and any entries.
   a later inspection can't make it the usual either.
 
 **Verdicts**, given the sample's figures
-- A reading or a rate above a limit gets at least that limit's action, whatever the trend, shop work
-  or break-in. A result with `<` or `>` is above a limit just when every level that it allows is.
-- A sample isn't normal if any level that one of its results allows is above an absolute limit.
-- A cause is named when, and only when, the evidence from that one sample has all its signs.
+- A reading above a limit gets at least that limit's action, whatever the trend, shop work or break-in.
+  So does a `>N` that's sure to be above it. A `<N` or `>N` that could be above it is never normal.
+- A rate above a limit gets at least that limit's action too. That's proved only of the rate that the
+  sample shows, and not that all wear is in some rate. Wear just before an early sample can be left
+  out, as during break-in or with no usual rate. REVIEWS.md has examples.
+- A cause is named when, and only when, that one sample's figures show all its signs.
 - Every other reason in the table above is listed when, and only when, the sample shows it, and with
   the action given there. So a sample isn't normal if a watched substance is missing from it.
 - The verdict is the most serious action among the reasons that are listed, or normal if there are
@@ -231,42 +235,40 @@ These are proved of a `Machine`, for any profile and any entries.
   names its substance, or top-ups left less than half of `shortest` hours' worth of its wear. Only
   `inspected` and `overhauled` otherwise change those rates.
 - A reading that didn't fall is *trusted* if it was steady, too early to say or breaking in, if it
-  replaced a fall, or if its rate spans a repair. A rate starts from this oil's latest reading that's
-  old enough, and either is trusted or fell with only falls since. If there's none, it starts from the
-  oil change if that's old enough. There's a rate whenever there's such a start.
+  replaced a fall, or if its rate spans a repair.
+- A rate starts from this oil's latest trusted reading that's at least `shortest` hours old, or else from
+  the oil change if that's as old. A reading that fell can start one too, while only falls have followed
+  it. There's a rate whenever there's such a start.
 - If this oil's latest trusted reading is too recent for a rate, a sample is still checked against it
-  for a fall, and outside break-in for a jump.
+  for a fall. It's checked for a jump only if there's a usual rate, and only outside break-in.
 
-**Figures**
-- The evidence has each result as it was given, with any `<` or `>`. In the figures and trends, "the
-  reading" is 0 for `<N`, and N for `>N`.
+**Figures**, apart from rounding. A reading's *excess* is how far it's above the "fresh oil" figure.
+- The evidence has each result as it was given, with any `<` or `>`.
 - With no top-ups, the corrected level is the reading less the fresh oil's, or 0, and a rate is the
-  rise divided by the hours, to the nearest hundredth.
-- The "fresh oil" figure is between the least and the most that the oils in the sump contain. The
-  corrected level is above 0 just when the reading is above that figure.
-- It's never below that excess. In an oil's first sample, the excess is scaled up by at least as much
-  as each top-up alone would call for. If there's one top-up since an entered oil change, it's by just
-  that much, apart from rounding.
-- In the first sample of oil of unknown age, the figure without top-ups is at least what undoing any
-  one top-up in full would give.
-- Every reading adds a step, unless it fell. A later corrected level is the sum of the steps, plus the
-  first sample's excess on oil of unknown age, held within its two bounds. If a top-up came before
-  that first sample, it's at least that.
-- A step with no top-ups is the difference of its readings. With one, its gain is scaled by just what
-  that calls for, apart from rounding. With several, a gain is scaled up by at least what each would.
-- Top-ups of oil that's no richer than the level that a rate starts from never make a rise look
-  gentler than it reads.
-- If the corrected level is above 0, and with what the oil of this fill contains it's above a limit,
-  the sample isn't normal. The figure without top-ups is never below the reading, and never above
-  both that sum and the reading, unless it's the most that it could be. It's only that on oil of
-  unknown age that's been topped up.
+  rise divided by the hours.
+- The "fresh oil" figure is between the least and the most that the oils in the sump contain.
+- The corrected level is never below the excess, and is 0 if there's none.
+- In an oil's first sample, the corrected level makes up for at least what any one top-up thinned away.
+  With a single top-up since an entered oil change, it makes up for just that.
+- A later corrected level is the sum of the steps, held within the two bounds given above. Every
+  reading adds a step, unless it fell. On oil of unknown age, the sum starts from the first sample's
+  excess, or from at least that if a top-up came before it.
+- A step with no top-ups is the difference of its readings. With one, its gain is scaled up as steady
+  wear calls for, and with several by at least as much as for any one. The gain itself is only tested.
+- A top-up never makes a rise look gentler than it reads, unless its oil holds more of the substance
+  than the level that the rate starts from.
+- The figure without top-ups is never below the reading. If the reading has an excess, the figure is at
+  least what the oil of this fill contains plus the corrected level. If the figure is above a limit, the
+  sample isn't normal.
+- That figure is never above both the reading and that sum, unless it's given as the most that it
+  could be. That only happens on oil of unknown age that's been topped up.
+- If the first sample of such oil has an excess, that figure undoes at least any one top-up in full.
 
 **Only tested**
-- The exact figures after top-ups: the "fresh oil" figure of mixed oils, the corrected level after
-  several top-ups and its upper bound, the gain since a sample, wear rates, and how many hours' worth
-  of wear is left. They're tried on simulated sumps of many sizes, with three substances that wear
-  steadily, two oils, and top-ups of up to half the sump. So are limits, rate limits and patterns,
-  against the true wear.
+- The exact figures after top-ups: the "fresh oil" figure of mixed oils, the gain since a sample, the
+  corrected level and its upper bound, wear rates, and how many hours' worth of wear is left. They're
+  tried on simulated sumps of many sizes, with three substances that wear steadily, two oils, and
+  top-ups of up to half the sump. So are limits, rate limits and patterns, against the true wear.
 - That a healthy machine isn't condemned by a wrong bottle that fell, or by scatter in its first
   sample. The second is only tried on fills that are no longer than that sample's run, or over twice it.
 - That steady wear is normal once an inspection has made it the usual, and that its trend alone never
