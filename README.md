@@ -248,14 +248,14 @@ and `>N` as N, whatever the oil really held.
   rise divided by the hours.
 - The "fresh oil" figure is between the least and the most that the oils in the sump contain.
 - The corrected level is never below the excess, and is 0 if there's none.
-- In an oil's first sample, the corrected level makes up for at least what any one top-up thinned away.
-  With a single top-up since an entered oil change, it makes up for just that.
+- In an oil's first sample, the corrected level makes up for at least the steady wear that any one
+  top-up thinned away. With a single top-up since an entered oil change, it makes up for just that.
 - A later corrected level is the sum of the steps, held within the two bounds given above. Every
   reading adds a step, unless it fell. On oil of unknown age, the sum starts from the first sample's
   excess, or from at least that if a top-up came before it.
 - A step with no top-ups is the difference of its readings. With one, its gain is scaled up as steady
   wear calls for, and with several by at least as much as for any one. The gain itself is only tested.
-- A top-up never makes a rise look gentler than it reads, unless its oil holds more of the substance
+- Top-ups never make a rise look gentler than it reads, unless one's oil holds more of the substance
   than the level that the rate starts from.
 - The figure without top-ups is never below the reading. If the reading has an excess, the figure is at
   least what the oil of this fill contains plus the corrected level. If the figure is above a limit, the
