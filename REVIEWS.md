@@ -63,3 +63,73 @@ These follow a ticket, README.md or NOTES.md, but could hurt. All are iron, in 2
     `50 sample 97` report just NORMAL without `--all`, though the oil was never changed.
 11. **Some slips of the pen pass in silence.** `oil a silcon 12` leaves silicon uncorrected, so 14 meets
     `silicon over 10`. 2000 h for 200 h, four months after 100 h, turns a rate of 80 into 4.21, and NORMAL.
+
+## 2027-01-08, of 16b11f7
+
+The code is the same as in the review above, so its bug and its 11 cases still stand.
+
+**Tried.** 30,000 logbooks with changing wear and shop work, comparing the rate between neighboring
+samples with a rate limit. 84,000 sound machines with steady wear, two thirds of them with scatter in
+their readings: none without scatter got anything but NORMAL. 40,000 samples of one machine take 0.2 s.
+By hand: the gaps that README.md and NOTES.md name, 39 spellings of numbers and dates, a byte order mark,
+other encodings, a link, a folder, and the report piped back in. I didn't try the library by itself.
+
+### Bug: after a rise, shop work lets wear far above a rate limit pass as NORMAL
+
+    oil a
+    machine T: holds 28 of a
+    rate-limit iron 50 inspect
+    columns iron
+    2026-03-01 0 change
+    2026-04-01 100 sample 10
+    2026-07-01 400 sample 71
+    2026-07-08 420 sample 76
+    2026-07-10 420 inspected
+    2026-08-01 470 sample 125
+
+- **Right:** INSPECT at 470 h. Since the inspection, the oil gained 49 ppm in 50 hours, which is 98 per
+  100 h against a limit of 50. The program says just that of a machine with a little less wear, which
+  reads 70, 74 and 123. Without `inspected`, it's INSPECT too, for the trend. Rule 12 in NOTES.md is "No shop
+  entry or break-in excuses a reading or a rate above its limit", and README.md says that rate limits
+  still apply after `inspected`.
+- **Got:** NORMAL, "steady" at 31.08 since 100 h, with no INSPECT open. Add `570 sample 135`, and that's
+  NORMAL too, and shows that the usual has become 31.08.
+- It's also NORMAL with `overhauled` or `repaired break-in 10` in place of `inspected`. With `repaired`,
+  it's RESAMPLE and then NORMAL.
+- A milder form needs no shop work. `0 change`, `300 sample 3`, `700 sample 11.5`, `720 sample 32` ends in
+  RESAMPLE at 6.9, where the last 20 hours ran at 102.5. With 11 for 11.5, it's INSPECT.
+
+NOTES.md says that a doubtful reading starts no rate, even after `inspected`, so that rule conflicts with
+rule 12. This isn't the bug above: every sample here is at least `shortest` hours after the one before.
+
+That bug has one more form, which comes after a break-in has ended and been sampled as README.md advises.
+`0 change`, `100 sample 10`, `100 repaired break-in 100`, `200 sample 20`, `210 sample 65`,
+`230 sample 67` is NORMAL throughout. Without `break-in 100`, it ends in INSPECT at 156.67.
+
+### For the owner to decide
+These follow a ticket, README.md or NOTES.md, but could hurt. All are iron, in 28 of an oil that has
+none, under `watch iron` unless another rule is given. All but 17 and 18 begin with `0 change`.
+
+12. **Scatter well within `scatter` can send a sound machine to the shop.** If it truly wears 4 per 100 h,
+    but reads 1 at 100 h, 200-hour fills that each read 8 get RESAMPLE, and then INSPECT at every fill.
+    Fills of 201 hours are NORMAL. Of 20,000 simulated machines with 8 samples each, 421 got an INSPECT
+    when readings were up to 2 ppm off, and 49 when they were up to 1 off.
+13. **A wrong bottle that fell does condemn a sound machine, if it has a rate limit.** Under
+    `rate-limit iron 50 inspect`, 10, 20 and a wrong 2, 100 h apart, and then a true `325 sample 32.5` end
+    in INSPECT at 122. `inspected` then makes 122 the usual in place of 10, so 45 is "steady".
+14. **A wrong bottle or a forgotten change doesn't always show as a fall,** though README.md says so.
+    `200 sample 20`, `200 change`, a wrong `400 sample 3`, and a true `450 sample 25` and `460 sample 26`
+    end in INSPECT, with no word about a label. `100 sample 10`, `200 sample 90`, `250 sample 20` ends
+    "steady" and NORMAL.
+15. **A reading that dropped can be "still rising".** 10, 90 and 55, 100 h apart, end in INSPECT with
+    "iron is gaining 22.5 ppm per 100 h". Rule 6 says that every reason is true of the sample.
+16. **A rate limit allows nothing for scatter.** Under `rate-limit iron 25 inspect`, `200 sample 20` and
+    `220 sample 26` end in INSPECT, beside a trend of "up, within scatter".
+17. **On oil of unknown age, a pattern can wait hundreds of hours with no warning.** Under a pattern of
+    `iron over 50`, `0 top-up 14`, `200 sample 40`, `350 sample 43` is NORMAL, and shows 43 as the corrected
+    level with no hint that it's only the least. `400 sample 44` makes it 80, and INSPECT.
+18. **On such oil, more iron can get a milder verdict.** Under a pattern of `iron over 160`, top up 7 every
+    25 h from 0 to 175 h, and read 20 at 200 h. Then 25 at 400 h is INSPECT at 187.3, but 40 is NORMAL.
+19. **`inspected` takes every rise as the usual, whatever the shop was asked about.** Add
+    `limit copper 40 inspect`. Iron and copper read 10 and 1 at 100 h, and 80 and 45 at 200 h, so the
+    INSPECT is for copper alone. After `inspected` and a change, 250 ppm of iron in 200 h is "steady".
