@@ -1,14 +1,13 @@
-// Helpers for tests of a tractor that holds 28 of an oil with no iron, and has a limit of 100.
+// Helpers for tests of the iron in a tractor that holds 28.
 import time
 import ./logbook
 import ./report
 
 // The report on each sample. The entries are separated by commas, and have no dates.
-pub fn answers(entries: Str, settings: Str = "") -> List<List<Text>> {
+pub fn answers_under(settings: Str, entries: Str, iron_in_oil: Int = 0) -> List<List<Text>> {
   var lines: List<Text> = [
-    "oil shop",
+    "oil shop iron {iron_in_oil}",
     "machine Tractor: holds 28 of shop",
-    "limit iron 100 change-oil",
     "columns iron",
     settings,
   ]
@@ -23,6 +22,15 @@ pub fn answers(entries: Str, settings: Str = "") -> List<List<Text>> {
 }
 
 // The report on the last sample.
+pub fn answer_under(settings: Str, entries: Str, iron_in_oil: Int = 0) -> List<Text> {
+  answers_under(settings, entries, iron_in_oil).last() else panic("there's a sample")
+}
+
+// These two add a limit of 100.
+pub fn answers(entries: Str, settings: Str = "") -> List<List<Text>> {
+  answers_under("limit iron 100 change-oil\n{settings}", entries)
+}
+
 pub fn answer(entries: Str, settings: Str = "") -> List<Text> {
   answers(entries, settings).last() else panic("there's a sample")
 }
