@@ -1,5 +1,12 @@
 // Rate limits apply from one checkpoint to the next, wherever a sample's own rate starts.
+import time
+import ./fill { Oil }
 import ./iron_log { answer_under, answers_under }
+import ./machine { Machine, Stamp }
+import ./profile { Profile, RateLimit }
+import ./shop { Work }
+import ./trend { Sensitivity }
+import ./units { Hours, Ppm, Rate, Volume }
 
 const limit_of_50 = "rate-limit iron 50 inspect"
 
@@ -83,4 +90,89 @@ test "each rate limit gives one reason, and a pattern goes by the sample's own r
     "- iron is gaining 14.29 ppm per 100 h, above its limit of 10 (resample)",
     "iron 95 0 95 14.29 - 15 h breaking in",
   ]
+}
+
+const quarts_in_sump = 20
+
+type Quarts = Int where 1 <= it <= 10
+type Shift = Int where 0 <= it <= 40
+type Shortest = Int where 1 <= it <= 40
+type IronInOil = Int where 0 <= it <= 10
+type RatePer100Hours = Int where 0 <= it <= 200
+
+// How far a sample is above the last, or above the fresh oil.
+type Rise = Int where -20 <= it <= 40
+
+type Entry = sample(Rise) | unmeasured | top_up(Quarts, IronInOil) | change(IronInOil) | shop(Work)
+
+// A model of a checkpoint, which shares no arithmetic with the library.
+data Checkpoint {
+  hours: Int,
+  unworn: F64,            // what the sump would read by now with no wear
+  hours_kept: F64 = 0.0,  // how many hours' worth of steady wear it would hold
+}
+
+fn stamp(hours: Int) -> Stamp {
+  date = time.Date.of(2020, 1, 1)?.plus_days(hours) else panic("that's a date")
+  Stamp { date, hours: Hours(hours) }
+}
+
+fn oil_with(iron: IronInOil) -> Oil {
+  Oil { name: "shop", contents: Map.of_pairs([("iron", Ppm(iron))]) }
+}
+
+test "a rate limit is broken just when the wear since a checkpoint or the rate shown is above it" (
+  limit: RatePer100Hours,
+  shortest: Shortest,
+  entries: List<(Shift, Entry)>,
+) {
+  // Nothing else calls for an oil change.
+  profile = Profile {
+    capacity: Volume(quarts_in_sump),
+    rate_limits: [RateLimit { substance: "iron", rate: Rate(limit), action: :change_oil }],
+    sensitivity: Sensitivity { shortest: Hours(shortest) },
+  }
+
+  var machine = Machine.new(profile, oil_with(0), stamp(0))
+  var hours = 0, level = 0, checkpoint: Checkpoint? = none
+  for (shift, entry) in entries {
+    hours += shift
+    if edit checkpoint is some(start) { start.hours_kept += F64(shift) }
+    match entry {
+      :unmeasured => _ = machine.add_sample(stamp(hours), Map())
+      :shop(work) => machine.add_shop_work(stamp(hours), work)
+      :change(iron) => {
+        machine.change_oil(stamp(hours), oil_with(iron))
+        level = iron
+        checkpoint = Checkpoint { hours, unworn: F64(iron) }
+      }
+      :top_up(quarts, iron) => {
+        machine.top_up(stamp(hours), Volume(quarts), oil_with(iron))
+        edit start = checkpoint else continue
+        share = F64(quarts) / F64(quarts_in_sump)
+        start.unworn += (F64(iron) - start.unworn) * share
+        start.hours_kept *= 1.0 - share
+      }
+      :sample(rise) => {
+        level = max(level + rise, 0)
+        judgment = machine.add_sample(stamp(hours), Map.of_pairs([("iron", :exactly(Ppm(level)))]))
+        shown = judgment.evidence["iron"]
+        is_broken = judgment.findings.any(finding => finding.action == :change_oil)
+        if shown.measurement.wear is some(wear) and wear.rate > Rate(limit) {
+          expect is_broken
+        } else if checkpoint is some(start) and hours - start.hours >= shortest {
+          // The gain and the rate are each rounded to hundredths.
+          excess = (F64(level) - start.unworn) * 100.0 / start.hours_kept - F64(limit)
+          if excess.abs() > 1.0 / start.hours_kept + 0.005 { expect is_broken == (excess > 0.0) }
+        } else {
+          expect not is_broken
+        }
+
+        is_early = checkpoint is some(start) and hours - start.hours < shortest
+        if not is_early and shown.trend != :fell {
+          checkpoint = Checkpoint { hours, unworn: F64(level) }
+        }
+      }
+    }
+  }
 }
