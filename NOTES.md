@@ -34,6 +34,8 @@
 13. A rate that spans a repair, or starts during break-in, never becomes part of the usual.
 14. A result that I entered with a sign is never shown as a reading without it.
 15. A logbook with no such results gets exactly the report that it would if signs weren't allowed.
+16. No early sample, doubtful reading or shop work hides wear above a rate limit from one checkpoint to
+    the next.
 
 ## Other rules
 - An absolute limit applies to the laboratory's number, so that nothing subtracted can excuse it. If
@@ -45,6 +47,8 @@
 - Too fast is more than twice the usual rate, by more than the scatter. Each machine can set both.
 - Rates from before an oil change count as history. Each is measured within one fill of oil, and only
   the finished rates are compared.
+- Each rate limit gives one reason at most. If both of a sample's rates break it, that's the table's rate.
+- A reading that fell never becomes a checkpoint, but its rate since the latest one is still judged.
 - A value that equals a limit isn't above it. Rates and corrected levels are rounded to hundredths
   before they're compared.
 - The correction for top-ups takes the sump to be well mixed, and wear to be steady between samples.

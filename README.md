@@ -115,6 +115,14 @@ fresh oil. Each earlier rate that raised no doubt is weighed by the meter hours 
 *usual* rate is the lowest that, with those below it, has at least half of all those hours. The
 *scatter* is `scatter` ppm or a tenth of the reading, whichever is more.
 
+Rate limits also apply to a sample's rate since that substance's latest *checkpoint*, if that's at least
+`shortest` hours old. It's corrected for top-ups as any rate is. An oil's first checkpoint is its change,
+or else its first reading. The next is the first reading that didn't fall and is at least `shortest` hours
+later, whatever the doubts or shop work. The table, trends and patterns don't use this rate. If only it
+breaks a limit, the reason says where it starts:
+
+      - iron has gained 190 ppm per 100 h since 0 h, above its limit of 50 (inspect)
+
 **A short history catches only large rises.** If a rate spans more than twice all those hours,
 `scatter` is stretched in that proportion: after 20 hours of history, a 250-hour fill is allowed
 5 × 250 / 20 = 62.5 ppm more than the usual rate would add. A fast rate within that is "too early to
@@ -217,9 +225,9 @@ and `>N` as N, whatever the oil really held.
 **Verdicts**, given the sample's figures
 - A reading above a limit gets at least that limit's action, whatever the trend, shop work or break-in.
   So does a `>N` that's sure to be above it. A `<N` or `>N` that could be above it is never normal.
-- A rate above a limit gets at least that limit's action too. That's proved only of the rate that the
-  sample shows, and not that all wear is in some rate. Wear just before an early sample can be left
-  out, as during break-in or with no usual rate. REVIEWS.md has examples.
+- A rate above a limit gets at least that limit's action too, whether it's the table's rate or the one
+  since the latest checkpoint. Checkpoints move just as said above, so no early sample, doubtful reading
+  or shop work hides wear above a rate limit from one to the next.
 - A cause is named when, and only when, that one sample's figures show all its signs.
 - Every other reason in the table above is listed when, and only when, the sample shows it, and with
   the action given there. So a sample isn't normal if a watched substance is missing from it.

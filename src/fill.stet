@@ -39,7 +39,8 @@ pub type Fill {
   pub readonly started_fresh: Bool,  // false if the oil was already in use when the records began
   pub readonly top_ups: List<TopUp> = [],
   pub readonly marks: Map<Text, List<Mark>> = Map(),
-  pub readonly tallies: Map<Text, Tally> = Map(),  // up to the latest reading that didn't fall
+  pub readonly tallies: Map<Text, Tally> = Map(),     // up to the latest reading that didn't fall
+  pub readonly checkpoints: Map<Text, Mark> = Map(),  // the latest reading that became one
 }
   claim every _, list in @marks {
     every mark in list { mark.hours >= @started and not mark.is_fresh_oil }
@@ -58,6 +59,8 @@ pub type Fill {
   claim every _, tally in @tallies {
     tally.last.hours >= @started and tally.last.is_among(@top_ups) and tally.is_in_range()
   }
+
+  claim every _, mark in @checkpoints { mark.hours >= @started and mark.is_among(@top_ups) }
 
 spec fn has_falls_last(marks: [Mark]) -> Bool {
   every j in 0..marks.size {
@@ -90,6 +93,7 @@ pub data Measurement {
   is_undiluted_a_bound: Bool,  // whether that's only the most that it could be
   is_new_oil: Bool,            // whether the oil was changed too recently for a wear rate
   wear: Wear?,                 // none if this oil has no known concentration from long enough ago
+  checkpoint_wear: Wear?,      // since the latest checkpoint, if that was long enough ago
   recent: Recent?,             // none if this oil has no sample that's too recent for a rate
 }
 
@@ -119,6 +123,7 @@ pub fn Fill.new(
   claim result.capacity == capacity and identical(result.oil, old oil)
   claim result.started == started and result.started_fresh == started_fresh
   claim result.top_ups.is_empty() and result.marks.is_empty() and result.tallies.is_empty()
+  claim result.checkpoints.is_empty()
 
   Fill { capacity, oil, started, started_fresh }
 }
@@ -140,6 +145,7 @@ pub spec fn Fill.has_nothing_after(self, hours: Hours) -> Bool {
       every mark in list { mark.hours <= hours }
     })
     and (every _, tally in @tallies { tally.last.hours <= hours })
+    and (every _, mark in @checkpoints { mark.hours <= hours })
 }
 
 pub fn Fill.top_up(edit self, hours: Hours, amount: Volume, take oil: Oil) {
@@ -185,6 +191,35 @@ pub spec fn Fill.adds_step(self, before: Fill, substance: Str, mark: Mark) -> Bo
     and tally.added == (earlier?.added else 0) + before.step(substance, from, mark.ppm, mark.hours)
 }
 
+// A sample's own rate may start after some of the wear, or so far back as to average it away. So
+// rate limits also apply from one checkpoint to the next. This returns the latest.
+pub fn Fill.checkpoint(self, substance: Str) -> Mark? {
+  // Until a reading has become one, it's the oil change, if that was entered.
+  claim (result is none) == (not @started_fresh and not @checkpoints.has(substance))
+  claim if result is some(first) and not @checkpoints.has(substance) {
+    first.hours == @started
+      and first.ppm == (@oil.contents.get(substance) else 0)
+      and first.top_ups_before == 0
+  }
+
+  if @checkpoints.get(substance) is some(mark) { return mark }
+  if @started_fresh { @fresh_mark(substance) } else { none }
+}
+
+// Makes a reading the latest checkpoint, unless it's too soon after the last.
+pub fn Fill.advance_checkpoint(
+  edit self,
+  substance: Str,
+  reading: Ppm,
+  hours: Hours,
+  shortest: Interval,
+) {
+  proved require @has_nothing_after(hours)
+
+  if @checkpoint(substance) is some(last) and hours - last.hours < shortest { return }
+  @checkpoints[substance] = @mark_now(reading, hours)
+}
+
 // Wear is measured over at least `shortest`, since the laboratory's scatter would swamp it in less.
 pub fn Fill.measure(
   self,
@@ -222,6 +257,15 @@ pub fn Fill.measure(
     } else {
       result.wear is none
     }
+  }
+
+  // There's also a rate from the latest checkpoint, whenever that's old enough.
+  claim match @checkpoint(substance) {
+    some(mark) if hours - mark.hours >= shortest => result.checkpoint_wear is some(wear)
+      and wear.since == mark.hours
+      and wear.since >= @started
+      and wear.fits(substance, mark.ppm, @top_ups[mark.top_ups_before..], ppm, hours)
+    else => result.checkpoint_wear is none
   }
 
   // The latest reading that's trusted isn't passed over for being too recent.
@@ -337,6 +381,7 @@ pub fn Fill.measure(
     is_new_oil: @started_fresh and hours - @started < shortest,
     wear: @latest_mark(substance, hours, shortest)
       .map(mark => @wear(substance, mark, level, hours)),
+    checkpoint_wear: @checkpoint_wear(substance, level, hours, shortest),
     recent: @recent(substance, level, hours, shortest),
   }
 }
@@ -519,6 +564,20 @@ fn Fill.latest_mark(self, substance: Str, hours: Hours, shortest: Interval) -> M
 
   if not @started_fresh or @started > cutoff { return none }
   @fresh_mark(substance)
+}
+
+fn Fill.checkpoint_wear(
+  self,
+  substance: Str,
+  reading: Ppm,
+  hours: Hours,
+  shortest: Interval,
+) -> Wear? {
+  proved require @has_nothing_after(hours)
+
+  mark = try @checkpoint(substance)
+  if hours - mark.hours < shortest { return none }
+  @wear(substance, mark, reading, hours)
 }
 
 // A reading that fell is passed over, so that a prompt resample can clear a wrong bottle.

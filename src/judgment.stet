@@ -22,6 +22,7 @@ pub type Reason =
   | over_limit_undiluted(Ppm)  // only top-ups keep the reading within the limit
   | maybe_over_limit(Ppm)      // the reading has a sign, and could be on either side of the limit
   | over_rate_limit(Rate)
+  | over_rate_limit_since_checkpoint(Rate)  // though the sample's own rate isn't
   | rising
   | still_rising
   | up_across_repair
@@ -101,10 +102,11 @@ pub spec fn Judgment.respects_limits(self, profile: Profile) -> Bool {
   }
 }
 
-// A rate above a limit gets at least the limit's action, even if it's usual for this machine.
+// A rate above a limit gets at least the limit's action, even if it's usual for this machine. That
+// goes for the sample's own rate, and for its rate since the latest checkpoint.
 pub spec fn Judgment.respects_rate_limits(self, profile: Profile) -> Bool {
   every limit in profile.rate_limits {
-    if @evidence.get(limit.substance) is some(shown) and shown.is_faster_than(limit.rate) {
+    if @evidence.get(limit.substance) is some(shown) and shown.breaks_rate_limit(limit.rate) {
       @verdict.severity >= limit.action.severity
     }
   }
@@ -135,7 +137,7 @@ pub spec fn Judgment.is_clean(self, profile: Profile) -> Bool {
       }
     })
     and (every limit in profile.rate_limits {
-      if @evidence.get(limit.substance) is some(shown) { not shown.is_faster_than(limit.rate) }
+      if @evidence.get(limit.substance) is some(shown) { not shown.breaks_rate_limit(limit.rate) }
     })
     and (every pattern in profile.patterns { not @shows_all(pattern.signs) })
 }
@@ -171,6 +173,13 @@ spec fn is_warranted(finding: Finding, profile: Profile, evidence: Map<Text, Evi
       and shown.measurement.undiluted <= ppm
     :over_rate_limit(rate) =>
       profile.rate_limits.has(RateLimit { substance, rate, action }) and shown.is_faster_than(rate)
+    :over_rate_limit_since_checkpoint(rate) => profile.rate_limits.has(RateLimit {
+      substance,
+      rate,
+      action,
+    })
+      and shown.breaks_rate_limit(rate)
+      and not shown.is_faster_than(rate)
     :rising => is_watched and shown.trend == :rising and action == :resample
     :still_rising => is_watched and shown.trend == :still_rising and action == :inspect
     :up_across_repair => is_watched and shown.trend == :up_across_repair and action == :resample
@@ -183,6 +192,10 @@ spec fn is_warranted(finding: Finding, profile: Profile, evidence: Map<Text, Evi
 
 spec fn Evidence.is_faster_than(self, rate: Rate) -> Bool {
   @measurement.wear is some(wear) and wear.rate > rate
+}
+
+spec fn Evidence.breaks_rate_limit(self, rate: Rate) -> Bool {
+  @is_faster_than(rate) or (@measurement.checkpoint_wear is some(wear) and wear.rate > rate)
 }
 
 // The causes are just those of the machine's patterns whose signs are all in this sample.
@@ -265,9 +278,15 @@ fn limit_finding(limit: Limit, evidence: Map<Text, Evidence>) -> Finding? {
 }
 
 fn rate_finding(limit: RateLimit, evidence: Map<Text, Evidence>) -> Finding? {
-  wear = try (try evidence.get(limit.substance)).measurement.wear
-  if wear.rate <= limit.rate { return none }
-  Finding { substance: limit.substance, reason: :over_rate_limit(limit.rate), action: limit.action }
+  RateLimit { substance, rate, action } = limit
+  measurement = (try evidence.get(substance)).measurement
+  if measurement.wear is some(wear) and wear.rate > rate {
+    Finding { substance, reason: :over_rate_limit(rate), action }
+  } else if measurement.checkpoint_wear is some(wear) and wear.rate > rate {
+    Finding { substance, reason: :over_rate_limit_since_checkpoint(rate), action }
+  } else {
+    none
+  }
 }
 
 fn watch_finding(substance: Str, evidence: Map<Text, Evidence>) -> Finding? {

@@ -22,6 +22,7 @@ fn shown(reading: Ppm, trend: Trend = :steady, thinned: Concentration = 0) -> Ev
     is_undiluted_a_bound: false,
     is_new_oil: false,
     wear,
+    checkpoint_wear: wear,
     recent: none,
   }
 

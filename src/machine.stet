@@ -82,6 +82,7 @@ pub fn Machine.top_up(edit self, when: Stamp, amount: Volume, take oil: Oil) {
 
   claim @fill.began_as(old @fill) and identical(@fill.marks, old @fill.marks)
   claim identical(@fill.tallies, old @fill.tallies)
+  claim identical(@fill.checkpoints, old @fill.checkpoints)
   claim @has_same_past(old self)
 
   check_order(@latest, when)
@@ -230,6 +231,12 @@ pub fn Machine.add_sample(edit self, when: Stamp, readings: Readings) -> Judgmen
       shown == @evidence(name, shown.measurement.reading, when.hours)
     }
 
+    invariant every name, given in readings {
+      _rest.has(name) or evidence.get(name)?.measurement.reading == given
+    }
+
+    invariant every name, _ in evidence { readings.has(name) }
+
     evidence[substance] = @evidence(substance, reading, when.hours)
   }
 
@@ -276,7 +283,11 @@ fn Machine.learn(edit self, judgment: Judgment, substance: Text, shown: Evidence
   claim every other: Text { other == substance or @knows_same(old self, other) }
 
   standing = shown.trend.standing(shown.measurement.wear, shown.period)
-  @fill.record(substance, shown.measurement.reading.level(), @latest.hours, standing)
+  level = shown.measurement.reading.level()
+  @fill.record(substance, level, @latest.hours, standing)
+  if standing != :fallen {
+    @fill.advance_checkpoint(substance, level, @latest.hours, @profile.sensitivity.shortest)
+  }
 
   edit history = @histories.get_or_insert(substance, History.new())
   history.note_trend(shown.trend, shown.measurement.wear)
@@ -319,6 +330,7 @@ spec fn Machine.knows_same(self, before: Machine, substance: Text) -> Bool {
   @history(substance) == before.history(substance)
     and @fill.marks_of(substance) == before.fill.marks_of(substance)
     and @fill.tallies.get(substance) == before.fill.tallies.get(substance)
+    and @fill.checkpoint(substance) == before.fill.checkpoint(substance)
 }
 
 // Whether this machine is `before` plus just what the latest sample showed of a substance.
@@ -338,8 +350,15 @@ spec fn Machine.has_learned(self, before: Machine, judgment: Judgment, substance
   is_start = shown.trend is :unknown | :breaking_in | :steady
     or shown.period == :spans_repair
     or (shown.measurement.wear is some(wear) and wear.is_since_fall)
+  old_checkpoint = before.fill.checkpoint(substance)
+  is_checkpoint = shown.trend != :fell
+    and (if old_checkpoint is some(last) {
+      mark.hours - last.hours >= @profile.sensitivity.shortest
+    })
+
   history.adds_rate(old_history, judgment.healthy_wear(substance, @profile))
     and history.remembers(old_history, shown.trend, shown.measurement.wear)
+    and @fill.checkpoint(substance) == (if is_checkpoint { mark } else { old_checkpoint })
     and if shown.trend == :fell {
       marks == old_marks + [mark]
         and @fill.tallies.get(substance) == before.fill.tallies.get(substance)

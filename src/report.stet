@@ -98,6 +98,11 @@ fn finding_words(finding: Finding, judgment: Judgment) -> Text {
     }
     :maybe_over_limit(limit) => "{reads}, which could be above its limit of {number(limit)}"
     :over_rate_limit(limit) => "{gaining(shown)}, above its limit of {number(limit)}"
+    :over_rate_limit_since_checkpoint(limit) => {
+      wear = shown.measurement.checkpoint_wear else panic("a rate was judged, so there is one")
+      gained = "has gained {number(wear.rate)} ppm per 100 h since {number(wear.since)} h"
+      "{gained}, above its limit of {number(limit)}"
+    }
     :rising => rising(shown)
     :still_rising => "{rising(shown)}, and was rising before too"
     :up_across_repair => "{rising(shown)}, counting hours before the repair"
