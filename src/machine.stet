@@ -209,6 +209,19 @@ pub fn Machine.add_sample(edit self, when: Stamp, readings: Readings) -> Judgmen
     }
   }
 
+  // Wear beyond what the instrument reads is never taken for healthy. The sample isn't normal if
+  // that substance is watched, nothing is learned, and only a fall clears a rise.
+  claim if succeeds {
+    every substance, shown in result.evidence {
+      if shown.measurement.reading is :more_than(_) {
+        (history, before) = (@history(substance), (old self).history(substance))
+        (if @profile.watches(substance) { result.verdict != :normal })
+          and history.adds_rate(before, none)
+          and (if before.has_rise() and shown.trend != :fell { history.has_rise() })
+      }
+    }
+  }
+
   claim if succeeds { result.respects_limits(@profile) }
   claim if succeeds { result.respects_rate_limits(@profile) }
   claim if succeeds { result.respects_trends(@profile) }

@@ -216,6 +216,8 @@ pub spec fn History.has_no_new_rate(self, before: History) -> Bool {
   @sorted_rates == before.sorted_rates and (@rise is none or @rise == before.rise)
 }
 
+pub spec fn History.has_rise(self) -> Bool { @rise is not none }
+
 // The latest rise is remembered until a sample is steady or has fallen.
 pub spec fn History.remembers(self, before: History, trend: Trend, wear: Wear?) -> Bool {
   if trend is :rising | :still_rising {
