@@ -36,12 +36,15 @@
 15. A logbook with no such results gets exactly the report that it would if signs weren't allowed.
 16. No early sample, doubtful reading or shop work hides wear above a rate limit from one checkpoint to
     the next.
+17. A sample with a watched `>N` is never NORMAL.
 
 ## Other rules
 - An absolute limit applies to the laboratory's number, so that nothing subtracted can excuse it. If
   only top-ups keep that number within the limit, the answer is resample.
 - `>N` is above a limit of N or less, and `<N` is within a limit of N or more.
 - If `>N` could be above a limit, and its figure without top-ups is, only the second reason is given.
+  "Its wear can't be measured" is given beside any limit's reason.
+- A `>N` of a substance that isn't watched is off the scale too, so its rate isn't learned.
 - The levels in a warning pattern are corrected ones, so that an oil's own sodium or silicon isn't
   blamed on coolant or dirt.
 - Too fast is more than twice the usual rate, by more than the scatter. Each machine can set both.

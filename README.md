@@ -75,10 +75,13 @@ detect, and `>N` if there was more than its instrument reads. Both count as meas
 - An absolute limit goes by what the result says. `>500` is above a limit of 500 or less, and `<5` is
   within a limit of 5 or more. But `>500` *could be above* a limit of 600, as `<5` could one of 2, and
   that calls for a resample. Ask the laboratory for a test that reads as far as your limit.
+- Where a `>N` would be "steady", "too early to say", "up, within scatter" or "breaking in", its trend is
+  "off the scale". If it's watched, that calls for a resample. It neither sets nor clears a rise, and its
+  rate isn't learned, but later samples are measured from it.
 
 **Wear beyond what the instrument reads can't be seen.** The figures from `>500` are those of 500, however
-much more there was. So it can look steady or seem to have fallen, miss a rate limit or a pattern's
-`over`, or meet its `under`.
+much more there was. So it can seem to have fallen, miss a rate limit or a pattern's `over`, or meet its
+`under`.
 
 ## How a sample is judged
 A substance is *watched* if a limit, a pattern or a `watch` line names it. The others are only shown.
@@ -96,6 +99,7 @@ The verdict is the most serious of these, in the order inspect, change oil, resa
 | A reading that fell more than top-ups and scatter explain | resample |
 | Oil that's too new for a rate, and already reads high | resample |
 | A reading too soon after a sample for a rate, that has already gained too much | resample |
+| A `>N` that's off the scale | resample |
 | A watched substance that wasn't measured | resample |
 
 The *corrected* level adds up from sample to sample. Each step is the gain since this oil's previous
@@ -225,6 +229,8 @@ and `>N` as N, whatever the oil really held.
 **Verdicts**, given the sample's figures
 - A reading above a limit gets at least that limit's action, whatever the trend, shop work or break-in.
   So does a `>N` that's sure to be above it. A `<N` or `>N` that could be above it is never normal.
+- A sample with a watched `>N` is never normal. No `>N` adds its rate to the usual ones, unless it's a
+  rise that `inspected` takes up, and none clears a rise unless it fell.
 - A rate above a limit gets at least that limit's action too, whether it's the table's rate or the one
   since the latest checkpoint. Checkpoints move just as said above, so no early sample, doubtful reading
   or shop work hides wear above a rate limit from one to the next.
@@ -242,8 +248,8 @@ and `>N` as N, whatever the oil really held.
   is left out just when its trend is neither steady nor too early to say, it spans a repair, a reason
   names its substance, or top-ups left less than half of `shortest` hours' worth of its wear. Only
   `inspected` and `overhauled` otherwise change those rates.
-- A reading that didn't fall is *trusted* if it was steady, too early to say or breaking in, if it
-  replaced a fall, or if its rate spans a repair.
+- A reading that didn't fall is *trusted* if it was steady, too early to say, breaking in or off the
+  scale, if it replaced a fall, or if its rate spans a repair.
 - A rate starts from this oil's latest trusted reading that's at least `shortest` hours old, or else from
   the oil change if that's as old. A reading that fell can start one too, while only falls have followed
   it. There's a rate whenever there's such a start.

@@ -29,6 +29,7 @@ pub type Reason =
   | high_for_new_oil
   | jumped
   | fell
+  | off_the_scale
   | not_measured
 
 pub data Finding { substance: Text, reason: Reason, action: Action }
@@ -186,6 +187,7 @@ spec fn is_warranted(finding: Finding, profile: Profile, evidence: Map<Text, Evi
     :high_for_new_oil => is_watched and shown.trend == :high_for_new_oil and action == :resample
     :jumped => is_watched and shown.trend == :jumped and action == :resample
     :fell => is_watched and shown.trend == :fell and action == :resample
+    :off_the_scale => is_watched and shown.trend == :off_the_scale and action == :resample
     :not_measured => false
   }
 }
@@ -299,6 +301,7 @@ fn watch_finding(substance: Str, evidence: Map<Text, Evidence>) -> Finding? {
     :high_for_new_oil => Finding { substance, reason: :high_for_new_oil, action: :resample }
     :jumped => Finding { substance, reason: :jumped, action: :resample }
     :fell => Finding { substance, reason: :fell, action: :resample }
+    :off_the_scale => Finding { substance, reason: :off_the_scale, action: :resample }
     :unknown | :breaking_in | :steady | :unclear => none
   }
 }

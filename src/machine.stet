@@ -286,6 +286,12 @@ fn Machine.learn_from(edit self, judgment: Judgment) {
       }
     }
 
+    invariant every name, other in judgment.evidence {
+      if other.trend is :rising | :still_rising {
+        @history(name).usual() == (old self).history(name).usual()
+      }
+    }
+
     @learn(judgment, substance, shown)
   }
 }
@@ -294,6 +300,9 @@ fn Machine.learn(edit self, judgment: Judgment, substance: Text, shown: Evidence
   proved require judgment.evidence.get(substance) == shown, shown.has_rate_if_rising()
   claim @has_learned(old self, judgment, substance)
   claim every other: Text { other == substance or @knows_same(old self, other) }
+  claim if shown.trend is :rising | :still_rising {
+    @history(substance).usual() == (old self).history(substance).usual()
+  }
 
   standing = shown.trend.standing(shown.measurement.wear, shown.period)
   level = shown.measurement.reading.level()
@@ -360,7 +369,7 @@ spec fn Machine.has_learned(self, before: Machine, judgment: Judgment, substance
   }
 
   unfallen = old_marks.filter(earlier => not earlier.had_fallen)
-  is_start = shown.trend is :unknown | :breaking_in | :steady
+  is_start = shown.trend is :unknown | :breaking_in | :steady | :off_the_scale
     or shown.period == :spans_repair
     or (shown.measurement.wear is some(wear) and wear.is_since_fall)
   old_checkpoint = before.fill.checkpoint(substance)

@@ -1,3 +1,4 @@
+import ./judgment { Reason }
 import ./profile { Limit, Pattern, RateLimit, Sign, Verdict }
 import ./units { Ppm, Rate }
 
@@ -142,15 +143,17 @@ test "more than a limit's own number is above that limit, however gentle the tre
   var machine = freshly_changed()
   for step in 1..=9 { _ = machine.iron(step * 100, Ppm(step * 10)) }
   judgment = machine.judge_iron(1000, :more_than(100))
-  expect (judgment.verdict, judgment.evidence["iron"].trend) == (:change_oil, :steady)
+  expect (judgment.verdict, judgment.evidence["iron"].trend) == (:change_oil, :off_the_scale)
 }
 
 test "a result that could be on either side of a limit calls for a resample, and isn't learned" {
   var machine = freshly_changed()
-  judgment =
-    machine.judge_iron(100, each(Reading.more_than(0), :more_than(99.99), :less_than(100.01)))
+  reading = each(Reading.more_than(0), :more_than(99.99), :less_than(100.01))
+  judgment = machine.judge_iron(100, reading)
+  var reasons: List<Reason> = [:maybe_over_limit(100)]
+  if reading is :more_than(_) { reasons.push(:off_the_scale) }
   expect judgment.verdict == :resample
-  expect judgment.findings.map(finding => finding.reason) == [:maybe_over_limit(100)]
+  expect judgment.findings.map(finding => finding.reason) == reasons
   expect machine.histories["iron"].usual() is none
 }
 

@@ -113,6 +113,7 @@ fn finding_words(finding: Finding, judgment: Judgment) -> Text {
       "{gained}, which is more than its usual wear explains"
     }
     :fell => "fell more than top-ups explain, so check the label and for a missing entry"
+    :off_the_scale => "{reads}, so its wear can't be measured"
     :not_measured => panic("that was answered above")
   }
 }
@@ -164,6 +165,7 @@ table trend_words(trend: Trend) -> Str {
   :high_for_new_oil => "high for new oil"
   :jumped           => "jumped"
   :fell             => "fell"
+  :off_the_scale    => "off the scale"
 }
 
 fn reading_text(reading: Reading) -> Text {

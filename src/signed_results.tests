@@ -121,7 +121,13 @@ test "every reason that gives the reading has its sign" {
     ),
   )
   lines = answer("0 change, {entries}")
-  expect lines.filter(line => line.starts_with("- ")) == ["- iron reads {reason}"]
+  var reasons: List<Text> = ["- iron reads {reason}"]
+  (written, _) = reason.cut(' ')
+  if written.starts_with(">") {
+    reasons.push("- iron reads {written} ppm, so its wear can't be measured (resample)")
+  }
+
+  expect lines.filter(line => line.starts_with("- ")) == reasons
 }
 
 test "a result that's high for new oil has its sign" {

@@ -20,6 +20,7 @@ pub type Trend =
   | high_for_new_oil  // it's too soon for a rate, but there's already more than there should be
   | jumped            // it's too soon after a sample for a rate, but it has gained too much since
   | fell              // the reading dropped by more than top-ups and scatter can explain
+  | off_the_scale     // it's more than the instrument reads, so it can't show that wear is healthy
 
 // A high reading that's in doubt mustn't be the start of the next rate. Measuring from the reading
 // before it lets a resample confirm or clear it, and lets small steps add up until they show.
@@ -28,7 +29,7 @@ pub type Trend =
 pub fn Trend.standing(self, wear: Wear?, period: Period) -> Standing {
   replaces_fall = wear is some(found) and found.is_since_fall
   match self {
-    :unknown | :breaking_in | :steady => :trusted
+    :unknown | :breaking_in | :steady | :off_the_scale => :trusted
     :unclear | :rising | :still_rising | :up_across_repair | :high_for_new_oil | :jumped => {
       if replaces_fall or period == :spans_repair { :trusted } else { :doubtful }
     }
@@ -88,6 +89,34 @@ pub fn History.trend(
   measurement: Measurement,
   sensitivity: Sensitivity,
   period: Period = :ordinary,
+) -> Trend {
+  claim never panics
+
+  // A ">N" keeps an alarming trend, and is otherwise off the scale.
+  spec plain = @trend_of_level(measurement, sensitivity, period)
+  spec is_alarming =
+    plain is :rising | :still_rising | :up_across_repair | :high_for_new_oil | :jumped | :fell
+  claim if measurement.reading is :more_than(_) and not is_alarming {
+    result == :off_the_scale
+  } else {
+    result == plain
+  }
+
+  trend = @trend_of_level(measurement, sensitivity, period)
+  if measurement.reading is :more_than(_)
+      and trend is :steady | :unknown | :unclear | :breaking_in {
+    return :off_the_scale
+  }
+
+  trend
+}
+
+// The trend if "<N" is taken as 0, and ">N" as N.
+fn History.trend_of_level(
+  self,
+  measurement: Measurement,
+  sensitivity: Sensitivity,
+  period: Period,
 ) -> Trend {
   claim never panics
 
@@ -235,7 +264,8 @@ pub fn History.note_trend(edit self, trend: Trend, wear: Wear?) {
       @rise = wear.map(found => PastRate { rate: found.rate, hours: found.hours_run })
     }
     :steady | :fell => @rise = none
-    :unknown | :breaking_in | :unclear | :up_across_repair | :high_for_new_oil | :jumped => {}
+    :unknown | :breaking_in | :unclear | :up_across_repair | :high_for_new_oil | :jumped
+      | :off_the_scale => {}
   }
 }
 

@@ -255,34 +255,68 @@ test "a report has INSPECT in it until shop work follows the sample that called 
     == (not unanswered.is_empty() or judgments.last()?.verdict == :inspect)
 }
 
-// The same entry, with 0 for "<N" and N for ">N".
-fn Event.retyped(self) -> Event {
+type ResultSign = less_than | more_than
+
+// The same entry, with 0 for "<N", or else with N for ">N".
+fn Event.retyped(self, sign: ResultSign) -> Event {
   :sample(results, has_new_columns) = self else return self
   var plain = copy results
   for at, given in results {
-    if given is some(:less_than(_)) { plain[at] = LabResult.plain(0) }
-    if given is some(:more_than(level)) { plain[at] = LabResult.plain(level) }
+    if sign == :less_than and given is some(:less_than(_)) { plain[at] = LabResult.plain(0) }
+    if sign == :more_than and given is some(:more_than(level)) {
+      plain[at] = LabResult.plain(level)
+    }
   }
 
   :sample(plain, has_new_columns)
 }
 
-test "with no absolute limits, signs change nothing but the readings themselves" (plan: Plan) {
+test "with no absolute limits, too little to detect is judged as 0" (plan: Plan) {
   signed = Plan {
     ..plan,
     above: plan.above.filter(setting => setting is not :limit(_, _, _)),
     below: plan.below.filter(setting => setting is not :limit(_, _, _)),
   }
 
-  retyped = Plan { ..signed, events: plan.events.map(((shift, event)) => (shift, event.retyped())) }
+  retyped = Plan {
+    ..signed,
+    events: plan.events.map(((shift, event)) => (shift, event.retyped(:less_than))),
+  }
+
   var lines = List<Text>()
   var judgments = signed.write("signed", edit lines)
   for edit judgment in judgments {
     for _, edit shown in judgment.evidence {
-      shown.measurement.reading = :exactly(shown.measurement.reading.level())
+      if shown.measurement.reading is :less_than(_) { shown.measurement.reading = :exactly(0) }
     }
   }
 
   of_retyped = retyped.write("retyped", edit lines)
   expect judgments == of_retyped
+}
+
+// Judges a sample that follows this plan's events.
+fn Plan.judge_next(self, shift: Shift, sample: Event) -> Judgment {
+  var lines = List<Text>()
+  longer = Plan { ..self, events: @events + [(shift, sample)] }
+  longer.write("tractor", edit lines).last() else panic("there's a sample")
+}
+
+test "more than the instrument reads has its number's figures, and any alarming trend" (
+  plan: Plan,
+  shift: Shift,
+  results: [LabResult?; 3],
+) {
+  sample = Event.sample(results, false)
+  signed = plan.judge_next(shift, sample)
+  for substance, plain in plan.judge_next(shift, sample.retyped(:more_than)).evidence {
+    reading = signed.evidence[substance].measurement.reading
+    var expected = copy plain
+    expected.measurement.reading = reading
+    if reading is :more_than(_) and plain.trend is :steady | :unknown | :unclear | :breaking_in {
+      expected.trend = :off_the_scale
+    }
+
+    expect signed.evidence[substance] == expected
+  }
 }
