@@ -222,6 +222,27 @@ pub fn Machine.add_sample(edit self, when: Stamp, readings: Readings) -> Judgmen
     }
   }
 
+  // No cause is named on an `under` from a ">N", or from a "<N" whose N would be above it.
+  claim if succeeds {
+    every cause in result.causes {
+      every sign in cause.signs {
+        if sign.condition is :under(figure) {
+          result.evidence.get(sign.substance) is some(shown) and match shown.measurement.reading {
+            :exactly(_) => true
+            :less_than(ppm) => figure
+              >= (old @fill).measure(
+                sign.substance,
+                :exactly(ppm),
+                when.hours,
+                @profile.sensitivity.shortest,
+              ).corrected
+            :more_than(_) => false
+          }
+        }
+      }
+    }
+  }
+
   claim if succeeds { result.respects_limits(@profile) }
   claim if succeeds { result.respects_rate_limits(@profile) }
   claim if succeeds { result.respects_trends(@profile) }

@@ -1,5 +1,6 @@
 // Which of a pattern's signs a "<N" or a ">N" shows.
 import ./iron_log { answer_under }
+import ./units { Concentration }
 
 fn answer_if(sign: Str, entries: Str, iron_in_oil: Int = 0) -> List<Text> {
   answer_under("pattern worn gears: inspect if iron {sign}", entries, iron_in_oil)
@@ -66,4 +67,46 @@ test "that tie is of the corrected level, and doesn't count at 0" {
   expect answer_if("over 382", "0 change, 100 sample >400", iron_in_oil: 18)
     .has("iron is more than 382 ppm once corrected, which is over 382")
   expect not is_met("over 0", "0 change, 100 sample >{each(10, 18)}", iron_in_oil: 18)
+}
+
+type Shift = Int where 0 <= it <= 120
+type Quarts = Int where 1 <= it <= 14
+type Level = Int where 0 <= it <= 60
+type Gap = Int where 1 <= it <= 60
+type TopUps = List<(Shift, Quarts)> where it.size <= 4
+type Spells = List<(TopUps, Shift, Level)> where 1 <= it.size <= 4
+
+// Each spell ends with a sample. The laboratory could have given the last as less than a higher
+// level.
+test "a result isn't under a figure if a level that it allows would be over it" (
+  is_changed: Bool,
+  iron_in_oil: Level,
+  spells: Spells,
+  gap: Gap,
+) {
+  var entries = List<Text>(), hours = 0, truth = 0
+  if is_changed { entries.push("0 change") }
+  for (top_ups, shift, level) in spells {
+    for (run, quarts) in top_ups {
+      hours += run
+      entries.push("{hours} top-up {quarts}")
+    }
+
+    hours += shift
+    truth = level
+    entries.push("{hours} sample {level}")
+  }
+
+  row = answer_under("watch iron", entries.join(", "), iron_in_oil)
+      .first_where(line => line.starts_with("iron "))
+    else panic("iron has a row")
+  corrected = Concentration.read(row.words().list()[3]) else panic("that's a number")
+
+  // Wear from before the records is rounded, and four top-ups can magnify that 16 times.
+  margin: Concentration = if is_changed or spells[0].0.is_empty() { 0.01 } else { 0.2 }
+  figure = max(corrected - margin, 0)
+  for written in ["<{truth + gap}", ">{max(truth - gap, 0)}"] {
+    entries[entries.size - 1] = "{hours} sample {written}"
+    expect not is_met("under {figure}", entries.join(", "), iron_in_oil)
+  }
 }
