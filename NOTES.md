@@ -1,13 +1,9 @@
 # Notes
 
 ## Open questions
-- What should a result get if it could be on either side of a limit? Say `>500` with a limit of 600,
-  or `<5` with a limit of 2. The limit's action might be undeserved, and normal might excuse a level
-  above it. So for now it "could be above its limit", which calls for a resample. A limit below what the
-  laboratory can detect, such as 0 with `<1`, then asks for a resample every time.
-- Should a pattern, a rate limit or the figure without top-ups allow for what a sign leaves open? For now
-  they use the figures worked out from 0 or N. So `>500` can meet `under 600`, and `<20` after a top-up
-  of half the sump isn't said to be up to 40 without it.
+- Should `<N` meet `under` if a plain N would, but a lower level would be corrected to more? That only
+  happens on oil of unknown age that was topped up before its first sample. In case 18 of REVIEWS.md, 40
+  is under 160, but 25 is corrected to 187.3. So `<40` leaves it open, and for now doesn't meet it (rule 18).
 
 ## Rules that must always hold
 1. A reading above an absolute limit is never excused, however gentle the trend. It gets the
@@ -37,6 +33,7 @@
 16. No early sample, doubtful reading or shop work hides wear above a rate limit from one checkpoint to
     the next.
 17. A sample with a watched `>N` is never NORMAL.
+18. A cause is never named on an `under` that the result leaves open.
 
 ## Other rules
 - An absolute limit applies to the laboratory's number, so that nothing subtracted can excuse it. If

@@ -78,10 +78,14 @@ detect, and `>N` if there was more than its instrument reads. Both count as meas
 - Where a `>N` would be "steady", "too early to say", "up, within scatter" or "breaking in", its trend is
   "off the scale". If it's watched, that calls for a resample. It neither sets nor clears a rise, and its
   rate isn't learned, but later samples are measured from it.
+- `>N` never meets a pattern's `under`. `<N` meets it only if, besides, no plain result up to N would be
+  corrected to more than the pattern's figure. So with nothing to correct, `<2` meets `under 2`, and `<20`
+  doesn't.
+- `>N` also meets `over` when its corrected level is above 0 and equals the figure.
+- All else uses 0 or N, including rate limits and the figure without top-ups.
 
 **Wear beyond what the instrument reads can't be seen.** The figures from `>500` are those of 500, however
-much more there was. So it can seem to have fallen, miss a rate limit or a pattern's `over`, or meet its
-`under`.
+much more there was. So it can seem to have fallen, or miss a rate limit or a pattern's `over`.
 
 ## How a sample is judged
 A substance is *watched* if a limit, a pattern or a `watch` line names it. The others are only shown.
@@ -205,9 +209,8 @@ Enter shop work with `engine.add_shop_work(when, work)`, where `work` is `:inspe
 and a `Review` both have `open_inspect`: the date and hours of the earliest open INSPECT, or none.
 
 ## What's proved, and what's tested
-These are proved of a `Machine`, for any profile and any entries. Only absolute limits allow for all
-that `<N` or `>N` could mean. What's proved of rate limits, patterns, trends and figures takes `<N` as 0
-and `>N` as N, whatever the oil really held.
+These are proved of a `Machine`, for any profile and any entries. Unless one says otherwise, it takes
+`<N` as 0 and `>N` as N, whatever the oil really held.
 
 **Entries**
 - An entry is refused if its date or hours go backward, if the meter ran faster than the calendar
@@ -234,7 +237,9 @@ and `>N` as N, whatever the oil really held.
 - A rate above a limit gets at least that limit's action too, whether it's the table's rate or the one
   since the latest checkpoint. Checkpoints move just as said above, so no early sample, doubtful reading
   or shop work hides wear above a rate limit from one to the next.
-- A cause is named when, and only when, that one sample's figures show all its signs.
+- A cause is named when, and only when, that one sample's figures show all its signs, by the rules
+  above for `<` and `>`. No `under` is met by a `>N`, or by a `<N` whose plain N would be corrected to
+  more than the figure. That no level below N would be either, apart from rounding, is only tested.
 - Every other reason in the table above is listed when, and only when, the sample shows it, and with
   the action given there. So a sample isn't normal if a watched substance is missing from it.
 - The verdict is the most serious action among the reasons that are listed, or normal if there are

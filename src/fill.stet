@@ -89,6 +89,7 @@ pub data Measurement {
   reading: Reading,            // as the laboratory gave it
   fresh: Ppm,                  // what the fill and its top-ups brought with them
   corrected: Concentration,    // what the machine added, including what top-ups thinned away
+  ceiling: Concentration?,     // for "<N" only, the most that a level up to N would be corrected to
   undiluted: Concentration,    // what it would read with no top-ups, or the reading if that's more
   is_undiluted_a_bound: Bool,  // whether that's only the most that it could be
   is_new_oil: Bool,            // whether the oil was changed too recently for a wear rate
@@ -283,6 +284,8 @@ pub fn Fill.measure(
   claim result.fresh <= own or any top_up in @top_ups { result.fresh <= top_up.brings(substance) }
   claim (result.corrected > 0) == (ppm > result.fresh)
 
+  claim (result.ceiling is not none) == (reading is :less_than(_))
+
   // Correcting for dilution never lowers a figure.
   claim result.undiluted >= ppm
   claim result.corrected >= max(ppm - result.fresh, 0)
@@ -376,6 +379,7 @@ pub fn Fill.measure(
     reading,
     fresh,
     corrected: Concentration.units(corrected),
+    ceiling: if reading is :less_than(bound) { @ceiling(substance, bound, hours) } else { none },
     undiluted: Concentration.units(max(filled_with.units + most - shortfall, level.units)),
     is_undiluted_a_bound: most > corrected,
     is_new_oil: @started_fresh and hours - @started < shortest,
@@ -462,6 +466,24 @@ fn Fill.corrected(self, substance: Str, now: Mark, added: Excess, earlier: Unthi
   held = @unthinned(origin, @excess(substance, origin), earlier)
   total = held + (@tally_to(substance, now).added + fine / 2).floor_div(fine)
   Int(total.clamp(added, in_full(added, @top_ups, @capacity)))
+}
+
+// Returns the most that a reading of up to `bound` would be corrected to.
+fn Fill.ceiling(self, substance: Str, bound: Ppm, hours: Hours) -> Concentration {
+  proved require @has_nothing_after(hours)
+
+  now = @mark_now(bound, hours)
+  added = @excess(substance, now)
+  at_bound = @corrected(substance, now, added, @earlier_wear(substance, bound, hours).0)
+  first = @origin(substance, now)
+  if first.top_ups_before == 0 { return Concentration.units(at_bound) }
+
+  // A lower reading puts more of the first sample's wear before those top-ups, and so may be
+  // corrected to more. That goes no further than a reading that has gained nothing since.
+  unworn = min(diluted(first.ppm, substance, @top_ups[first.top_ups_before..], @capacity), bound)
+  (earlier, _) = @earlier_wear(substance, unworn, hours)
+  at_peak = @corrected(substance, @mark_now(unworn, hours), added, earlier)
+  Concentration.units(max(at_bound, at_peak))
 }
 
 fn Fill.tally_to(self, substance: Str, now: Mark) -> Tally {

@@ -211,8 +211,14 @@ pub spec fn Judgment.names_causes_rightly(self, profile: Profile) -> Bool {
 spec fn Judgment.shows_all(self, signs: [Sign]) -> Bool {
   every sign in signs {
     @evidence.get(sign.substance) is some(shown) and match sign.condition {
-      :over(level) => shown.measurement.corrected > level
+      :over(level) => if shown.measurement.reading is :more_than(_) and level > 0 {
+        shown.measurement.corrected >= level
+      } else {
+        shown.measurement.corrected > level
+      }
       :under(level) => shown.measurement.corrected < level
+        and shown.measurement.reading is not :more_than(_)
+        and (if shown.measurement.ceiling is some(ceiling) { ceiling <= level })
       :faster_than(rate) => shown.is_faster_than(rate)
       :rising => shown.trend == :rising or shown.trend == :still_rising
     }
@@ -308,9 +314,13 @@ fn watch_finding(substance: Str, evidence: Map<Text, Evidence>) -> Finding? {
 
 fn appears(sign: Sign, evidence: Map<Text, Evidence>) -> Bool {
   shown = evidence.get(sign.substance) else return false
+  Measurement { reading, corrected, ceiling, .. } = shown.measurement
   match sign.condition {
-    :over(level) => shown.measurement.corrected > level
-    :under(level) => shown.measurement.corrected < level
+    // A corrected level of 0 may stand for a shortfall, which a little more wouldn't make up.
+    :over(level) =>
+      corrected > level or (reading is :more_than(_) and corrected == level and corrected > 0)
+    :under(level) =>
+      reading is not :more_than(_) and corrected < level and (ceiling else corrected) <= level
     :faster_than(rate) => shown.measurement.wear is some(wear) and wear.rate > rate
     :rising => shown.trend is :rising | :still_rising
   }

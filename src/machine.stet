@@ -270,6 +270,7 @@ pub fn Machine.add_sample(edit self, when: Stamp, readings: Readings) -> Judgmen
     }
 
     invariant every name, _ in evidence { readings.has(name) }
+    invariant every name, shown in evidence { @has_true_ceiling(name, shown, when.hours) }
 
     evidence[substance] = @evidence(substance, reading, when.hours)
   }
@@ -346,6 +347,9 @@ fn Machine.learn(edit self, judgment: Judgment, substance: Text, shown: Evidence
 
 fn Machine.evidence(self, substance: Str, reading: Reading, hours: Hours) -> Evidence {
   proved require @latest.hours <= hours
+  claim @has_true_ceiling(substance, result, hours)
+  claim if result.trend is :rising | :still_rising { result.period == :ordinary }
+  claim if reading is :more_than(_) { result.trend is not :steady | :unknown }
 
   measurement = @fill.measure(substance, reading, hours, @profile.sensitivity.shortest)
   history = @histories.get(substance) else History.new()
@@ -356,6 +360,15 @@ fn Machine.evidence(self, substance: Str, reading: Reading, hours: Hours) -> Evi
     trend: history.trend(measurement, @profile.sensitivity, period),
     period,
   }
+}
+
+// Whether a "<N" has a ceiling that's at least what a plain N would be corrected to.
+spec fn Machine.has_true_ceiling(self, substance: Str, shown: Evidence, hours: Hours) -> Bool {
+  @latest.hours <= hours
+    and if shown.measurement.reading is :less_than(ppm) {
+      plain = @fill.measure(substance, :exactly(ppm), hours, @profile.sensitivity.shortest)
+      shown.measurement.ceiling is some(ceiling) and ceiling >= plain.corrected
+    }
 }
 
 spec fn Machine.history(self, substance: Text) -> History {

@@ -78,6 +78,8 @@ fn sample_lines(name: Str, sample: JudgedSample) -> List<Text> {
 fn sign_words(sign: Sign, shown: Evidence) -> Text {
   corrected = "is {number(shown.measurement.corrected)} ppm once corrected"
   match sign.condition {
+    :over(level) if level == shown.measurement.corrected =>
+      "is more than {number(level)} ppm once corrected, which is over {number(level)}"
     :over(level) => "{corrected}, which is over {number(level)}"
     :under(level) => "{corrected}, which is under {number(level)}"
     :faster_than(rate) => "{gaining(shown)}, which is faster than {number(rate)}"

@@ -271,11 +271,17 @@ fn Event.retyped(self, sign: ResultSign) -> Event {
   :sample(plain, has_new_columns)
 }
 
-test "with no absolute limits, too little to detect is judged as 0" (plan: Plan) {
+fn Setting.heeds_less_than(self) -> Bool {
+  self is :limit(_, _, _) or (self is :pattern(signs, _) and signs.any(sign => sign.1 == :under))
+}
+
+test "apart from absolute limits and a pattern's under, too little to detect is judged as 0" (
+  plan: Plan,
+) {
   signed = Plan {
     ..plan,
-    above: plan.above.filter(setting => setting is not :limit(_, _, _)),
-    below: plan.below.filter(setting => setting is not :limit(_, _, _)),
+    above: plan.above.filter(setting => not setting.heeds_less_than()),
+    below: plan.below.filter(setting => not setting.heeds_less_than()),
   }
 
   retyped = Plan {
@@ -288,6 +294,7 @@ test "with no absolute limits, too little to detect is judged as 0" (plan: Plan)
   for edit judgment in judgments {
     for _, edit shown in judgment.evidence {
       if shown.measurement.reading is :less_than(_) { shown.measurement.reading = :exactly(0) }
+      shown.measurement.ceiling = none
     }
   }
 
