@@ -56,3 +56,18 @@ test "a short history excuses no limit, and no jump" {
   expect answer("{entries}, 500 sample 10, 505 sample 30", "rate-limit iron 3 resample").last()
     == "iron 30 0 30 11.76 0 oil change jumped"
 }
+
+test "with no usual rate, a leap of more than the scatter is a jump" {
+  expect answer("100 sample 11, 110 sample 95") == [
+    "RESAMPLE",
+    "- iron gained 84 ppm since the sample at 100 h, which is more than scatter explains (resample)",
+    "iron 95 0 95 - - - jumped",
+  ]
+  expect answer("100 sample 11, 110 sample 16.01").last() == "iron 16.01 0 16.01 - - - jumped"
+  expect answer("100 sample 11, 110 sample 16") == ["NORMAL", "iron 16 0 16 - - - too early to say"]
+}
+
+test "such a leap doesn't start the next rate" {
+  expect answer("100 sample 11, 110 sample 95, 200 sample 21")
+    == ["NORMAL", "iron 21 0 21 10 - 100 h too early to say"]
+}
