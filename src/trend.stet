@@ -102,6 +102,13 @@ pub fn History.trend(
     result == plain
   }
 
+  // A lack of history excuses no leap. Outside break-in, a reading that has gained more than the
+  // scatter since a recent one only passes if a usual rate is there to explain it.
+  spec slack = max(sensitivity.scatter.units, measurement.reading.level().units / 10)
+  claim if result is :unknown | :steady | :unclear and measurement.recent is some(recent) {
+    recent.gain.units <= slack or (@usual() is some(usual) and usual > 0)
+  }
+
   trend = @trend_of_level(measurement, sensitivity, period)
   if measurement.reading is :more_than(_)
       and trend is :steady | :unknown | :unclear | :breaking_in {
