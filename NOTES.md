@@ -82,8 +82,8 @@
 - New oil reads high if it's above the fresh oil by more than the scatter plus what `jump` times the
   usual rate would add in `shortest` hours.
 - A sample within `shortest` hours of the last trusted reading is also compared with that. It fell if
-  it's lower by more than the scatter. It jumped if it's higher by more than new oil may be, but only
-  once there's a usual rate. A jump isn't a pattern's `rising`.
+  it's lower by more than the scatter. It jumped if it's higher by more than new oil may be, which is
+  just the scatter if there's no usual rate. A jump isn't a pattern's `rising`.
 - `inspected` makes a remembered rise the usual even if no INSPECT is open, the substance isn't watched,
   or that rate broke a limit or was thinned by top-ups. It doesn't make a doubtful reading trusted.
 - A rate that starts at a repair's own meter reading doesn't span it, even if it starts from a sample

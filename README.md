@@ -259,7 +259,8 @@ These are proved of a `Machine`, for any profile and any entries. Unless one say
   the oil change if that's as old. A reading that fell can start one too, while only falls have followed
   it. There's a rate whenever there's such a start.
 - If this oil's latest trusted reading is too recent for a rate, a sample is still checked against it
-  for a fall. It's checked for a jump only if there's a usual rate, and only outside break-in.
+  for a fall. Outside break-in it's checked for a jump too, and with no usual rate it may gain just the
+  scatter.
 
 **Figures**, apart from rounding. A reading's *excess* is how far it's above the "fresh oil" figure.
 - The evidence has each result as it was given, with any `<` or `>`.

@@ -112,7 +112,8 @@ fn finding_words(finding: Finding, judgment: Judgment) -> Text {
     :jumped => {
       recent = shown.measurement.recent else panic("a jump is from a recent sample")
       gained = "gained {number(recent.gain)} ppm since the sample at {number(recent.since)} h"
-      "{gained}, which is more than its usual wear explains"
+      allowance = if shown.usual is none { "scatter" } else { "its usual wear" }
+      "{gained}, which is more than {allowance} explains"
     }
     :fell => "fell more than top-ups explain, so check the label and for a missing entry"
     :off_the_scale => "{reads}, so its wear can't be measured"

@@ -2,7 +2,7 @@
 // amount of metal hour by hour, and shares no arithmetic with the library.
 import time
 import ./fill { Mark, Measurement, Oil, Wear }
-import ./judgment { Judgment }
+import ./judgment { Judgment, Reason }
 import ./machine { Machine, Stamp }
 import ./profile { Condition, Limit, Pattern, Profile, RateLimit, Sign }
 import ./reading { Readings }
@@ -455,9 +455,22 @@ test "wear from before the records began is never taken for a rate, or raises an
     judgment = sump.step(step, wear) else continue
     first = first_sampled else sump.hours
     first_sampled = first
-    expect judgment.verdict == :normal
     for at, substance in Substance.all {
       measurement = measured(judgment, substance)
+
+      // Until there's a usual rate, wear since a recent sample is a jump if it's beyond the
+      // scatter.
+      var reasons = List<Reason>()
+      if judgment.evidence[substance.name].usual is none and measurement.recent is some(recent) {
+        expect F64(recent.gain)
+          <= F64(wear[at]) * (F64(sump.hours) - F64(recent.since)) / 100.0 + 0.02
+        if recent.gain > 5 and recent.gain * 10 > measurement.reading.level() {
+          reasons.push(:jumped)
+        }
+      }
+
+      findings = judgment.findings.filter(finding => finding.substance == substance.name)
+      expect findings.map(finding => finding.reason) == reasons
       expect (measurement.wear is not none) == (min(sump.hours - first, sump.oil_hours) >= 20)
       if measurement.wear is some(found) {
         expect (F64(found.rate) - F64(wear[at])).abs() <= rate_tolerance(found)

@@ -127,7 +127,7 @@ fn History.trend_of_level(
 ) -> Trend {
   claim never panics
 
-  // These are all in hundredths. With no usual rate, new oil is allowed no wear.
+  // These are all in hundredths. With no usual rate, new oil and a jump are allowed no wear.
   spec slack = max(sensitivity.scatter.units, measurement.reading.level().units / 10)
   spec steady_limit = (@usual() else 0).units * sensitivity.jump.units
   spec is_high = measurement.is_new_oil
@@ -139,7 +139,6 @@ fn History.trend_of_level(
       and found.gain.units + slack < 0)
     or (measurement.recent is some(step) and step.gain.units + slack < 0)
   spec has_jumped = measurement.recent is some(step)
-    and @usual() is not none
     and (step.gain.units - slack) * 1_000_000 > steady_limit * sensitivity.shortest.units
 
   claim (result == :high_for_new_oil) == is_high
@@ -190,7 +189,7 @@ fn History.trend_of_level(
   recent = measurement.recent else return by_rate
 
   // A rate over many hours can average away what happened in the last few.
-  is_sudden = @usual() is not none and @is_too_much_too_soon(recent.gain - scatter, sensitivity)
+  is_sudden = @is_too_much_too_soon(recent.gain - scatter, sensitivity)
   if is_sudden and by_rate is :unknown | :steady | :unclear { :jumped } else { by_rate }
 }
 
