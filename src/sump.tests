@@ -588,6 +588,33 @@ test "however wear differs from sample to sample, top-ups neither hide it nor ad
   }
 }
 
+type FirstLevel = Int where 0 <= it <= 60
+
+test "whatever a first sample reads, the figure without top-ups is true, or else at its lower bound" (
+  part_size: PartSize,
+  first_levels: [FirstLevel; 3],
+  spells: List<Spell>,
+) {
+  var sump = Sump.in_use(watchful(part_size), 0, [0; 3])
+  for at, level in first_levels { sump.amounts[at] = F64(level * parts_in_sump) }
+  _ = sump.step(:sample, [0; 3])
+  var twin = copy sump, done = List<Step>()
+  for spell in spells {
+    steps = without_changes(spell.steps)
+    done += steps
+    judgment = sump.sample_after(steps, spell.wear)
+    _ = twin.sample_after(steps.filter(step => step is :run(_)), spell.wear)
+    for substance in Substance.all {
+      measurement = measured(judgment, substance)
+
+      // The least is the reading, with whatever leaner oils took from the "fresh oil" figure.
+      thinned = max(Ppm(content(:mineral, substance)) - measurement.fresh, 0)
+      expected = max(twin.readings()[substance.name].level(), measurement.reading.level() + thinned)
+      expect F64(measurement.undiluted - expected).abs() <= tolerance(done)
+    }
+  }
+}
+
 type EarlyHours = Int where 20 <= it <= 200
 type Scatter = Concentration where -5 < it < 5
 
