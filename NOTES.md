@@ -1,6 +1,11 @@
 # Notes
 
 ## Open questions
+- Should the figure without top-ups go below the fill's oil plus the corrected level? It doesn't now, and
+  the corrected level keeps its lower bound. So **rule 8 isn't fully met** after a first sample that's below
+  its "fresh oil" figure. With iron 30 in the oil, `0 sample 4`, a top-up of half the sump with an oil that
+  has none, and `100 sample 40` say "would be 55", where that sump would read 42. A top-up before such a
+  sample can overstate the figure too. Either can cost a needless resample, but neither hides a limit.
 - Should `<N` meet `under` if a plain N would, but a lower level would be corrected to more? That only
   happens on oil of unknown age that was topped up before its first sample. In case 18 of REVIEWS.md, 40
   is under 160, but 25 is corrected to 187.3. So `<40` leaves it open, and for now doesn't meet it (rule 18).
@@ -58,7 +63,7 @@
   go on from the steps themselves.
 - An oil change is taken to leave none of the old oil behind.
 - A reading below the fresh oil's has a corrected level of 0. If it's the first sample of oil of
-  unknown age, the steps start from that 0.
+  unknown age, the steps start from its shortfall, which isn't scaled up for top-ups before it.
 - A top-up or a change that names no oil uses the one that the sump was last filled with.
 - If a machine's entries don't begin with a change, its oil is of unknown age. Its first sample has
   no rate, and only the top-ups that were entered are corrected for.

@@ -108,15 +108,16 @@ The verdict is the most serious of these, in the order inspect, change oil, resa
 
 The *corrected* level adds up from sample to sample. Each step is the gain since this oil's previous
 reading, or its change, corrected as steady wear for the top-ups in between. Earlier readings that
-fell are skipped. On oil of unknown age, the steps follow what the first sample held. The total is
-never below the reading's excess over the "fresh oil" figure, nor above that excess with every top-up
-undone in full.
+fell are skipped. On oil of unknown age, the steps follow what the first sample held, or its shortfall if
+it's below its "fresh oil" figure. The total is never below the reading's excess over that figure, nor
+above that excess with every top-up undone in full.
 
 A reading *without the top-ups* is what the oil of this fill contains, plus the corrected level,
 whichever oils were poured in since. If the reading is below the report's "fresh oil" figure, it's
 what the oil of this fill contains, less that shortfall. It's never taken as less than the reading.
 If the fill's oil change wasn't entered, and the samples don't yet show how much wear came before the
-first entry, it's the most that it could be, and the report says "could be up to".
+first entry, it's the most that it could be, and the report says "could be up to". After a first sample with a
+shortfall, it can be too high if a top-up came before that sample, or was of a leaner oil than the fill's.
 
 A rate is measured over at least `shortest` hours, from an earlier sample of the same oil or from the
 fresh oil. Each earlier rate that raised no doubt is weighed by the meter hours that it spans. The
@@ -272,7 +273,7 @@ These are proved of a `Machine`, for any profile and any entries. Unless one say
   top-up thinned away. With a single top-up since an entered oil change, it makes up for just that.
 - A later corrected level is the sum of the steps, held within the two bounds given above. Every
   reading adds a step, unless it fell. On oil of unknown age, the sum starts from the first sample's
-  excess, or from at least that if a top-up came before it.
+  excess or shortfall, or from at least that if a top-up came before it.
 - A step with no top-ups is the difference of its readings. With one, its gain is scaled up as steady
   wear calls for, and with several by at least as much as for any one. The gain itself is only tested.
 - Top-ups never make a rise look gentler than it reads, unless one's oil holds more of the substance
@@ -294,7 +295,7 @@ These are proved of a `Machine`, for any profile and any entries. Unless one say
 - That steady wear is normal once an inspection has made it the usual, and that its trend alone never
   sends a mended or breaking-in machine back to the shop.
 - That the figure without top-ups is what a second sump with none reads, even if the wear changes at
-  every sample.
+  every sample. After a first sample's shortfall, it's that or its lower bound, whichever is more.
 - How much wear came before the first entry, on oil of unknown age. If such oil was topped up before
   its first sample, the proofs only bound the corrected level and the figure without top-ups.
 - The shortfall of a reading below the fresh oil's.

@@ -323,13 +323,14 @@ pub fn Fill.measure(
   }
 
   // Top-ups can't hide what earlier samples found. A later corrected level is what the records
-  // began with and every step since, as far as that lies between the excess and its undoing in
-  // full. If oil of unknown age was topped up before its first sample, it may be more.
+  // began with, even a shortfall, and every step since, as far as that lies between the excess and
+  // its undoing in full. If oil of unknown age was topped up before its first sample, it may be
+  // more.
   spec excess = max(ppm.units - result.fresh.units, 0)
   claim if @tallies.get(substance) is some(tally) {
     origin = @origin(substance, @mark_now(ppm, hours))
     steps = tally.added + @step(substance, tally.last, ppm, hours)
-    total = @excess(substance, origin) + (steps + 50).floor_div(100)
+    total = @above_fresh(substance, origin).units + (steps + 50).floor_div(100)
     bounded = min(max(total, excess), in_full(excess, @top_ups, @capacity))
     result.corrected.units >= bounded
       and result.corrected.units <= in_full(excess, @top_ups, @capacity)
@@ -445,15 +446,18 @@ fn Fill.origin(self, substance: Str, now: Mark) -> Mark {
   if @started_fresh { @fresh_mark(substance) } else { @marks.get(substance)?.first() else now }
 }
 
-// How far a mark is above what the oils had brought by then.
+// How far a mark is above what the oils had brought by then. A shortfall is negative.
+fn Fill.above_fresh(self, substance: Str, mark: Mark) -> PpmChange {
+  proved require mark.top_ups_before <= @top_ups.size
+  claim if mark.top_ups_before == 0 { result == mark.ppm - (@oil.contents.get(substance) else 0) }
+
+  mark.ppm - diluted(@oil.content(substance), substance, @top_ups[..mark.top_ups_before], @capacity)
+}
+
 fn Fill.excess(self, substance: Str, mark: Mark) -> Excess {
   proved require mark.top_ups_before <= @top_ups.size
-  claim if mark.top_ups_before == 0 {
-    result == max(mark.ppm.units - (@oil.contents.get(substance) else 0).units, 0)
-  }
 
-  fresh = diluted(@oil.content(substance), substance, @top_ups[..mark.top_ups_before], @capacity)
-  max(mark.ppm.units - fresh.units, 0)
+  max(@above_fresh(substance, mark).units, 0)
 }
 
 // Returns what a reading's excess of `added` would be with no top-ups, if the oil held `earlier`
@@ -463,7 +467,8 @@ fn Fill.corrected(self, substance: Str, now: Mark, added: Excess, earlier: Unthi
 
   if not @tallies.has(substance) { return @unthinned(now, added, earlier) }
   origin = @origin(substance, now)
-  held = @unthinned(origin, @excess(substance, origin), earlier)
+  at_first = @above_fresh(substance, origin).units
+  held = if at_first < 0 { at_first } else { @unthinned(origin, at_first, earlier) }
   total = held + (@tally_to(substance, now).added + fine / 2).floor_div(fine)
   Int(total.clamp(added, in_full(added, @top_ups, @capacity)))
 }
