@@ -89,7 +89,6 @@ pub data Measurement {
   reading: Reading,            // as the laboratory gave it
   fresh: Ppm,                  // what the fill and its top-ups brought with them
   corrected: Concentration,    // what the machine added, including what top-ups thinned away
-  ceiling: Concentration?,     // for "<N" only, the most that a level up to N would be corrected to
   undiluted: Concentration,    // what it would read with no top-ups, or the reading if that's more
   is_undiluted_a_bound: Bool,  // whether that's only the most that it could be
   is_new_oil: Bool,            // whether the oil was changed too recently for a wear rate
@@ -284,8 +283,6 @@ pub fn Fill.measure(
   claim result.fresh <= own or any top_up in @top_ups { result.fresh <= top_up.brings(substance) }
   claim (result.corrected > 0) == (ppm > result.fresh)
 
-  claim (result.ceiling is not none) == (reading is :less_than(_))
-
   // Correcting for dilution never lowers a figure.
   claim result.undiluted >= ppm
   claim result.corrected >= max(ppm - result.fresh, 0)
@@ -380,7 +377,6 @@ pub fn Fill.measure(
     reading,
     fresh,
     corrected: Concentration.units(corrected),
-    ceiling: if reading is :less_than(bound) { @ceiling(substance, bound, hours) } else { none },
     undiluted: Concentration.units(max(filled_with.units + most - shortfall, level.units)),
     is_undiluted_a_bound: most > corrected,
     is_new_oil: @started_fresh and hours - @started < shortest,
@@ -473,8 +469,8 @@ fn Fill.corrected(self, substance: Str, now: Mark, added: Excess, earlier: Unthi
   Int(total.clamp(added, in_full(added, @top_ups, @capacity)))
 }
 
-// Returns the most that a reading of up to `bound` would be corrected to.
-fn Fill.ceiling(self, substance: Str, bound: Ppm, hours: Hours) -> Concentration {
+// Returns a level that no reading of up to `bound` would be corrected above, apart from rounding.
+pub fn Fill.ceiling(self, substance: Str, bound: Ppm, hours: Hours) -> Concentration {
   proved require @has_nothing_after(hours)
 
   now = @mark_now(bound, hours)

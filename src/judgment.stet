@@ -3,7 +3,7 @@ import ./fill { Measurement, Wear }
 import ./profile { Action, Limit, Pattern, Profile, RateLimit, Sign, Verdict }
 import ./shop { Period }
 import ./trend { Trend }
-import ./units { Ppm, Rate }
+import ./units { Concentration, Ppm, Rate }
 
 // What one sample shows of one substance.
 pub data Evidence {
@@ -11,6 +11,7 @@ pub data Evidence {
   usual: Rate?,
   trend: Trend,
   period: Period = :ordinary,
+  ceiling: Concentration? = none,  // the most that a "<N" could be corrected to, if an `under` asks
 }
 
 pub spec fn Evidence.has_rate_if_rising(self) -> Bool {
@@ -217,8 +218,10 @@ spec fn Judgment.shows_all(self, signs: [Sign]) -> Bool {
         shown.measurement.corrected > level
       }
       :under(level) => shown.measurement.corrected < level
-        and shown.measurement.reading is not :more_than(_)
-        and (if shown.measurement.ceiling is some(ceiling) { ceiling <= level })
+        and (shown.measurement.reading is :exactly(_)
+          or (shown.measurement.reading is :less_than(_)
+            and shown.ceiling is some(most)
+            and most <= level))
       :faster_than(rate) => shown.is_faster_than(rate)
       :rising => shown.trend == :rising or shown.trend == :still_rising
     }
@@ -314,13 +317,16 @@ fn watch_finding(substance: Str, evidence: Map<Text, Evidence>) -> Finding? {
 
 fn appears(sign: Sign, evidence: Map<Text, Evidence>) -> Bool {
   shown = evidence.get(sign.substance) else return false
-  Measurement { reading, corrected, ceiling, .. } = shown.measurement
+  Measurement { reading, corrected, .. } = shown.measurement
   match sign.condition {
     // A corrected level of 0 may stand for a shortfall, which a little more wouldn't make up.
     :over(level) =>
       corrected > level or (reading is :more_than(_) and corrected == level and corrected > 0)
-    :under(level) =>
-      reading is not :more_than(_) and corrected < level and (ceiling else corrected) <= level
+    :under(level) => match reading {
+      :exactly(_) => corrected < level
+      :less_than(_) => corrected < level and shown.ceiling is some(most) and most <= level
+      :more_than(_) => false
+    }
     :faster_than(rate) => shown.measurement.wear is some(wear) and wear.rate > rate
     :rising => shown.trend is :rising | :still_rising
   }

@@ -18,7 +18,6 @@ fn shown(reading: Ppm, trend: Trend = :steady, thinned: Concentration = 0) -> Ev
     reading: :exactly(reading),
     fresh: 0,
     corrected,
-    ceiling: none,
     undiluted: corrected,
     is_undiluted_a_bound: false,
     is_new_oil: false,

@@ -7,7 +7,7 @@ import ./profile { Profile }
 import ./reading { Reading, Readings, thousandths }
 import ./shop { Repairs, Work }
 import ./trend { History }
-import ./units { Hours, Volume }
+import ./units { Concentration, Hours, Volume }
 
 // When something happened, by the calendar and by the hour meter.
 pub data Stamp { date: time.Date, hours: Hours }
@@ -157,6 +157,12 @@ pub fn Machine.add_sample(edit self, when: Stamp, readings: Readings) -> Judgmen
       shown.measurement == (old @fill).measure(
         substance, shown.measurement.reading, when.hours, @profile.sensitivity.shortest,
       )
+    }
+  }
+
+  claim if succeeds {
+    every substance, shown in result.evidence {
+      (old self).has_true_ceiling(substance, shown, when.hours)
     }
   }
 
@@ -354,21 +360,31 @@ fn Machine.evidence(self, substance: Str, reading: Reading, hours: Hours) -> Evi
   measurement = @fill.measure(substance, reading, hours, @profile.sensitivity.shortest)
   history = @histories.get(substance) else History.new()
   period = @repairs.period_from(measurement.wear?.since else hours)
+  ceiling: Concentration? = match reading {
+    :less_than(ppm) if @profile.has_under_sign(substance) => @fill.ceiling(substance, ppm, hours)
+    else => none
+  }
+
   Evidence {
     measurement,
     usual: history.usual(),
     trend: history.trend(measurement, @profile.sensitivity, period),
     period,
+    ceiling,
   }
 }
 
-// Whether a "<N" has a ceiling that's at least what a plain N would be corrected to.
+// If a pattern's `under` is about a "<N", its ceiling is what a plain N would be corrected to. It
+// may only be more if oil of unknown age was topped up before its first sample.
 spec fn Machine.has_true_ceiling(self, substance: Str, shown: Evidence, hours: Hours) -> Bool {
-  @latest.hours <= hours
-    and if shown.measurement.reading is :less_than(ppm) {
-      plain = @fill.measure(substance, :exactly(ppm), hours, @profile.sensitivity.shortest)
-      shown.measurement.ceiling is some(ceiling) and ceiling >= plain.corrected
-    }
+  if hours < @latest.hours { return false }
+  :less_than(ppm) = shown.measurement.reading else return true
+  plain = @fill.measure(substance, :exactly(ppm), hours, @profile.sensitivity.shortest).corrected
+  may_be_more = not @fill.started_fresh
+    and (@fill.marks_of(substance).first()?.top_ups_before else @fill.top_ups.size) > 0
+  if @profile.has_under_sign(substance) {
+    shown.ceiling is some(ceiling) and ceiling >= plain and (ceiling == plain or may_be_more)
+  }
 }
 
 spec fn Machine.history(self, substance: Text) -> History {

@@ -71,6 +71,14 @@ pub spec fn Profile.watches(self, substance: Text) -> Bool {
     or @also_watched.has(substance)
 }
 
+pub fn Profile.has_under_sign(self, substance: Str) -> Bool {
+  @patterns.any(
+    pattern => pattern.signs.any(
+      sign => sign.substance == substance and sign.condition is :under(_)
+    )
+  )
+}
+
 pub fn Profile.watches_nothing(self) -> Bool {
   claim result == every substance: Text { not @watches(substance) }
 

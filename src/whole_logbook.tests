@@ -294,7 +294,6 @@ test "apart from absolute limits and a pattern's under, too little to detect is 
   for edit judgment in judgments {
     for _, edit shown in judgment.evidence {
       if shown.measurement.reading is :less_than(_) { shown.measurement.reading = :exactly(0) }
-      shown.measurement.ceiling = none
     }
   }
 
