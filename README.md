@@ -137,12 +137,15 @@ breaks a limit, the reason says where it starts:
 5 × 250 / 20 = 62.5 ppm more than the usual rate would add. A fast rate within that is "too early to
 say", and can become the usual. Limits on readings and rates apply all the same.
 
-**Your entries can't tell a wrong bottle from an oil change that you forgot.** Both show as a reading
-that fell, so mend the logbook: delete the bottle's line, or add the change. Until then, a fall clears
-an earlier rise, and can start a rate only until a reading that didn't fall has been judged. If that
-one's rate started from a fall, it *replaces* the fall: later samples are measured from it and checked
-against it, as if it had been steady. Its own verdict stays, its rise is remembered, and a doubtful
-rate isn't learned.
+**Your entries can't tell a wrong bottle from an oil change that you forgot.** Either may show as a
+reading that fell, but it doesn't always. A wrong bottle can also break a rate limit, or make the next
+true sample break one, and so send a sound machine to the shop. So mend the logbook: delete the bottle's
+line, or add the change. Don't answer with `inspected`, which can make the false rate the usual.
+
+Until it's mended, a fall clears an earlier rise, and can start a rate only until a reading that didn't
+fall has been judged. If that one's rate started from a fall, it *replaces* the fall: later samples are
+measured from it and checked against it, as if it had been steady. Its own verdict stays, its rise is
+remembered, and a doubtful rate isn't learned.
 
 ## Answering an INSPECT
 An INSPECT stays open until you write `inspected`, `repaired` or `overhauled` after its sample. Nothing
@@ -178,6 +181,30 @@ still apply.
 **Metal left in the oil after a repair can still meet a limit or a pattern,** and so can a rate that
 counts hours before the repair. No shop entry or break-in excuses that, and it can open a new INSPECT.
 A rate never counts those hours if you change the oil at the repair.
+
+## Other limits of the verdicts
+The numbers are those of the examples in REVIEWS.md.
+
+**A sound machine can be doubted.**
+- Readings that are a few ppm off can end in INSPECT if the usual rate is low (12). A rate limit allows
+  nothing for scatter (16).
+- `<N` counts as 0, so a run of them can make the usual 0 (3). `<N` and `>N` can be said to have fallen
+  when they haven't (5).
+- A wrong bottle that reads high stays in the corrected level if a top-up follows it (7).
+- A line that's pasted twice confirms its own rise (8). A reading that dropped after a rise can be "still
+  rising", since it's measured from before that rise (15).
+
+**Trouble can be missed.**
+- `<N` can be NORMAL where only a top-up keeps it within a limit (6).
+- A trend alone can miss very fast wear after a break-in, a short history or `inspected` (9), so set a
+  rate limit too. `inspected` takes up every substance's rise, whatever the shop was asked about (19).
+- CHANGE OIL doesn't stay open as INSPECT does, so an earlier one only shows with `--all` (10).
+- On oil of unknown age that was topped up before its first sample, the corrected level may be only the
+  least that it could be, for hundreds of hours and with no warning. So a pattern's `over` can be missed,
+  or its `under` met too easily (17). More iron can even get a milder verdict there (18).
+
+**Some slips of the pen pass in silence,** such as a misspelled substance in an oil, or too many hours
+if the calendar allows them (11).
 
 ## As a library
 `logbook.review(text)` returns the judgments as data, and `report.text` puts them into words. To
@@ -256,9 +283,9 @@ These are proved of a `Machine`, for any profile and any entries. Unless one say
   `inspected` and `overhauled` otherwise change those rates.
 - A reading that didn't fall is *trusted* if it was steady, too early to say, breaking in or off the
   scale, if it replaced a fall, or if its rate spans a repair.
-- A rate starts from this oil's latest trusted reading that's at least `shortest` hours old, or else from
-  the oil change if that's as old. A reading that fell can start one too, while only falls have followed
-  it. There's a rate whenever there's such a start.
+- The table's rate starts from this oil's latest trusted reading that's at least `shortest` hours old, or
+  else from the oil change if that's as old. A reading that fell can start one too, while only falls have
+  followed it. There's a rate whenever there's such a start.
 - If this oil's latest trusted reading is too recent for a rate, a sample is still checked against it
   for a fall. Outside break-in it's checked for a jump too, and with no usual rate it may gain just the
   scatter.
@@ -290,8 +317,9 @@ These are proved of a `Machine`, for any profile and any entries. Unless one say
   corrected level and its upper bound, wear rates, and how many hours' worth of wear is left. They're
   tried on simulated sumps of many sizes, with three substances that wear steadily, two oils, and
   top-ups of up to half the sump. So are limits, rate limits and patterns, against the true wear.
-- That a healthy machine isn't condemned by a wrong bottle that fell, or by scatter in its first
-  sample. The second is only tried on fills that are no longer than that sample's run, or over twice it.
+- That its trend alone doesn't condemn a healthy machine for a wrong bottle that fell, or for scatter in
+  its first sample. The second is only tried on fills that are no longer than that sample's run, or over
+  twice it.
 - That steady wear is normal once an inspection has made it the usual, and that its trend alone never
   sends a mended or breaking-in machine back to the shop.
 - That the figure without top-ups is what a second sump with none reads, even if the wear changes at

@@ -1,4 +1,6 @@
 # Reviews
+Each review describes the commit that it names. Both bugs below have been mended since, as have cases 1, 2
+and 4, and the `>500` half of case 3. The other cases stand, by the owner's decision.
 
 ## 2027-01-08, of e69593d
 
