@@ -267,7 +267,8 @@ These are proved of a `Machine`, for any profile and any entries. Unless one say
   or shop work hides wear above a rate limit from one to the next.
 - A cause is named when, and only when, that one sample's figures show all its signs, by the rules
   above for `<` and `>`. No `under` is met by a `>N`, or by a `<N` whose plain N would be corrected to
-  more than the figure. That no level below N would be either, apart from rounding, is only tested.
+  more than the figure. That no level below N would be either, apart from rounding, is only tested. On oil
+  of unknown age that was topped up before its first sample, that check may err toward not meeting it.
 - Every other reason in the table above is listed when, and only when, the sample shows it, and with
   the action given there. So a sample isn't normal if a watched substance is missing from it.
 - The verdict is the most serious action among the reasons that are listed, or normal if there are

@@ -373,6 +373,10 @@ pub fn Fill.measure(
     max(@corrected(substance, now, added, most_earlier), corrected)
   }
 
+  prove if is_first and not @started_fresh and @marks_of(substance).is_empty() {
+    most >= in_full(added, @top_ups, @capacity)
+  }
+
   Measurement {
     reading,
     fresh,
@@ -560,6 +564,10 @@ fn Fill.unthinned(self, first: Mark, added: Excess, earlier: Unthinned) -> Int {
   proved require first.hours >= @started, first.is_among(@top_ups)
   claim result >= added
   claim if first.top_ups_before == 0 { result == added }
+  claim every top_up in @top_ups[..first.top_ups_before] {
+    (2 * result + 1) * top_up.leaves(@started, first.hours, @capacity)
+      >= 2 * added * (first.hours.units - @started.units) * 100
+  }
 
   top_ups = @top_ups[..first.top_ups_before]
   run = (first.hours.units - @started.units) * fine

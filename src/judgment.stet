@@ -175,13 +175,9 @@ spec fn is_warranted(finding: Finding, profile: Profile, evidence: Map<Text, Evi
       and shown.measurement.undiluted <= ppm
     :over_rate_limit(rate) =>
       profile.rate_limits.has(RateLimit { substance, rate, action }) and shown.is_faster_than(rate)
-    :over_rate_limit_since_checkpoint(rate) => profile.rate_limits.has(RateLimit {
-      substance,
-      rate,
-      action,
-    })
-      and shown.breaks_rate_limit(rate)
+    :over_rate_limit_since_checkpoint(rate) => shown.breaks_rate_limit(rate)
       and not shown.is_faster_than(rate)
+      and profile.rate_limits.has(RateLimit { substance, rate, action })
     :rising => is_watched and shown.trend == :rising and action == :resample
     :still_rising => is_watched and shown.trend == :still_rising and action == :inspect
     :up_across_repair => is_watched and shown.trend == :up_across_repair and action == :resample

@@ -72,6 +72,12 @@ pub spec fn Profile.watches(self, substance: Text) -> Bool {
 }
 
 pub fn Profile.has_under_sign(self, substance: Str) -> Bool {
+  claim every pattern in @patterns {
+    every sign in pattern.signs {
+      if sign.substance == substance and sign.condition is :under(_) { result }
+    }
+  }
+
   @patterns.any(
     pattern => pattern.signs.any(
       sign => sign.substance == substance and sign.condition is :under(_)
