@@ -187,7 +187,7 @@ The numbers are those of the examples in REVIEWS.md.
 
 **A sound machine can be doubted.**
 - Readings that are a few ppm off can end in INSPECT if the usual rate is low (12). A rate limit allows
-  nothing for scatter (16).
+  nothing for scatter (16). With no usual rate, fast but steady wear between close samples is a jump.
 - `<N` counts as 0, so a run of them can make the usual 0 (3). `<N` and `>N` can be said to have fallen
   when they haven't (5).
 - A wrong bottle that reads high stays in the corrected level if a top-up follows it (7).

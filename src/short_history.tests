@@ -71,3 +71,8 @@ test "such a leap doesn't start the next rate" {
   expect answer("100 sample 11, 110 sample 95, 200 sample 21")
     == ["NORMAL", "iron 21 0 21 10 - 100 h too early to say"]
 }
+
+test "with no usual rate, even steady wear is a jump if it's beyond the scatter" {
+  expect answer("0 change, 1 sample 0.27, 20 sample 5.4").last()
+    == "iron 5.4 0 5.4 27 - oil change jumped"
+}

@@ -200,8 +200,12 @@ test "a limit is judged by the reading, and then by what the sump would read wit
     } else if F64(truth - ppm) > tolerance(steps) {
       expect judgment.verdict == :resample
     } else if F64(ppm - truth) > tolerance(steps) {
-      // Oil that's too new for a rate may read high, whatever the limit.
-      expect judgment.findings.all(finding => finding.reason is :high_for_new_oil)
+      // Whatever the limit, oil that's too new for a rate may read high, and wear may be a jump
+      // until there's a usual rate.
+      has_usual = judgment.evidence[substance.name].usual is not none
+      for finding in judgment.findings {
+        expect finding.reason is :high_for_new_oil or (finding.reason is :jumped and not has_usual)
+      }
     }
   }
 }
