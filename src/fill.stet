@@ -586,6 +586,11 @@ fn Fill.unthinned(self, first: Mark, added: Excess, earlier: Unthinned) -> Int {
 
 fn Fill.latest_mark(self, substance: Str, hours: Hours, shortest: Interval) -> Mark? {
   claim if result is some(mark) { @started <= mark.hours <= hours - shortest }
+  claim match @marks_of(substance).last_where(mark => hours - mark.hours >= shortest) {
+    some(mark) => result == mark
+    none if @started_fresh and hours - @started >= shortest => result == @fresh_mark(substance)
+    none => result is none
+  }
 
   cutoff = hours - shortest
   if @marks.get(substance) is some(marks)
