@@ -1,6 +1,6 @@
 // Rate limits apply from one checkpoint to the next, wherever a sample's own rate starts.
-import time
 import ./fill { Oil }
+import ./helpers/calendar { stamp }
 import ./iron_log { answer_under, answers_under }
 import ./machine { Machine, Stamp }
 import ./profile { Profile, RateLimit }
@@ -24,7 +24,7 @@ test "an early sample during break-in hides no wear from a rate limit" {
     [
       "NORMAL",
       "iron 105 0 105 10 - 50 h too early to say",
-      "The INSPECT of 2025-03-26 at 50 h is still open.",
+      "The INSPECT of 2020-02-20 at 50 h is still open.",
     ],
   ]
 }
@@ -41,7 +41,7 @@ test "doubtful readings and an inspection hide no wear from a rate limit" {
     [
       "NORMAL",
       "iron 135 0 135 10 20.63 470 h steady",
-      "The INSPECT of 2025-10-22 at 470 h is still open.",
+      "The INSPECT of 2021-04-15 at 470 h is still open.",
     ],
   ]
 }
@@ -110,11 +110,6 @@ data Checkpoint {
   hours: Int,
   unworn: F64,            // what the sump would read by now with no wear
   hours_kept: F64 = 0.0,  // how many hours' worth of steady wear it would hold
-}
-
-fn stamp(hours: Int) -> Stamp {
-  date = time.Date.of(2020, 1, 1)?.plus_days(hours) else panic("that's a date")
-  Stamp { date, hours: Hours(hours) }
 }
 
 fn oil_with(iron: IronInOil) -> Oil {

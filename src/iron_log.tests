@@ -1,5 +1,5 @@
 // Helpers for tests of the iron in a tractor that holds 28.
-import time
+import ./helpers/calendar { stamp }
 import ./logbook
 import ./report
 
@@ -13,8 +13,7 @@ pub fn answers_under(settings: Str, entries: Str, iron_in_oil: Int = 0) -> List<
   ]
   for entry in entries.split(',') {
     hours = entry.words().first()?.to_int() else panic("an entry begins with its hours")
-    date = time.Date.of(2025, 3, 1)?.plus_days(hours / 2) else panic("that's a date")
-    lines.push("{date} {entry}")
+    lines.push("{stamp(hours).date} {entry}")
   }
 
   text = report.text(logbook.review(lines.join("\n")), :every_sample)

@@ -1,3 +1,4 @@
+import ./helpers/calendar { stamp }
 import ./judgment { Reason }
 import ./profile { Limit, Pattern, RateLimit, Sign, Verdict }
 import ./units { Ppm, Rate }
@@ -9,20 +10,14 @@ const engine = Profile {
   limits: [Limit { substance: "iron", ppm: 100, action: :change_oil }],
 }
 
-// A machine that runs an hour a day.
-fn at(hours: Int) -> Stamp {
-  date = time.Date.of(2020, 1, 1)?.plus_days(hours) else panic("that's a date")
-  Stamp { date, hours: Hours(hours) }
-}
-
 fn freshly_changed(profile: Profile = engine) -> Machine {
-  var machine = Machine.new(profile, plain, at(0))
-  machine.change_oil(at(0), plain)
+  var machine = Machine.new(profile, plain, stamp(0))
+  machine.change_oil(stamp(0), plain)
   machine
 }
 
 fn Machine.iron(edit self, hours: Int, reading: Ppm) -> Verdict {
-  @add_sample(at(hours), Map.of_pairs([("iron", :exactly(reading))])).verdict
+  @add_sample(stamp(hours), Map.of_pairs([("iron", :exactly(reading))])).verdict
 }
 
 test "a gentle trend doesn't excuse a reading above the limit" {
@@ -34,9 +29,9 @@ test "a gentle trend doesn't excuse a reading above the limit" {
 test "an oil change neither looks like a fall nor hides a rise" {
   var machine = freshly_changed()
   expect machine.iron(500, 50) == :normal
-  machine.change_oil(at(500), plain)
+  machine.change_oil(stamp(500), plain)
   expect machine.iron(600, 10) == :normal
-  machine.change_oil(at(600), plain)
+  machine.change_oil(stamp(600), plain)
 
   // This is the same reading again, in a quarter of the hours.
   expect machine.iron(625, 10) == :resample
@@ -54,7 +49,7 @@ test "a failure that goes on never becomes the usual" {
   var machine = freshly_changed()
   _ = machine.iron(100, 10)
   for fill in 1..=10 {
-    machine.change_oil(at(fill * 100), plain)
+    machine.change_oil(stamp(fill * 100), plain)
     expect machine.iron(fill * 100 + 100, 40) == if fill == 1 { :resample } else { :inspect }
   }
 }
@@ -73,7 +68,7 @@ test "a first rate that breaks a limit or fits a pattern doesn't become the usua
   )
   expect machine.iron(100, 101) == :change_oil
   expect machine.histories["iron"].usual() is none
-  machine.change_oil(at(100), plain)
+  machine.change_oil(stamp(100), plain)
   expect machine.iron(200, 100) == :normal
   expect machine.histories["iron"].usual() == 100
 }
@@ -82,7 +77,7 @@ test "a rate becomes the usual only if top-ups left half the shortest interval's
   (amount, reading, is_learned) =
     each((Volume(18), Ppm(2), true), (Volume(18.01), Ppm(1.99), false))
   var machine = freshly_changed()
-  machine.top_up(at(100), amount, plain)
+  machine.top_up(stamp(100), amount, plain)
   expect machine.iron(100, reading) == :normal
   expect machine.histories["iron"].usual() == if is_learned { 20 } else { none }
 }
@@ -105,7 +100,7 @@ test "a fall soon after a sample isn't normal, and doesn't become the usual" {
   var machine = freshly_changed()
   expect machine.iron(200, 60) == :normal
   expect machine.iron(each(200, 210, 219), 5) == :resample
-  machine.change_oil(at(220), plain)
+  machine.change_oil(stamp(220), plain)
   expect machine.iron(420, 60) == :normal
 }
 
@@ -126,7 +121,7 @@ test "a prompt resample clears a bottle that read too low" {
 }
 
 fn Machine.judge_iron(edit self, hours: Int, reading: Reading) -> Judgment {
-  @add_sample(at(hours), Map.of_pairs([("iron", reading)]))
+  @add_sample(stamp(hours), Map.of_pairs([("iron", reading)]))
 }
 
 test "a result with a sign comes back with it, and counts as 0 or its number, later on too" {
@@ -169,10 +164,10 @@ test "signs from different samples don't add up to a cause" {
   ]
   coolant = Pattern { cause: "coolant", signs, action: :inspect }
   var machine = freshly_changed(Profile { capacity: 20, patterns: [coolant] })
-  expect machine.add_sample(at(100), Map.of_pairs([("sodium", :exactly(50))])).causes == []
-  expect machine.add_sample(at(100), Map.of_pairs([("potassium", :exactly(50))])).causes == []
+  expect machine.add_sample(stamp(100), Map.of_pairs([("sodium", :exactly(50))])).causes == []
+  expect machine.add_sample(stamp(100), Map.of_pairs([("potassium", :exactly(50))])).causes == []
   expect machine.add_sample(
-    at(100),
+    stamp(100),
     Map.of_pairs([("sodium", :exactly(50)), ("potassium", :exactly(50))]),
   ).causes == [coolant]
 }
@@ -180,11 +175,11 @@ test "signs from different samples don't add up to a cause" {
 test "entries that can't be true are refused" {
   var machine = freshly_changed()
   _ = machine.iron(100, 10)
-  expect machine.change_oil(Stamp { ..at(99), hours: 100 }, plain) fails :date_goes_back
-  expect machine.change_oil(Stamp { ..at(101), hours: 99.9 }, plain) fails :meter_goes_back
-  expect machine.change_oil(Stamp { ..at(101), hours: 148.1 }, plain) fails :meter_too_fast
-  expect machine.top_up(at(101), 20, plain) fails :top_up_too_large
-  machine.top_up(Stamp { ..at(101), hours: 148 }, 19.99, plain)
+  expect machine.change_oil(Stamp { ..stamp(99), hours: 100 }, plain) fails :date_goes_back
+  expect machine.change_oil(Stamp { ..stamp(101), hours: 99.9 }, plain) fails :meter_goes_back
+  expect machine.change_oil(Stamp { ..stamp(101), hours: 148.1 }, plain) fails :meter_too_fast
+  expect machine.top_up(stamp(101), 20, plain) fails :top_up_too_large
+  machine.top_up(Stamp { ..stamp(101), hours: 148 }, 19.99, plain)
 }
 
 type Entry = change | top_up | sample | inspected | repaired | overhauled
@@ -202,12 +197,12 @@ fn Machine.enter(edit self, entry: Entry, when: Stamp) {
 
 test "no kind of entry can go back before any other kind" {
   var machine = freshly_changed()
-  machine.enter(each(Entry.all), at(100))
+  machine.enter(each(Entry.all), stamp(100))
   next = each(Entry.all)
-  expect machine.enter(next, Stamp { ..at(99), hours: 100 }) fails :date_goes_back
-  expect machine.enter(next, Stamp { ..at(100), hours: 99.99 }) fails :meter_goes_back
-  expect machine.enter(next, Stamp { ..at(100), hours: 124.01 }) fails :meter_too_fast
-  expect machine.enter(next, Stamp { ..at(100), hours: 124 }) succeeds
+  expect machine.enter(next, Stamp { ..stamp(99), hours: 100 }) fails :date_goes_back
+  expect machine.enter(next, Stamp { ..stamp(100), hours: 99.99 }) fails :meter_goes_back
+  expect machine.enter(next, Stamp { ..stamp(100), hours: 124.01 }) fails :meter_too_fast
+  expect machine.enter(next, Stamp { ..stamp(100), hours: 124 }) succeeds
 }
 
 test "a machine with nothing to judge by doesn't call a sample normal" {

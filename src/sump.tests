@@ -1,7 +1,7 @@
 // Tries the library on a simulated sump, whose true wear is known. The simulation follows the
 // amount of metal hour by hour, and shares no arithmetic with the library.
-import time
 import ./fill { Mark, Measurement, Oil, Wear }
+import ./helpers/calendar { stamp }
 import ./judgment { Judgment, Reason }
 import ./machine { Machine, Stamp }
 import ./profile { Condition, Limit, Pattern, Profile, RateLimit, Sign }
@@ -54,11 +54,6 @@ type Sump {
   hours: Int = 0,
   oil_hours: Int = 0,
   amounts: [F64; 3] = [0.0; 3],  // of each substance, in ppm times parts
-}
-
-fn stamp(hours: Int) -> Stamp {
-  date = time.Date.of(2020, 1, 1)?.plus_days(hours) else panic("that's a date")
-  Stamp { date, hours: Hours(hours) }
 }
 
 fn Sump.new(take profile: Profile) -> Sump {

@@ -1,7 +1,7 @@
 // The claims are about a Machine. This writes out generated logbooks, to check that what's typed
 // reaches a Machine unchanged, and that all it answers reaches the report.
-import time
 import ./fill { Oil }
+import ./helpers/calendar { stamp }
 import ./judgment { Judgment }
 import ./logbook
 import ./machine { Machine, Stamp }
@@ -159,11 +159,6 @@ fn Plan.write(self, name: Str, edit lines: List<Text>) -> List<Judgment> {
 
   lines += last_lines
   judgments
-}
-
-fn stamp(hours: Int) -> Stamp {
-  date = time.Date.of(2020, 1, 1)?.plus_days(hours) else panic("that's a date")
-  Stamp { date, hours: Hours(hours) }
 }
 
 // Checks one sample's part of a report, which starts just after the machine's name.
