@@ -1,5 +1,5 @@
 // A corrected level adds up from sample to sample, so a top-up can't hide what one of them found.
-import ./iron_log { answer, answer_under }
+import ./helpers/reports { answer, answer }
 
 test "a top-up doesn't hide wear that a sample already found" {
   start = each("0 change", "0 sample 10")
@@ -57,7 +57,7 @@ test "steps follow a first sample whose own correction isn't settled" {
 }
 
 fn answer_with_30_in_oil(limit: Int, entries: Str) -> List<Text> {
-  answer_under("limit iron {limit} change-oil\noil lean iron 10", entries, iron_in_oil: 30)
+  answer(entries, settings: "limit iron {limit} change-oil\noil lean iron 10", iron_in_oil: 30)
 }
 
 test "the steps start from a first sample's shortfall" {

@@ -1,3 +1,4 @@
+import ./helpers/reports { refusal_of }
 import ./profile { Verdict }
 
 const heading = """
@@ -11,11 +12,6 @@ const heading = """
 
 fn verdicts(text: Str) -> List<Verdict> {
   review(text).flat_map(machine => machine.samples.map(sample => sample.judgment.verdict))
-}
-
-fn refusal_of(text: Str) -> Text {
-  _ = review(text) catch bad_line { return "{bad_line}" }
-  "none"
 }
 
 test "each machine has its own limits, columns and history" {

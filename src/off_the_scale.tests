@@ -1,5 +1,5 @@
 // A ">N" can't show that wear is healthy.
-import ./iron_log { answer_under, answers_under }
+import ./helpers/reports { answer, answers }
 
 const unmeasurable = "- iron reads >500 ppm, so its wear can't be measured (resample)"
 
@@ -8,7 +8,7 @@ const usual_200 = "0 change, 100 sample 200, 100 change"
 
 test "a result that's off the scale isn't normal, and doesn't clear a rise" {
   entries = "{usual_200}, 200 sample 480, 300 sample >500, 300 change, 400 sample 480"
-  expect answers_under("watch iron", entries) == [
+  expect answers(entries, settings: "watch iron") == [
     ["NORMAL", "iron 200 0 200 200 - oil change too early to say"],
     [
       "RESAMPLE",
@@ -26,7 +26,7 @@ test "a result that's off the scale isn't normal, and doesn't clear a rise" {
 
 test "a rate that ends off the scale isn't learned" {
   entries = "0 sample >500, 100 sample >500, 100 change, 200 sample 20, 300 sample 40"
-  expect answers_under("watch iron", entries) == [
+  expect answers(entries, settings: "watch iron") == [
     ["RESAMPLE", unmeasurable, "iron >500 0 500 - - - off the scale"],
     ["RESAMPLE", unmeasurable, "iron >500 0 500 0 - 0 h off the scale"],
     ["NORMAL", "iron 20 0 20 20 - oil change too early to say"],
@@ -35,14 +35,14 @@ test "a rate that ends off the scale isn't learned" {
 }
 
 test "break-in doesn't excuse a result that's off the scale" {
-  expect answer_under("watch iron", "0 repaired break-in 50, 0 change, 10 sample >500")
+  expect answer("0 repaired break-in 50, 0 change, 10 sample >500", settings: "watch iron")
     == ["RESAMPLE", unmeasurable, "iron >500 0 500 - - - off the scale"]
 }
 
 // A plain 500 would be up within scatter, and so doubtful.
 test "a result that's off the scale is trusted, and sets no rise" {
   entries = "0 sample 460, 100 sample 470, 200 sample >500, 300 sample 600"
-  expect answers_under("watch iron", entries)[2..].map(lines => lines[2])
+  expect answers(entries, settings: "watch iron")[2..].map(lines => lines[2])
     == ["iron >500 0 500 30 10 100 h off the scale", "iron 600 0 600 100 10 200 h rising"]
 }
 
@@ -54,6 +54,6 @@ test "more than the instrument reads keeps a trend that's already alarming" {
     ("250 sample 300, 260 sample >500", "jumped"),
     ("400 sample 600, 500 sample >500", "fell"),
   )
-  lines = answer_under("watch iron", "{usual_200}, {entries}")
+  lines = answer("{usual_200}, {entries}", settings: "watch iron")
   expect lines[0] == "RESAMPLE" and lines[1] != unmeasurable and lines[2].ends_with(trend)
 }

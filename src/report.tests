@@ -1,4 +1,4 @@
-import ./logbook
+import ./helpers/reports { report_on }
 
 const heading = """
   oil 15w40 silicon 4 zinc 1200
@@ -10,10 +10,9 @@ const heading = """
 
   """
 
-fn latest(lines: Str) -> Text { text(logbook.review(heading + lines), :latest_sample) }
-
-fn reasons(lines: Str) -> List<Text> {
-  latest(lines)
+// The lines of the report that give a reason, or one of a cause's signs.
+fn reason_lines(lines: Str) -> List<Text> {
+  report_on(heading + lines)
     .lines()
     .filter(line => line.starts_with("  - ") or line.starts_with("      "))
     .map(line => Text(line.trim()))
@@ -28,7 +27,7 @@ test "a report gives the verdict, each cause's signs and the numbers" {
     2026-05-01 1200 sample 35 20 1180
     2026-05-02 1201.5 change
     """
-  expect latest(lines) == """
+  expect report_on(heading + lines) == """
     tractor: INSPECT
       Sampled on 2026-05-01 at 1200 h, with 200 h on the oil.
       - Suspected cause: dirt (inspect)
@@ -48,7 +47,7 @@ test "a report gives the verdict, each cause's signs and the numbers" {
 }
 
 test "the most serious finding comes first" {
-  expect reasons("rate-limit iron 50 inspect\n2026-05-01 1200 sample 110 6 -") == [
+  expect reason_lines("rate-limit iron 50 inspect\n2026-05-01 1200 sample 110 6 -") == [
     "- iron is gaining 100 ppm per 100 h, above its limit of 50 (inspect)",
     "- iron reads 110 ppm, above its limit of 100 (change oil)",
     "- iron is gaining 100 ppm per 100 h, against a usual 10 (resample)",
@@ -56,21 +55,21 @@ test "the most serious finding comes first" {
 }
 
 test "the other findings and signs have their words" {
-  expect reasons("2026-05-01 1200 sample - - -")
+  expect reason_lines("2026-05-01 1200 sample - - -")
     == ["- iron is watched, but wasn't measured (resample)"]
-  expect reasons("2026-05-01 1200 sample 2 6 -") == [
+  expect reason_lines("2026-05-01 1200 sample 2 6 -") == [
     "- iron fell more than top-ups explain, so check the label and for a missing entry (resample)",
   ]
-  expect reasons("2026-04-02 1105 sample 19.01 6 -") == [
+  expect reason_lines("2026-04-02 1105 sample 19.01 6 -") == [
     "- iron gained 9.01 ppm since the sample at 1100 h, which is more than its usual wear explains (resample)",
   ]
-  expect reasons("2026-04-02 1105 sample 19 6 -") == []
-  expect reasons("2026-09-01 2200 top-up 10\n2026-09-01 2200 sample 60 6 -")
+  expect reason_lines("2026-04-02 1105 sample 19 6 -") == []
+  expect reason_lines("2026-09-01 2200 top-up 10\n2026-09-01 2200 sample 60 6 -")
     == ["- iron reads 60 ppm, but without top-ups would be 120, above its limit of 100 (resample)"]
-  expect reasons("2026-05-01 1200 sample 50 6 -\n2026-05-02 1200 sample 50 6 -") == [
+  expect reason_lines("2026-05-01 1200 sample 50 6 -\n2026-05-02 1200 sample 50 6 -") == [
     "- iron is gaining 40 ppm per 100 h, against a usual 10, and was rising before too (inspect)",
   ]
-  expect reasons("pattern wear: resample if iron faster-than 5 and silicon under 3") == [
+  expect reason_lines("pattern wear: resample if iron faster-than 5 and silicon under 3") == [
     "- Suspected cause: wear (resample)",
     "iron is gaining 10 ppm per 100 h, which is faster than 5",
     "silicon is 2 ppm once corrected, which is under 3",
@@ -78,20 +77,20 @@ test "the other findings and signs have their words" {
 }
 
 test "a machine with no samples isn't called normal, and its name can't drive the terminal" {
-  reviews = logbook.review("oil a\nmachine old\u{1b}[2J: holds 5 of a")
-  expect text(reviews, :latest_sample) == "old\u{fffd}[2J: no samples yet\n"
+  book = "oil a\nmachine old\u{1b}[2J: holds 5 of a"
+  expect report_on(book) == "old\u{fffd}[2J: no samples yet\n"
 }
 
 test "a sample of the old oil that's entered after the change isn't normal, or a starting point" {
   swapped = "2026-05-01 1200 change\n2026-05-01 1200 sample 60 6 -\n"
-  expect reasons(swapped)
+  expect reason_lines(swapped)
     == ["- iron reads 60 ppm in new oil, so check that it was sampled after the change (resample)"]
-  expect reasons(swapped + "2026-06-01 1300 sample 10 6 -") == []
+  expect reason_lines(swapped + "2026-06-01 1300 sample 10 6 -") == []
 }
 
 // What follows the last sample's table, which ends with zinc.
 fn footer(lines: Str, scope: Scope) -> Text {
-  whole = text(logbook.review(heading + lines), scope)
+  whole = report_on(heading + lines, scope)
   whole.split_text("not watched\n").last() else panic("there's always a last part")
 }
 
@@ -125,7 +124,7 @@ test "the last shop work since the latest sample is named, after any oil change"
     2026-05-22 1255 overhauled break-in 100
     2026-05-23 1255 change
     """
-  expect latest(two_inspects + answered).starts_with("tractor: INSPECT")
+  expect report_on(heading + two_inspects + answered).starts_with("tractor: INSPECT")
   expect footer(two_inspects + answered, each(Scope.all)) == """
 
       The oil has been changed since, on 2026-05-23 at 1255 h.
@@ -145,6 +144,6 @@ test "shop work closes an INSPECT only if it's written after the sample" {
 }
 
 test "shop work isn't named for a machine with no samples" {
-  reviews = logbook.review("oil a\nmachine baler: holds 5 of a\n2026-03-06 10 repaired")
-  expect text(reviews, each(Scope.all)) == "baler: no samples yet\n"
+  book = "oil a\nmachine baler: holds 5 of a\n2026-03-06 10 repaired"
+  expect report_on(book, each(Scope.all)) == "baler: no samples yet\n"
 }

@@ -1,4 +1,4 @@
-import ./iron_log { answer, answers }
+import ./helpers/reports { answer, answers }
 import ./logbook
 
 // Iron's usual rate is 10, and then it rises to 25.
@@ -28,7 +28,7 @@ test "an inspection doesn't take up a rise that was cleared" {
 }
 
 test "an inspection excuses no limit" {
-  expect answer("{found_sound}, 800 sample 62", "rate-limit iron 28 inspect") == [
+  expect answer("{found_sound}, 800 sample 62", also: "rate-limit iron 28 inspect") == [
     "INSPECT",
     "- iron is gaining 31 ppm per 100 h, above its limit of 28 (inspect)",
     "iron 62 0 62 31 30 oil change steady",
@@ -73,7 +73,7 @@ const failing = "0 change, 100 sample 10, 200 sample 50"
 test "a repaired engine isn't sent back for wear from before its repair" {
   later = "300 sample 70, 310 sample 73, 310 top-up 14, 410 sample 46.5"
   reason = "- iron is gaining 30 ppm per 100 h, against a usual 10, counting hours before the repair (resample)"
-  reports = answers("{failing}, 225 repaired, {later}", worn_liners)
+  reports = answers("{failing}, 225 repaired, {later}", also: worn_liners)
   expect reports[1][0] == "INSPECT"
   expect reports[2..] == [
     ["RESAMPLE", reason, "iron 70 0 70 30 10 100 h up, across a repair"],
@@ -154,13 +154,13 @@ test "a repair or a break-in excuses no limit, and no sign but a rise" {
     "rate-limit iron 29 inspect",
     "pattern wear: inspect if iron over 69 and iron faster-than 29",
   )
-  expect answer("{entries}, 300 sample 70", setting)[0] == "INSPECT"
+  expect answer("{entries}, 300 sample 70", also: setting)[0] == "INSPECT"
 }
 
 test "a rebuilt engine isn't sent back for breaking in, and learns its usual afterward" {
   first_fill = "200 overhauled break-in 150, 200 change, 210 sample 30, 300 sample 111"
   second_fill = "300 change, 310 repaired, 350 sample 25, 450 sample 33, 550 sample 42"
-  expect answers("0 change, 200 sample 40, {first_fill}, {second_fill}", worn_liners) == [
+  expect answers("0 change, 200 sample 40, {first_fill}, {second_fill}", also: worn_liners) == [
     ["NORMAL", "iron 40 0 40 20 - oil change too early to say"],
     ["NORMAL", "iron 30 0 30 - - - breaking in"],
     [
@@ -176,7 +176,7 @@ test "a rebuilt engine isn't sent back for breaking in, and learns its usual aft
 
 test "a rate is breaking in only if it starts before the end" {
   entries = "{failing}, 225 repaired break-in"
-  expect answer("{entries} 25.01, 250 change, 350 sample 40", worn_liners)
+  expect answer("{entries} 25.01, 250 change, 350 sample 40", also: worn_liners)
     == ["NORMAL", "iron 40 0 40 40 10 oil change breaking in"]
   expect answer("{entries} 25, 250 change, 350 sample 40").last()
     == "iron 40 0 40 40 10 oil change rising"

@@ -1,5 +1,5 @@
 // A rate that was measured over few hours has little say in what's usual.
-import ./iron_log { answer, answers }
+import ./helpers/reports { answer, answers }
 
 test "one early sample doesn't condemn a healthy engine" {
   entries = "0 change, 20 sample 0, 250 change, 500 sample 10, 500 change, 750 sample 10"
@@ -52,8 +52,9 @@ test "hours are the meter's, whatever top-ups left of their wear" {
 test "a short history excuses no limit, and no jump" {
   entries = "0 change, 20 sample 0, 250 change"
   expect answer("{entries}, 750 sample 101")[0] == "CHANGE OIL"
-  expect answer("{entries}, 500 sample 50", "rate-limit iron 19 inspect")[0] == "INSPECT"
-  expect answer("{entries}, 500 sample 10, 505 sample 30", "rate-limit iron 3 resample").last()
+  expect answer("{entries}, 500 sample 50", also: "rate-limit iron 19 inspect")[0] == "INSPECT"
+  expect answer("{entries}, 500 sample 10, 505 sample 30", also: "rate-limit iron 3 resample")
+      .last()
     == "iron 30 0 30 11.76 0 oil change jumped"
 }
 

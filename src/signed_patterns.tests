@@ -1,9 +1,9 @@
 // Which of a pattern's signs a "<N" or a ">N" shows.
-import ./iron_log { answer_under }
+import ./helpers/reports { answer }
 import ./units { Concentration }
 
 fn answer_if(sign: Str, entries: Str, iron_in_oil: Int = 0) -> List<Text> {
-  answer_under("pattern worn gears: inspect if iron {sign}", entries, iron_in_oil)
+  answer(entries, settings: "pattern worn gears: inspect if iron {sign}", iron_in_oil: iron_in_oil)
 }
 
 const suspected = "- Suspected cause: worn gears (inspect)"
@@ -97,7 +97,7 @@ test "a result isn't under a figure if a level that it allows would be over it" 
     entries.push("{hours} sample {level}")
   }
 
-  row = answer_under("watch iron", entries.join(", "), iron_in_oil)
+  row = answer(entries.join(", "), settings: "watch iron", iron_in_oil: iron_in_oil)
       .first_where(line => line.starts_with("iron "))
     else panic("iron has a row")
   corrected = Concentration.read(row.words().list()[3]) else panic("that's a number")

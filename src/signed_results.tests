@@ -1,13 +1,7 @@
 // Results such as "<1" and ">500", from the logbook to the report.
-import ./iron_log { answer }
-import ./logbook
-import ./report { Scope }
+import ./helpers/reports { answer, refusal_of, report_on }
 
 const heading = "oil shop iron 1 sodium 4\nmachine Tractor: holds 28 of shop\n"
-
-fn report_on(lines: Str, scope: Scope) -> Text {
-  report.text(logbook.review(heading + lines), scope)
-}
 
 test "too little to detect counts as measured, and is shown with its sign" {
   lines = """
@@ -18,7 +12,7 @@ test "too little to detect counts as measured, and is shown with its sign" {
     2026-03-02 4000 change
     2026-06-01 4200 sample 21 <1 <0.50 -
     """
-  expect report_on(lines, :latest_sample) == """
+  expect report_on(heading + lines) == """
     Tractor: NORMAL
       Sampled on 2026-06-01 at 4200 h, with 200 h on the oil.
 
@@ -39,7 +33,7 @@ test "a later sample is measured from 0 after too little to detect" {
     2026-06-01 4150 top-up 7
     2026-07-01 4200 sample 14
     """
-  expect report_on(lines, :every_sample) == """
+  expect report_on(heading + lines, :every_sample) == """
     Tractor: NORMAL
       Sampled on 2026-05-01 at 4100 h, with 100 h on the oil.
 
@@ -65,7 +59,7 @@ test "more than the instrument reads keeps its sign in the reasons" {
     2026-05-01 4100 sample 11
     2026-07-01 4200 sample >500
     """
-  expect report_on(lines, :latest_sample) == """
+  expect report_on(heading + lines) == """
     Tractor: INSPECT
       Sampled on 2026-07-01 at 4200 h, with 200 h on the oil.
       - iron reads >500 ppm, above its limit of 150 (inspect)
@@ -86,7 +80,7 @@ test "a pattern's signs are worked out from a result's number" {
     2026-05-01 4100 sample 5 <5 >2000.00
     2026-07-01 4200 sample >300 40 -
     """
-  expect report_on(lines, :every_sample) == """
+  expect report_on(heading + lines, :every_sample) == """
     Tractor: NORMAL
       Sampled on 2026-05-01 at 4100 h, with 100 h on the oil.
 
@@ -150,8 +144,7 @@ fn mistake_in(line: Str) -> Text {
     2026-05-01 4100 sample 11 <1
 
     """
-  _ = logbook.review(heading + before + line) catch bad_line { return "{bad_line}" }
-  "none"
+  refusal_of(heading + before + line)
 }
 
 test "a sign needs a number right after it that can be true" {

@@ -1,10 +1,9 @@
 // Limits on a machine that's topped up with another oil than it was filled with.
-import ./logbook
-import ./report
+import ./helpers/reports { report_on, summaries }
 
-// The report on a fill of `oil` that has these entries, and is then sampled at 200 hours.
-fn silicon_report(oil: Str, entries: Str, reading: Str) -> Text {
-  book = """
+// The logbook of a fill of `oil` that has these entries, and is then sampled at 200 hours.
+fn silicon_book(oil: Str, entries: Str, reading: Str) -> Text {
+  """
     oil shop silicon 12
     oil coop silicon 2
     oil rich silicon 30
@@ -15,19 +14,10 @@ fn silicon_report(oil: Str, entries: Str, reading: Str) -> Text {
     {entries}
     2026-09-25 4200 sample {reading}
     """
-  report.text(logbook.review(book), :latest_sample)
-}
-
-// That report's verdict and reasons.
-fn answer(oil: Str, entries: Str, reading: Str) -> List<Text> {
-  silicon_report(oil, entries, reading)
-    .lines()
-    .filter(line => line.starts_with("Tractor") or line.starts_with("  - "))
-    .map(line => Text(line.trim()))
 }
 
 test "a top-up with less silicon than the fill doesn't hide a limit" {
-  expect silicon_report("shop", "2026-06-01 4100 top-up 7 coop", "22") == """
+  expect report_on(silicon_book("shop", "2026-06-01 4100 top-up 7 coop", "22")) == """
     Tractor: RESAMPLE
       Sampled on 2026-09-25 at 4200 h, with 200 h on the oil.
       - silicon reads 22 ppm, but without top-ups would be 26.29, above its limit of 25 (resample)
@@ -39,7 +29,7 @@ test "a top-up with less silicon than the fill doesn't hide a limit" {
 }
 
 test "a top-up with more silicon than the fill raises no false alarm" {
-  expect silicon_report("coop", "2026-06-01 4100 top-up 7 shop", "24") == """
+  expect report_on(silicon_book("coop", "2026-06-01 4100 top-up 7 shop", "24")) == """
     Tractor: NORMAL
       Sampled on 2026-09-25 at 4200 h, with 200 h on the oil.
 
@@ -51,7 +41,7 @@ test "a top-up with more silicon than the fill raises no false alarm" {
 
 test "a figure without top-ups that equals the limit isn't above it" {
   top_up = "2026-09-25 4200 top-up 7 coop"
-  expect silicon_report("shop", top_up, "19.25") == """
+  expect report_on(silicon_book("shop", top_up, "19.25")) == """
     Tractor: NORMAL
       Sampled on 2026-09-25 at 4200 h, with 200 h on the oil.
 
@@ -59,7 +49,7 @@ test "a figure without top-ups that equals the limit isn't above it" {
       silicon    19.25        9.5         13        6.5      -  oil change  too early to say
 
     """
-  expect silicon_report("shop", top_up, "19.26") == """
+  expect report_on(silicon_book("shop", top_up, "19.26")) == """
     Tractor: RESAMPLE
       Sampled on 2026-09-25 at 4200 h, with 200 h on the oil.
       - silicon reads 19.26 ppm, but without top-ups would be 25.01, above its limit of 25 (resample)
@@ -76,7 +66,7 @@ test "the oil of the fill is that of the latest change" {
     2026-04-15 4050 top-up 14 coop
     2026-07-20 4150 top-up 7
     """
-  expect silicon_report("coop", entries, "19") == """
+  expect report_on(silicon_book("coop", entries, "19")) == """
     Tractor: RESAMPLE
       Sampled on 2026-09-25 at 4200 h, with 200 h on the oil.
       - silicon reads 19 ppm, but without top-ups would be 26.96, above its limit of 25 (resample)
@@ -88,7 +78,7 @@ test "the oil of the fill is that of the latest change" {
 }
 
 test "a top-up of the fill's own oil only thins the wear" {
-  expect silicon_report("shop", "2026-06-01 4100 top-up 7 shop", "24") == """
+  expect report_on(silicon_book("shop", "2026-06-01 4100 top-up 7 shop", "24")) == """
     Tractor: RESAMPLE
       Sampled on 2026-09-25 at 4200 h, with 200 h on the oil.
       - silicon reads 24 ppm, but without top-ups would be 25.71, above its limit of 25 (resample)
@@ -102,10 +92,12 @@ test "a top-up of the fill's own oil only thins the wear" {
 // The fill has 30 ppm, and the top-up brings the fresh oil's figure down to 23.
 test "a reading below the fresh oil's has its shortfall taken from the oil of the fill" {
   top_up = "2026-06-01 4100 top-up 7 coop"
-  expect answer("rich", top_up, "18") == ["Tractor: NORMAL"]
-  expect answer("rich", top_up, "20") == [
-    "Tractor: RESAMPLE",
+  expect summaries(silicon_book("rich", top_up, "18"))[0]
+    == ["NORMAL", "silicon 18 23 0 -2.86 - oil change too early to say"]
+  expect summaries(silicon_book("rich", top_up, "20"))[0] == [
+    "RESAMPLE",
     "- silicon reads 20 ppm, but without top-ups would be 27, above its limit of 25 (resample)",
+    "silicon 20 23 0 -1.71 - oil change too early to say",
   ]
 }
 
@@ -120,7 +112,7 @@ test "a reading above a limit gets its action, even if the top-up put it there" 
     2026-06-01 4100 top-up 7 coop
     2026-09-25 4200 sample 53
     """
-  expect report.text(logbook.review(book), :latest_sample) == """
+  expect report_on(book) == """
     Tractor: INSPECT
       Sampled on 2026-09-25 at 4200 h, with 200 h on the oil.
       - sodium reads 53 ppm, above its limit of 40 (inspect)

@@ -1,5 +1,5 @@
 // A reading that fell starts a rate only until one that didn't fall has been judged.
-import ./iron_log { answer, answers }
+import ./helpers/reports { answer, answers }
 
 const after_a_fall = "0 change, 100 sample 20, 200 sample 40, 300 sample 5"
 
@@ -59,5 +59,6 @@ test "a fall clears an earlier rise" {
 test "a fall excuses no limit" {
   expect answer("0 change, 100 sample 200, 200 sample 101")[0] == "CHANGE OIL"
   expect answer("{after_a_fall}, 325 sample 101")[0] == "CHANGE OIL"
-  expect answer("{after_a_fall}, 325 sample 65", "rate-limit iron 200 inspect")[0] == "INSPECT"
+  expect answer("{after_a_fall}, 325 sample 65", also: "rate-limit iron 200 inspect")[0]
+    == "INSPECT"
 }
