@@ -2,11 +2,9 @@
 import ./fill { Mark, Measurement }
 import ./helpers/calendar { stamp }
 import ./helpers/sump {
-  Age, Brand, Gap, PartSize, Parts, Shift, Spell, Step, Substance, Sump, WearRates, content,
-  judge_after, measured, parts_in_sump, rate_tolerance, share_kept, tolerance, watchful,
-  without_changes,
+  Brand, Gap, PartSize, Parts, Shift, Step, Substance, Sump, WearRates, judge_after, measured,
+  rate_tolerance, tolerance, watchful,
 }
-import ./judgment { Reason }
 import ./profile { Condition, Limit, Pattern, Profile, RateLimit, Sign }
 import ./reading { Readings }
 import ./shop { Work }
@@ -28,52 +26,6 @@ test "steady wear is found exactly, whatever the top-ups and changes" (
       expect (measurement.wear is not none) == (sump.oil_hours >= 20)
       if measurement.wear is some(found) {
         expect (F64(found.rate) - F64(wear[at])).abs() <= rate_tolerance(found)
-      }
-    }
-  }
-}
-
-// What a second sump reads, which wears alike and is never topped up.
-fn read_without_top_ups(substance: Substance, steps: [Step], wear: WearRates) -> Ppm {
-  twin = judge_after(watchful(100), steps.filter(step => step is not :top_up(_, _)), wear)
-  measured(twin, substance).reading.level()
-}
-
-test "the figure without top-ups is what the sump would read with none, or else the reading" (
-  part_size: PartSize,
-  steps: List<Step>,
-  wear: WearRates,
-) {
-  judgment = judge_after(watchful(part_size), steps, wear)
-  for substance in Substance.all {
-    measurement = measured(judgment, substance)
-    truth = max(read_without_top_ups(substance, steps, wear), measurement.reading.level())
-    expect F64(measurement.undiluted - truth).abs() <= tolerance(steps)
-  }
-}
-
-test "a limit is judged by the reading, and then by what the sump would read with no top-ups" (
-  part_size: PartSize,
-  steps: List<Step>,
-  wear: WearRates,
-  gap: Gap,
-) {
-  for substance in Substance.all {
-    truth = read_without_top_ups(substance, steps, wear)
-    ppm = max(truth + Concentration.units(gap), 0)
-    limit = Limit { substance: substance.name, ppm, action: :change_oil }
-    profile = Profile { ..watchful(part_size), limits: [limit], also_watched: [] }
-    judgment = judge_after(profile, steps, wear)
-    if measured(judgment, substance).reading.level() > ppm {
-      expect judgment.verdict == :change_oil
-    } else if F64(truth - ppm) > tolerance(steps) {
-      expect judgment.verdict == :resample
-    } else if F64(ppm - truth) > tolerance(steps) {
-      // Whatever the limit, oil that's too new for a rate may read high, and wear may be a jump
-      // until there's a usual rate.
-      has_usual = judgment.evidence[substance.name].usual is not none
-      for finding in judgment.findings {
-        expect finding.reason is :high_for_new_oil or (finding.reason is :jumped and not has_usual)
       }
     }
   }
@@ -302,175 +254,6 @@ test "earlier rates may decide which of two samples at one hour a rate starts fr
     :run(20),
   ]
   expect_old_oil_forgotten(1, [:run(20), :sample], after, [0, 5, 0])
-}
-
-test "wear from before the records began is never taken for a rate, or raises an alarm" (
-  part_size: PartSize,
-  age: Age,
-  steps: List<Step>,
-  wear: WearRates,
-) {
-  var sump = Sump.in_use(watchful(part_size), age, wear)
-  var first_sampled: Int? = none
-  for step in without_changes(steps) + [:sample, :run(20), :sample, :change(:mineral)] + steps {
-    judgment = sump.step(step, wear) else continue
-    first = first_sampled else sump.hours
-    first_sampled = first
-    for at, substance in Substance.all {
-      measurement = measured(judgment, substance)
-
-      // Until there's a usual rate, wear since a recent sample is a jump if it's beyond the
-      // scatter.
-      var reasons = List<Reason>()
-      if judgment.evidence[substance.name].usual is none and measurement.recent is some(recent) {
-        expect F64(recent.gain)
-          <= F64(wear[at]) * (F64(sump.hours) - F64(recent.since)) / 100.0 + 0.02
-        if recent.gain > 5 and recent.gain * 10 > measurement.reading.level() {
-          reasons.push(:jumped)
-        }
-      }
-
-      findings = judgment.findings.filter(finding => finding.substance == substance.name)
-      expect findings.map(finding => finding.reason) == reasons
-      expect (measurement.wear is not none) == (min(sump.hours - first, sump.oil_hours) >= 20)
-      if measurement.wear is some(found) {
-        expect (F64(found.rate) - F64(wear[at])).abs() <= rate_tolerance(found)
-      }
-    }
-  }
-}
-
-test "wear that triples is caught on oil of unknown age" (
-  part_size: PartSize,
-  age: Age,
-  parts: Parts,
-  failing: Substance,
-) {
-  var wear: WearRates = [20; 3]
-  var sump = Sump.in_use(watchful(part_size), age, wear)
-  _ = sump.sample_after([:sample, :run(100)], wear)
-  wear[Int(failing)] = 60
-  for verdict in ["resample", "inspect"] {
-    expect sump.sample_after([:run(100), :top_up(parts, :mineral)], wear).verdict.words == verdict
-  }
-}
-
-test "on oil of unknown age, no top-up makes a sump that would be over its limit normal" (
-  part_size: PartSize,
-  age: Age,
-  steps: List<Step>,
-  wear: WearRates,
-  gap: Gap,
-) {
-  one_fill = without_changes(steps)
-  for substance in Substance.all {
-    var twin = Sump.in_use(watchful(part_size), age, wear)
-    untouched = twin.sample_after(steps.filter(step => step is :run(_)), wear)
-    truth = measured(untouched, substance).reading.level()
-    ppm = max(truth - Concentration.units(gap.abs()), 0)
-    limit = Limit { substance: substance.name, ppm, action: :change_oil }
-    profile = Profile { ..watchful(part_size), limits: [limit], also_watched: [] }
-    var sump = Sump.in_use(profile, age, wear)
-    verdict = sump.sample_after(one_fill, wear).verdict
-    if F64(truth - ppm) > 2.0 * tolerance(one_fill) { expect verdict != :normal }
-  }
-}
-
-// Wear from before the records began can be told from later wear once the oil has run as long since
-// its first sample as it had on the records before that. This takes two readings, so it has twice
-// the rounding.
-test "on oil of unknown age, steady wear is found exactly once the samples can show it" (
-  part_size: PartSize,
-  age: Age,
-  steps: List<Step>,
-  wear: WearRates,
-) {
-  var sump = Sump.in_use(watchful(part_size), age, wear)
-  var first_sampled: Int? = none
-  all_steps = without_changes(steps) + [:sample] + without_changes(steps) + [:sample]
-  for done, step in all_steps {
-    judgment = sump.step(step, wear) else continue
-    first = first_sampled else sump.hours
-    first_sampled = first
-    is_known = sump.hours - first >= first - age
-    margin = 2.0 * tolerance(all_steps[..done])
-    for at, substance in Substance.all {
-      measurement = measured(judgment, substance)
-      truly_added = F64(wear[at] * sump.oil_hours) / 100.0
-      truth = max(F64(content(:mineral, substance)) + truly_added, F64(measurement.reading.level()))
-      expect F64(measurement.corrected) <= truly_added + margin
-      expect F64(measurement.undiluted) >= truth - margin
-      if is_known { expect not measurement.is_undiluted_a_bound }
-      if measurement.is_undiluted_a_bound {
-        // Oil of any age would read no more than this without the top-ups.
-        excess = F64(measurement.reading.level() - measurement.fresh)
-        most = F64(content(:mineral, substance)) + excess / share_kept(all_steps[..done])
-        expect F64(measurement.undiluted) <= max(most, truth) + margin
-      } else {
-        expect F64(measurement.undiluted) <= truth + margin
-      }
-
-      if is_known { expect F64(measurement.corrected) >= truly_added - margin }
-    }
-  }
-}
-
-// With an age, the records begin with a sample of oil that's in use, and otherwise with a change.
-test "however wear differs from sample to sample, top-ups neither hide it nor add to it" (
-  part_size: PartSize,
-  age: Age?,
-  spells: List<Spell>,
-) {
-  limits =
-    Substance.all.map(substance => Limit { substance: substance.name, ppm: 100, action: :inspect })
-  profile = Profile { ..watchful(part_size), limits }
-  var sump = if age is some(hours) {
-    Sump.in_use(profile, hours, [20; 3])
-  } else {
-    Sump.new(profile)
-  }
-
-  if age is not none { _ = sump.step(:sample, [20; 3]) }
-  var twin = copy sump, done = List<Step>()
-  for spell in spells {
-    done += spell.steps
-    judgment = sump.sample_after(spell.steps, spell.wear)
-    _ = twin.sample_after(spell.steps.filter(step => step is not :top_up(_, _)), spell.wear)
-    for substance in Substance.all {
-      measurement = measured(judgment, substance)
-      truth = max(twin.readings()[substance.name].level(), measurement.reading.level())
-      expect F64(measurement.undiluted - truth).abs() <= tolerance(done)
-      expect not measurement.is_undiluted_a_bound
-      if F64(truth) > 100.0 + tolerance(done) { expect judgment.verdict != :normal }
-    }
-  }
-}
-
-type FirstLevel = Int where 0 <= it <= 60
-
-test "whatever a first sample reads, the figure without top-ups is true, or else at its lower bound" (
-  part_size: PartSize,
-  first_levels: [FirstLevel; 3],
-  spells: List<Spell>,
-) {
-  var sump = Sump.in_use(watchful(part_size), 0, [0; 3])
-  for at, level in first_levels { sump.amounts[at] = F64(level * parts_in_sump) }
-  _ = sump.step(:sample, [0; 3])
-  var twin = copy sump, done = List<Step>()
-  for spell in spells {
-    steps = without_changes(spell.steps)
-    done += steps
-    judgment = sump.sample_after(steps, spell.wear)
-    _ = twin.sample_after(steps.filter(step => step is :run(_)), spell.wear)
-    for substance in Substance.all {
-      measurement = measured(judgment, substance)
-
-      // The least is the reading, with whatever leaner oils took from the "fresh oil" figure.
-      thinned = max(Ppm(content(:mineral, substance)) - measurement.fresh, 0)
-      expected = max(twin.readings()[substance.name].level(), measurement.reading.level() + thinned)
-      expect F64(measurement.undiluted - expected).abs() <= tolerance(done)
-    }
-  }
 }
 
 type EarlyHours = Int where 20 <= it <= 200

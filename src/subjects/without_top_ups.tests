@@ -1,5 +1,11 @@
-// Limits on a machine that's topped up with another oil than it was filled with.
-import ./helpers/reports { report_on, summaries }
+// What a reading would be without top-ups, whichever oils were poured in, and how limits take it.
+import ../helpers/reports { report_on, summaries }
+import ../helpers/sump {
+  Age, Gap, PartSize, Spell, Step, Substance, Sump, WearRates, judge_after, measured, tolerance,
+  watchful,
+}
+import ../profile { Limit, Profile }
+import ../units { Concentration, Ppm }
 
 // The logbook of a fill of `oil` that has these entries, and is then sampled at 200 hours.
 fn silicon_book(oil: Str, entries: Str, reading: Str) -> Text {
@@ -121,4 +127,81 @@ test "a reading above a limit gets its action, even if the top-up put it there" 
       sodium       53         50       3.43       1.71      -  oil change  too early to say
 
     """
+}
+
+// What a second sump reads, which wears alike and is never topped up.
+fn read_without_top_ups(substance: Substance, steps: [Step], wear: WearRates) -> Ppm {
+  twin = judge_after(watchful(100), steps.filter(step => step is not :top_up(_, _)), wear)
+  measured(twin, substance).reading.level()
+}
+
+test "the figure without top-ups is what the sump would read with none, or else the reading" (
+  part_size: PartSize,
+  steps: List<Step>,
+  wear: WearRates,
+) {
+  judgment = judge_after(watchful(part_size), steps, wear)
+  for substance in Substance.all {
+    measurement = measured(judgment, substance)
+    truth = max(read_without_top_ups(substance, steps, wear), measurement.reading.level())
+    expect F64(measurement.undiluted - truth).abs() <= tolerance(steps)
+  }
+}
+
+test "a limit is judged by the reading, and then by what the sump would read with no top-ups" (
+  part_size: PartSize,
+  steps: List<Step>,
+  wear: WearRates,
+  gap: Gap,
+) {
+  for substance in Substance.all {
+    truth = read_without_top_ups(substance, steps, wear)
+    ppm = max(truth + Concentration.units(gap), 0)
+    limit = Limit { substance: substance.name, ppm, action: :change_oil }
+    profile = Profile { ..watchful(part_size), limits: [limit], also_watched: [] }
+    judgment = judge_after(profile, steps, wear)
+    if measured(judgment, substance).reading.level() > ppm {
+      expect judgment.verdict == :change_oil
+    } else if F64(truth - ppm) > tolerance(steps) {
+      expect judgment.verdict == :resample
+    } else if F64(ppm - truth) > tolerance(steps) {
+      // Whatever the limit, oil that's too new for a rate may read high, and wear may be a jump
+      // until there's a usual rate.
+      has_usual = judgment.evidence[substance.name].usual is not none
+      for finding in judgment.findings {
+        expect finding.reason is :high_for_new_oil or (finding.reason is :jumped and not has_usual)
+      }
+    }
+  }
+}
+
+// With an age, the records begin with a sample of oil that's in use, and otherwise with a change.
+test "however wear differs from sample to sample, top-ups neither hide it nor add to it" (
+  part_size: PartSize,
+  age: Age?,
+  spells: List<Spell>,
+) {
+  limits =
+    Substance.all.map(substance => Limit { substance: substance.name, ppm: 100, action: :inspect })
+  profile = Profile { ..watchful(part_size), limits }
+  var sump = if age is some(hours) {
+    Sump.in_use(profile, hours, [20; 3])
+  } else {
+    Sump.new(profile)
+  }
+
+  if age is not none { _ = sump.step(:sample, [20; 3]) }
+  var twin = copy sump, done = List<Step>()
+  for spell in spells {
+    done += spell.steps
+    judgment = sump.sample_after(spell.steps, spell.wear)
+    _ = twin.sample_after(spell.steps.filter(step => step is not :top_up(_, _)), spell.wear)
+    for substance in Substance.all {
+      measurement = measured(judgment, substance)
+      truth = max(twin.readings()[substance.name].level(), measurement.reading.level())
+      expect F64(measurement.undiluted - truth).abs() <= tolerance(done)
+      expect not measurement.is_undiluted_a_bound
+      if F64(truth) > 100.0 + tolerance(done) { expect judgment.verdict != :normal }
+    }
+  }
 }

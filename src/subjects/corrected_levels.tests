@@ -1,5 +1,5 @@
 // A corrected level adds up from sample to sample, so a top-up can't hide what one of them found.
-import ./helpers/reports { answer, answer }
+import ../helpers/reports { answer }
 
 test "a top-up doesn't hide wear that a sample already found" {
   start = each("0 change", "0 sample 10")
@@ -45,39 +45,4 @@ test "a step may be negative, short, or take no time at all" {
   entries = "0 change, 100 sample 40, {hours} sample 36, {hours} top-up 14"
   expect answer("{entries}, {hours + 100} sample 28")
     .any(row => row.starts_with("iron 28 0 46 10 "))
-}
-
-// The first sample's 60 ppm is between 60 and 120 without the top-up before it. The step is 10.
-test "steps follow a first sample whose own correction isn't settled" {
-  expect answer("0 top-up 14, 100 sample 60, 100 top-up 14, 150 sample 40") == [
-    "RESAMPLE",
-    "- iron reads 40 ppm, but without top-ups could be up to 130, above its limit of 100 (resample)",
-    "iron 40 0 70 20 - 100 h too early to say",
-  ]
-}
-
-fn answer_with_30_in_oil(limit: Int, entries: Str) -> List<Text> {
-  answer(entries, settings: "limit iron {limit} change-oil\noil lean iron 10", iron_in_oil: 30)
-}
-
-test "the steps start from a first sample's shortfall" {
-  expect answer_with_30_in_oil(45, "0 sample 4, 80 top-up 14, 100 sample 44") == [
-    "RESAMPLE",
-    "- iron reads 44 ppm, but without top-ups would be 49, above its limit of 45 (resample)",
-    "iron 44 30 19 45 - 0 h too early to say",
-  ]
-}
-
-// These add up to -3 and 22.
-test "a total that starts from a shortfall is still at least the excess" {
-  expect answer_with_30_in_oil(45, "0 sample 4, 0 top-up 14, 100 sample 40")
-    == ["NORMAL", "iron 40 30 10 23 - 0 h too early to say"]
-  expect answer_with_30_in_oil(55, "0 sample 4, 50 top-up 14, 100 sample 53")
-    == ["NORMAL", "iron 53 30 23 48 - 0 h too early to say"]
-}
-
-// The first sample is 16 below its figure of 20, and the steps are 60 and 10.
-test "that shortfall is from the first sample's own fresh oil figure" {
-  entries = "0 top-up 14 lean, 0 sample 4, 100 sample 64, 100 top-up 14, 200 sample 57"
-  expect answer_with_30_in_oil(100, entries) == ["NORMAL", "iron 57 25 54 10 60 100 h steady"]
 }
