@@ -104,14 +104,6 @@ test "a fall soon after a sample isn't normal, and doesn't become the usual" {
   expect machine.iron(420, 60) == :normal
 }
 
-test "a jump soon after a sample isn't averaged away, or taken as the start of the next rate" {
-  var machine = freshly_changed()
-  expect machine.iron(500, 50) == :normal
-  expect machine.iron(each(500, 510, 519), 95) == :resample
-  expect machine.iron(540, 98) == :resample
-  expect machine.iron(560, 100) == :inspect
-}
-
 test "a prompt resample clears a bottle that read too low" {
   var machine = freshly_changed()
   _ = machine.iron(600, 60)

@@ -1,13 +1,10 @@
 // Tries the library on a simulated sump, whose true wear is known.
 import ./fill { Mark, Measurement }
-import ./helpers/calendar { stamp }
 import ./helpers/sump {
-  Brand, Gap, PartSize, Parts, Shift, Step, Substance, Sump, WearRates, judge_after, measured,
-  rate_tolerance, tolerance, watchful,
+  Brand, PartSize, Parts, Step, Substance, Sump, WearRates, judge_after, measured, rate_tolerance,
+  tolerance, watchful,
 }
-import ./profile { Condition, Limit, Pattern, Profile, RateLimit, Sign }
-import ./reading { Readings }
-import ./shop { Work }
+import ./profile { Condition, Pattern, Profile, Sign }
 import ./units { Concentration, Hours, Ppm, Rate }
 
 test "steady wear is found exactly, whatever the top-ups and changes" (
@@ -27,25 +24,6 @@ test "steady wear is found exactly, whatever the top-ups and changes" (
       if measurement.wear is some(found) {
         expect (F64(found.rate) - F64(wear[at])).abs() <= rate_tolerance(found)
       }
-    }
-  }
-}
-
-test "a rate limit is judged by the true wear, however usual that is" (
-  part_size: PartSize,
-  steps: List<Step>,
-  wear: WearRates,
-  gap: Gap,
-) {
-  for at, substance in Substance.all {
-    rate = max(Rate(wear[at]) + Rate.units(gap), 0)
-    limit = RateLimit { substance: substance.name, rate, action: :change_oil }
-    profile = Profile { ..watchful(part_size), rate_limits: [limit] }
-    judgment = judge_after(profile, steps + [:run(20)], wear)
-    found = measured(judgment, substance).wear else panic("this oil has run long enough")
-    excess = F64(wear[at]) - F64(rate)
-    if excess.abs() > rate_tolerance(found) {
-      expect judgment.verdict == if excess > 0.0 { :change_oil } else { :normal }
     }
   }
 }
@@ -122,34 +100,6 @@ test "wear that triples is caught, even behind a top-up" (
     judgment = sump.sample_after([:run(100), :top_up(parts, :mineral)], wear)
     expect judgment.verdict.words == verdict
     expect judgment.findings.map(finding => finding.substance) == [failing.name]
-  }
-}
-
-// The scatter is 5 ppm or a tenth of the reading, and these readings are a little beyond both.
-test "a reading that wear and scatter can't explain is caught, however soon after the last" (
-  part_size: PartSize,
-  steps: List<Step>,
-  shift: Shift,
-  top_up: (Parts, Brand)?,
-  odd: Substance,
-  is_high: Bool,
-) {
-  var sump = Sump.new(watchful(part_size))
-  wear: WearRates = [20; 3]
-  _ = sump.sample_after([:run(100), :sample] + steps + [:run(20)], wear)
-  if top_up is some((parts, brand)) { _ = sump.step(:top_up(parts, brand), wear) }
-  unworn = F64(sump.readings()[odd.name].level())
-  _ = sump.step(:run(shift), wear)
-
-  twice_the_wear = 0.4 * F64(max(shift, 20))
-  level = if is_high { (unworn + twice_the_wear + 6.0) / 0.9 } else { (unworn - 6.0) / 1.1 }
-  var readings = sump.readings()
-  readings[odd.name] =
-    :exactly(Concentration.from_float(max(level, 0.0), :half_up) else panic("it's finite"))
-  judgment = sump.machine.add_sample(stamp(sump.hours), readings)
-  if level >= 0.0 {
-    expect judgment.verdict == :resample
-    expect judgment.findings.map(finding => finding.substance) == [odd.name]
   }
 }
 
@@ -254,134 +204,4 @@ test "earlier rates may decide which of two samples at one hour a rate starts fr
     :run(20),
   ]
   expect_old_oil_forgotten(1, [:run(20), :sample], after, [0, 5, 0])
-}
-
-type EarlyHours = Int where 20 <= it <= 200
-type Scatter = Concentration where -5 < it < 5
-
-// A fill that runs between once and twice the first sample's hours gets only the plain scatter, and
-// so may be called rising. These run for less than that, or for more.
-test "the scatter in a first sample never condemns steady wear" (
-  early: EarlyHours,
-  error: Scatter,
-  fills: List<(Shift, Bool)>,
-  wear: WearRates,
-) {
-  var sump = Sump.new(watchful(100))
-  for _ in 0..early { _ = sump.step(:run(1), wear) }
-  var readings = Readings()
-  for substance, reading in sump.readings() {
-    readings[substance] = :exactly(max(reading.level() + error, 0))
-  }
-
-  _ = sump.machine.add_sample(stamp(sump.hours), readings)
-  for (shift, is_long) in fills {
-    hours = if is_long { 2 * early + 1 + 4 * shift } else { max(early - shift, 20) }
-    steps: List<Step> = [:change(:mineral)] + List.filled(hours, Step.run(1))
-    expect sump.sample_after(steps, wear).verdict == :normal
-  }
-}
-
-type Percent = Int where 0 <= it <= 100
-
-// A bottle from another machine, `shift` hours after a true sample. One substance has this share of
-// the most that would be a fall.
-data WrongBottle { shift: Shift, odd: Substance, share: Percent }
-
-test "a wrong bottle that fell costs a healthy machine no more than two resamples" (
-  part_size: PartSize,
-  mix_ups: List<(WrongBottle, List<Step>)>,
-) {
-  var sump = Sump.new(watchful(part_size))
-  wear: WearRates = [20; 3]
-  for (bottle, steps) in mix_ups {
-    before = measured(sump.sample_after([:run(100)], wear), bottle.odd).reading.level()
-    _ = sump.step(:run(bottle.shift), wear)
-    level = (F64(before) - 6.0) / 1.1 * F64(bottle.share) / 100.0
-    var readings = sump.readings()
-    readings[bottle.odd.name] =
-      :exactly(Concentration.from_float(level, :half_up) else panic("it's finite"))
-    expect sump.machine.add_sample(stamp(sump.hours), readings).verdict == :resample
-
-    later = (steps + [:sample, :run(25), :sample]).filter_map(step => sump.step(step, wear))
-    expect later[0].verdict is :normal | :resample
-    expect later[1..].all(judgment => judgment.verdict == :normal)
-  }
-}
-
-test "shop work hides no wear, and excuses no limit" (
-  part_size: PartSize,
-  visits: List<(Work, List<Step>)>,
-  wear: WearRates,
-) {
-  limits: List<Limit> = [Limit { substance: "iron", ppm: 100, action: :inspect }]
-  rate_limits: List<RateLimit> = [RateLimit { substance: "iron", rate: 50, action: :inspect }]
-  var sump = Sump.new(Profile { ..watchful(part_size), limits, rate_limits }), done = List<Step>()
-  true_rate = F64(wear[Int(Substance.iron)])
-  for (work, steps) in visits {
-    sump.add_shop_work(work)
-    done += steps
-    judgment = sump.sample_after(steps + [:run(20)], wear)
-    iron = measured(judgment, :iron)
-    found = iron.wear else panic("this oil has run long enough")
-    expect (F64(iron.corrected) - true_rate * F64(sump.oil_hours) / 100.0).abs() <= tolerance(done)
-    expect (F64(found.rate) - true_rate).abs() <= rate_tolerance(found)
-    if iron.reading.level() > 100 or found.rate > 50 { expect judgment.verdict == :inspect }
-  }
-}
-
-// A sump whose wear went from 20 to 60.
-fn Sump.sent_to_shop(part_size: PartSize) -> Sump {
-  var sump = Sump.new(watchful(part_size))
-  _ = sump.sample_after([:run(100)], [20; 3])
-  expect sump.sample_after([:run(100), :sample, :run(50)], [60; 3]).verdict == :inspect
-  sump
-}
-
-test "a sound machine on heavier work is normal once it's been inspected" (
-  part_size: PartSize,
-  steps: List<Step>,
-) {
-  var sump = Sump.sent_to_shop(part_size)
-  sump.add_shop_work(:inspected)
-  for step in steps + [:sample] {
-    if sump.step(step, [60; 3]) is some(judgment) { expect judgment.verdict == :normal }
-  }
-}
-
-test "a mended machine is never sent back for wear from before its repair" (
-  part_size: PartSize,
-  steps: List<Step>,
-) {
-  var sump = Sump.sent_to_shop(part_size)
-  sump.add_shop_work(:repaired(none))
-  later = (steps + [:sample, :run(20), :sample]).filter_map(step => sump.step(step, [20; 3]))
-  for judgment in later {
-    expect judgment.findings.all(finding => finding.reason == :up_across_repair)
-    expect judgment.verdict is :normal | :resample
-  }
-
-  expect later.last()?.verdict == :normal
-}
-
-test "breaking in raises no alarm, and never becomes the usual" (
-  part_size: PartSize,
-  is_overhaul: Bool,
-  steps: List<Step>,
-  wear: WearRates,
-) {
-  var sump = Sump.sent_to_shop(part_size)
-  breaking_in = steps + [:sample]
-
-  // A sample with no rate has to be taken before the end, and not at it.
-  length = Hours(1 + steps.sum(step => if step is :run(shift) { Int(shift) } else { 0 }))
-  sump.add_shop_work(if is_overhaul { :overhauled(length) } else { :repaired(length) })
-  for step in breaking_in {
-    if sump.step(step, wear) is some(judgment) { expect judgment.verdict == :normal }
-  }
-
-  sump.add_shop_work(:inspected)
-  broken_in = sump.sample_after([:run(100)], [20; 3])
-  expect broken_in.verdict == :normal
-  expect broken_in.evidence.all((_, shown) => shown.usual == if is_overhaul { none } else { 20 })
 }

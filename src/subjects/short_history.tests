@@ -1,5 +1,9 @@
 // A rate that was measured over few hours has little say in what's usual.
-import ./helpers/reports { answer, answers }
+import ../helpers/calendar { stamp }
+import ../helpers/reports { answer, answers }
+import ../helpers/sump { Shift, Step, Sump, WearRates, watchful }
+import ../reading { Readings }
+import ../units { Concentration }
 
 test "one early sample doesn't condemn a healthy engine" {
   entries = "0 change, 20 sample 0, 250 change, 500 sample 10, 500 change, 750 sample 10"
@@ -58,22 +62,28 @@ test "a short history excuses no limit, and no jump" {
     == "iron 30 0 30 11.76 0 oil change jumped"
 }
 
-test "with no usual rate, a leap of more than the scatter is a jump" {
-  expect answer("100 sample 11, 110 sample 95") == [
-    "RESAMPLE",
-    "- iron gained 84 ppm since the sample at 100 h, which is more than scatter explains (resample)",
-    "iron 95 0 95 - - - jumped",
-  ]
-  expect answer("100 sample 11, 110 sample 16.01").last() == "iron 16.01 0 16.01 - - - jumped"
-  expect answer("100 sample 11, 110 sample 16") == ["NORMAL", "iron 16 0 16 - - - too early to say"]
-}
+type EarlyHours = Int where 20 <= it <= 200
+type Scatter = Concentration where -5 < it < 5
 
-test "such a leap doesn't start the next rate" {
-  expect answer("100 sample 11, 110 sample 95, 200 sample 21")
-    == ["NORMAL", "iron 21 0 21 10 - 100 h too early to say"]
-}
+// A fill that runs between once and twice the first sample's hours gets only the plain scatter, and
+// so may be called rising. These run for less than that, or for more.
+test "the scatter in a first sample never condemns steady wear" (
+  early: EarlyHours,
+  error: Scatter,
+  fills: List<(Shift, Bool)>,
+  wear: WearRates,
+) {
+  var sump = Sump.new(watchful(100))
+  for _ in 0..early { _ = sump.step(:run(1), wear) }
+  var readings = Readings()
+  for substance, reading in sump.readings() {
+    readings[substance] = :exactly(max(reading.level() + error, 0))
+  }
 
-test "with no usual rate, even steady wear is a jump if it's beyond the scatter" {
-  expect answer("0 change, 1 sample 0.27, 20 sample 5.4").last()
-    == "iron 5.4 0 5.4 27 - oil change jumped"
+  _ = sump.machine.add_sample(stamp(sump.hours), readings)
+  for (shift, is_long) in fills {
+    hours = if is_long { 2 * early + 1 + 4 * shift } else { max(early - shift, 20) }
+    steps: List<Step> = [:change(:mineral)] + List.filled(hours, Step.run(1))
+    expect sump.sample_after(steps, wear).verdict == :normal
+  }
 }

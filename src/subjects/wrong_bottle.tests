@@ -1,5 +1,8 @@
 // A reading that fell starts a rate only until one that didn't fall has been judged.
-import ./helpers/reports { answer, answers }
+import ../helpers/calendar { stamp }
+import ../helpers/reports { answer, answers }
+import ../helpers/sump { PartSize, Shift, Step, Substance, Sump, WearRates, measured, watchful }
+import ../units { Concentration }
 
 const after_a_fall = "0 change, 100 sample 20, 200 sample 40, 300 sample 5"
 
@@ -61,4 +64,31 @@ test "a fall excuses no limit" {
   expect answer("{after_a_fall}, 325 sample 101")[0] == "CHANGE OIL"
   expect answer("{after_a_fall}, 325 sample 65", also: "rate-limit iron 200 inspect")[0]
     == "INSPECT"
+}
+
+type Percent = Int where 0 <= it <= 100
+
+// A bottle from another machine, `shift` hours after a true sample. One substance has this share of
+// the most that would be a fall.
+data WrongBottle { shift: Shift, odd: Substance, share: Percent }
+
+test "a wrong bottle that fell costs a healthy machine no more than two resamples" (
+  part_size: PartSize,
+  mix_ups: List<(WrongBottle, List<Step>)>,
+) {
+  var sump = Sump.new(watchful(part_size))
+  wear: WearRates = [20; 3]
+  for (bottle, steps) in mix_ups {
+    before = measured(sump.sample_after([:run(100)], wear), bottle.odd).reading.level()
+    _ = sump.step(:run(bottle.shift), wear)
+    level = (F64(before) - 6.0) / 1.1 * F64(bottle.share) / 100.0
+    var readings = sump.readings()
+    readings[bottle.odd.name] =
+      :exactly(Concentration.from_float(level, :half_up) else panic("it's finite"))
+    expect sump.machine.add_sample(stamp(sump.hours), readings).verdict == :resample
+
+    later = (steps + [:sample, :run(25), :sample]).filter_map(step => sump.step(step, wear))
+    expect later[0].verdict is :normal | :resample
+    expect later[1..].all(judgment => judgment.verdict == :normal)
+  }
 }

@@ -1,5 +1,12 @@
-import ./helpers/reports { answer, answers }
-import ./logbook
+// Inspections, repairs, overhauls and break-in.
+import ../helpers/reports { answer, answers }
+import ../helpers/sump {
+  PartSize, Step, Substance, Sump, WearRates, measured, rate_tolerance, tolerance, watchful,
+}
+import ../logbook
+import ../profile { Limit, Profile, RateLimit }
+import ../shop { Work }
+import ../units { Hours }
 
 // Iron's usual rate is 10, and then it rises to 25.
 const one_rise = "0 change, 200 sample 20, 200 change, 400 sample 50, 400 change"
@@ -210,4 +217,81 @@ test "break-in doesn't hide a fall, even in new oil that reads high" {
     == ["RESAMPLE", reason, "iron 12 0 12 -96 20 300 h fell"]
   expect answer("0 overhauled break-in 100, 0 change, 5 sample 60, 10 sample 30")
     == ["RESAMPLE", reason, "iron 30 0 30 - - - fell"]
+}
+
+test "shop work hides no wear, and excuses no limit" (
+  part_size: PartSize,
+  visits: List<(Work, List<Step>)>,
+  wear: WearRates,
+) {
+  limits: List<Limit> = [Limit { substance: "iron", ppm: 100, action: :inspect }]
+  rate_limits: List<RateLimit> = [RateLimit { substance: "iron", rate: 50, action: :inspect }]
+  var sump = Sump.new(Profile { ..watchful(part_size), limits, rate_limits }), done = List<Step>()
+  true_rate = F64(wear[Int(Substance.iron)])
+  for (work, steps) in visits {
+    sump.add_shop_work(work)
+    done += steps
+    judgment = sump.sample_after(steps + [:run(20)], wear)
+    iron = measured(judgment, :iron)
+    found = iron.wear else panic("this oil has run long enough")
+    expect (F64(iron.corrected) - true_rate * F64(sump.oil_hours) / 100.0).abs() <= tolerance(done)
+    expect (F64(found.rate) - true_rate).abs() <= rate_tolerance(found)
+    if iron.reading.level() > 100 or found.rate > 50 { expect judgment.verdict == :inspect }
+  }
+}
+
+// A sump whose wear went from 20 to 60.
+fn sent_to_shop(part_size: PartSize) -> Sump {
+  var sump = Sump.new(watchful(part_size))
+  _ = sump.sample_after([:run(100)], [20; 3])
+  expect sump.sample_after([:run(100), :sample, :run(50)], [60; 3]).verdict == :inspect
+  sump
+}
+
+test "a sound machine on heavier work is normal once it's been inspected" (
+  part_size: PartSize,
+  steps: List<Step>,
+) {
+  var sump = sent_to_shop(part_size)
+  sump.add_shop_work(:inspected)
+  for step in steps + [:sample] {
+    if sump.step(step, [60; 3]) is some(judgment) { expect judgment.verdict == :normal }
+  }
+}
+
+test "a mended machine is never sent back for wear from before its repair" (
+  part_size: PartSize,
+  steps: List<Step>,
+) {
+  var sump = sent_to_shop(part_size)
+  sump.add_shop_work(:repaired(none))
+  later = (steps + [:sample, :run(20), :sample]).filter_map(step => sump.step(step, [20; 3]))
+  for judgment in later {
+    expect judgment.findings.all(finding => finding.reason == :up_across_repair)
+    expect judgment.verdict is :normal | :resample
+  }
+
+  expect later.last()?.verdict == :normal
+}
+
+test "breaking in raises no alarm, and never becomes the usual" (
+  part_size: PartSize,
+  is_overhaul: Bool,
+  steps: List<Step>,
+  wear: WearRates,
+) {
+  var sump = sent_to_shop(part_size)
+  breaking_in = steps + [:sample]
+
+  // A sample with no rate has to be taken before the end, and not at it.
+  length = Hours(1 + steps.sum(step => if step is :run(shift) { Int(shift) } else { 0 }))
+  sump.add_shop_work(if is_overhaul { :overhauled(length) } else { :repaired(length) })
+  for step in breaking_in {
+    if sump.step(step, wear) is some(judgment) { expect judgment.verdict == :normal }
+  }
+
+  sump.add_shop_work(:inspected)
+  broken_in = sump.sample_after([:run(100)], [20; 3])
+  expect broken_in.verdict == :normal
+  expect broken_in.evidence.all((_, shown) => shown.usual == if is_overhaul { none } else { 20 })
 }

@@ -1,12 +1,15 @@
 // Rate limits apply from one checkpoint to the next, wherever a sample's own rate starts.
-import ./fill { Oil }
-import ./helpers/calendar { stamp }
-import ./helpers/reports { answer, answers }
-import ./machine { Machine, Stamp }
-import ./profile { Profile, RateLimit }
-import ./shop { Work }
-import ./trend { Sensitivity }
-import ./units { Hours, Ppm, Rate, Volume }
+import ../fill { Oil }
+import ../helpers/calendar { stamp }
+import ../helpers/reports { answer, answers }
+import ../helpers/sump {
+  Gap, PartSize, Step, Substance, WearRates, judge_after, measured, rate_tolerance, watchful,
+}
+import ../machine { Machine }
+import ../profile { Profile, RateLimit }
+import ../shop { Work }
+import ../trend { Sensitivity }
+import ../units { Hours, Ppm, Rate, Volume }
 
 const limit_of_50 = "rate-limit iron 50 inspect"
 
@@ -92,6 +95,25 @@ test "each rate limit gives one reason, and a pattern goes by the sample's own r
     "- iron is gaining 14.29 ppm per 100 h, above its limit of 10 (resample)",
     "iron 95 0 95 14.29 - 15 h breaking in",
   ]
+}
+
+test "a rate limit is judged by the true wear, however usual that is" (
+  part_size: PartSize,
+  steps: List<Step>,
+  wear: WearRates,
+  gap: Gap,
+) {
+  for at, substance in Substance.all {
+    rate = max(Rate(wear[at]) + Rate.units(gap), 0)
+    limit = RateLimit { substance: substance.name, rate, action: :change_oil }
+    profile = Profile { ..watchful(part_size), rate_limits: [limit] }
+    judgment = judge_after(profile, steps + [:run(20)], wear)
+    found = measured(judgment, substance).wear else panic("this oil has run long enough")
+    excess = F64(wear[at]) - F64(rate)
+    if excess.abs() > rate_tolerance(found) {
+      expect judgment.verdict == if excess > 0.0 { :change_oil } else { :normal }
+    }
+  }
 }
 
 const quarts_in_sump = 20
