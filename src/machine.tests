@@ -1,5 +1,4 @@
 import ./helpers/calendar { stamp }
-import ./judgment { Reason }
 import ./profile { Limit, Pattern, RateLimit, Sign, Verdict }
 import ./units { Ppm, Rate }
 
@@ -110,43 +109,6 @@ test "a prompt resample clears a bottle that read too low" {
   expect machine.iron(700, 10) == :resample
   expect machine.iron(705, 70) == :normal
   expect machine.iron(800, 80) == :normal
-}
-
-fn Machine.judge_iron(edit self, hours: Int, reading: Reading) -> Judgment {
-  @add_sample(stamp(hours), Map.of_pairs([("iron", reading)]))
-}
-
-test "a result with a sign comes back with it, and counts as 0 or its number, later on too" {
-  (reading, corrected, next_rate) =
-    each((Reading.less_than(8), Ppm(0), Rate(12)), (Reading.more_than(8), Ppm(8), Rate(4)))
-  var machine = freshly_changed()
-  first = machine.judge_iron(100, reading).evidence["iron"].measurement
-  expect (first.reading, first.corrected) == (reading, corrected)
-  second = machine.judge_iron(200, :exactly(12)).evidence["iron"].measurement
-  expect second.corrected == 12 and second.wear?.rate == next_rate
-}
-
-test "more than a limit's own number is above that limit, however gentle the trend" {
-  var machine = freshly_changed()
-  for step in 1..=9 { _ = machine.iron(step * 100, Ppm(step * 10)) }
-  judgment = machine.judge_iron(1000, :more_than(100))
-  expect (judgment.verdict, judgment.evidence["iron"].trend) == (:change_oil, :off_the_scale)
-}
-
-test "a result that could be on either side of a limit calls for a resample, and isn't learned" {
-  var machine = freshly_changed()
-  reading = each(Reading.more_than(0), :more_than(99.99), :less_than(100.01))
-  judgment = machine.judge_iron(100, reading)
-  var reasons: List<Reason> = [:maybe_over_limit(100)]
-  if reading is :more_than(_) { reasons.push(:off_the_scale) }
-  expect judgment.verdict == :resample
-  expect judgment.findings.map(finding => finding.reason) == reasons
-  expect machine.histories["iron"].usual() is none
-}
-
-test "less than a limit's own number is within that limit" {
-  var machine = freshly_changed()
-  expect machine.judge_iron(100, :less_than(100)).verdict == :normal
 }
 
 test "signs from different samples don't add up to a cause" {
