@@ -1,6 +1,6 @@
 // These tests run the real main on a simulated machine.
 import tasks
-import server/scenarios { CommandResult, run_command, start_command }
+import server/scenarios { CommandResult, run_command, start_command, write_file }
 
 const farm: Str = embed "../examples/farm.txt"
 
@@ -32,6 +32,35 @@ test "every sample of one machine can be shown" with scenarios {
   })
 }
 
+test "one machine's latest sample can be shown" with scenarios {
+  book = """
+    oil shop
+    machine Tractor: holds 28 of shop
+    limit iron 100 change-oil
+    columns iron
+    2026-06-01 4200 sample 120
+    machine Combine engine: holds 30 of shop
+    watch iron
+    columns iron
+    2026-03-02 1000 change
+    2026-10-01 1500 sample 50
+    2026-10-05 1510 sample 65
+    """
+  stdout = """
+    Combine engine: RESAMPLE
+      Sampled on 2026-10-05 at 1510 h, with 510 h on the oil.
+      - iron gained 15 ppm since the sample at 1500 h, which is more than its usual wear explains (resample)
+
+      ppm   reading  fresh oil  corrected  per 100 h  usual  since       trend
+      iron       65          0         65      12.75     10  oil change  jumped
+
+    """
+  with_tool(() => {
+    write_file("farm.txt", book)
+    expect run_command("farm.txt --machine 'COMBINE engine'") == CommandResult { stdout }
+  })
+}
+
 fn refused(exit_code: u8, message: Str) -> CommandResult {
   CommandResult { exit_code, stderr: "oil-verdicts: {message}\n" }
 }
@@ -44,6 +73,19 @@ test "a mistake gives a message and no verdicts" with scenarios {
     expect run_command("x") == refused(2, "\"x\": no such file or folder")
     expect run_command("farm.txt -m baler") == refused(2, "no machine is called baler")
   })
+}
+
+test "a meter that ran faster than the calendar allows is a mistake" with scenarios {
+  book = """
+    oil shop
+    machine Tractor: holds 28 of shop
+    limit iron 100 change-oil
+    columns iron
+    2026-03-02 4000 change
+    2026-03-03 4048.01 sample 10
+    """
+  message = "line 6: the hour meter gained more than 24 hours a day since the previous entry"
+  with_tool(() => { expect run_command("", input: book) == refused(1, message) })
 }
 
 // Changes one byte of the example, or cuts it off there.

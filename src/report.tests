@@ -147,3 +147,42 @@ test "shop work isn't named for a machine with no samples" {
   book = "oil a\nmachine baler: holds 5 of a\n2026-03-06 10 repaired"
   expect report_on(book, each(Scope.all)) == "baler: no samples yet\n"
 }
+
+test "each machine has its own report, and new oil is high only past what it may hold" {
+  book = """
+    oil shop iron 1
+    machine Tractor: holds 28 of shop
+    limit iron 100 change-oil
+    watch copper
+    columns iron copper
+    2026-03-02 4000 change
+    2026-06-01 4200 sample 21 4
+    2026-06-01 4200 change
+    2026-06-03 4205 sample 10.01 -
+    machine Combine: holds 28 of shop
+    limit iron 100 change-oil
+    watch copper
+    columns iron copper
+    2026-03-02 4000 change
+    2026-06-01 4200 sample 21 4
+    2026-06-01 4200 change
+    2026-06-03 4205 sample 10 1
+    """
+  expect report_on(book) == """
+    Tractor: RESAMPLE
+      Sampled on 2026-06-03 at 4205 h, with 5 h on the oil.
+      - iron reads 10.01 ppm in new oil, so check that it was sampled after the change (resample)
+      - copper is watched, but wasn't measured (resample)
+
+      ppm   reading  fresh oil  corrected  per 100 h  usual  since  trend
+      iron    10.01          1       9.01          -     10  -      high for new oil
+
+    Combine: NORMAL
+      Sampled on 2026-06-03 at 4205 h, with 5 h on the oil.
+
+      ppm     reading  fresh oil  corrected  per 100 h  usual  since  trend
+      iron         10          1          9          -     10  -      too early to say
+      copper        1          0          1          -      2  -      too early to say
+
+    """
+}

@@ -1,10 +1,46 @@
 // A cause is named just when one sample shows all its signs.
+import ../helpers/reports { report_on }
 import ../helpers/sump {
   Brand, PartSize, Parts, Step, Substance, Sump, WearRates, judge_after, measured, rate_tolerance,
   tolerance, watchful,
 }
 import ../profile { Condition, Pattern, Profile, Sign }
 import ../units { Concentration, Ppm, Rate }
+
+test "a rate that equals a sign's figure isn't faster than it" {
+  book = """
+    oil shop silicon 6
+    machine Tractor: holds 28 of shop
+    pattern worn gears: inspect if iron faster-than 20 and silicon under 5
+    columns iron silicon
+    2026-03-02 4000 change
+    2026-06-01 4200 sample 42 10
+    machine Combine: holds 28 of shop
+    pattern worn gears: inspect if iron faster-than 20 and silicon under 5
+    columns iron silicon
+    2026-03-02 4000 change
+    2026-06-01 4200 sample 40 10
+    """
+  expect report_on(book) == """
+    Tractor: INSPECT
+      Sampled on 2026-06-01 at 4200 h, with 200 h on the oil.
+      - Suspected cause: worn gears (inspect)
+          iron is gaining 21 ppm per 100 h, which is faster than 20
+          silicon is 4 ppm once corrected, which is under 5
+
+      ppm      reading  fresh oil  corrected  per 100 h  usual  since       trend
+      iron          42          0         42         21      -  oil change  too early to say
+      silicon       10          6          4          2      -  oil change  too early to say
+
+    Combine: NORMAL
+      Sampled on 2026-06-01 at 4200 h, with 200 h on the oil.
+
+      ppm      reading  fresh oil  corrected  per 100 h  usual  since       trend
+      iron          40          0         40         20      -  oil change  too early to say
+      silicon       10          6          4          2      -  oil change  too early to say
+
+    """
+}
 
 type SignKind = over | under | faster_than
 

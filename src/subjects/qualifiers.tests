@@ -238,6 +238,28 @@ test "less than a limit's own number is within that limit" {
   expect judgments_of([:less_than(100)])[0].verdict == :normal
 }
 
+test "too little to detect could be above a lower limit, but not its own number" {
+  book = """
+    oil shop
+    machine Tractor: holds 28 of shop
+    limit lead 2 inspect
+    limit tin 5 inspect
+    columns lead tin
+    2026-03-02 4000 change
+    2026-06-01 4200 sample <5 <5
+    """
+  expect report_on(book) == """
+    Tractor: RESAMPLE
+      Sampled on 2026-06-01 at 4200 h, with 200 h on the oil.
+      - lead reads <5 ppm, which could be above its limit of 2 (resample)
+
+      ppm   reading  fresh oil  corrected  per 100 h  usual  since       trend
+      lead       <5          0          0          0      -  oil change  too early to say
+      tin        <5          0          0          0      -  oil change  too early to say
+
+    """
+}
+
 // Off the scale: a ">N" can't show that wear is healthy
 
 const unmeasurable = "- iron reads >500 ppm, so its wear can't be measured (resample)"

@@ -52,6 +52,14 @@ test "until the samples show when the wear came, the figure is the most that it 
   ]
 }
 
+test "that most is the reading with the top-up's own share undone" {
+  expect answer("4000 top-up 7, 4100 sample 78") == [
+    "RESAMPLE",
+    "- iron reads 78 ppm, but without top-ups could be up to 104, above its limit of 100 (resample)",
+    "iron 78 0 78 - - - too early to say",
+  ]
+}
+
 test "wear that may not have happened names no cause" {
   pattern = "pattern worn liner: inspect if iron over 50"
   expect answer("4000 top-up 14, 4100 sample 45", also: pattern)
@@ -98,6 +106,16 @@ test "a total that starts from a shortfall is still at least the excess" {
 test "that shortfall is from the first sample's own fresh oil figure" {
   entries = "0 top-up 14 lean, 0 sample 4, 100 sample 64, 100 top-up 14, 200 sample 57"
   expect answer_with_30_in_oil(100, entries) == ["NORMAL", "iron 57 25 54 10 60 100 h steady"]
+}
+
+// This is the exception in rule 8 of NOTES.md. With no top-up, the sump would read 42.
+test "after a shortfall and a leaner top-up, the figure without top-ups keeps its lower bound" {
+  settings = "limit iron 45 change-oil\noil lean"
+  expect answer("0 sample 4, 0 top-up 14 lean, 100 sample 40", settings, iron_in_oil: 30) == [
+    "RESAMPLE",
+    "- iron reads 40 ppm, but without top-ups would be 55, above its limit of 45 (resample)",
+    "iron 40 15 25 38 - 0 h too early to say",
+  ]
 }
 
 test "wear from before the records began is never taken for a rate, or raises an alarm" (

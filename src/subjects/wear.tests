@@ -1,4 +1,5 @@
 // Steady wear is found exactly and raises no alarm, and wear that speeds up is caught.
+import ../helpers/reports { report_on }
 import ../helpers/sump {
   PartSize, Parts, Step, Substance, Sump, WearRates, judge_after, measured, rate_tolerance,
   tolerance, watchful,
@@ -60,4 +61,55 @@ test "steady wear raises no alarm after top-ups have flushed the sump" {
 
   steps += [:sample, :change(:mineral), :run(100)]
   expect judge_after(watchful(1), steps, [20; 3]).findings == []
+}
+
+test "a machine's own jump, scatter and shortest decide when its wear is rising" {
+  book = """
+    oil shop
+    machine Tractor: holds 28 of shop
+    limit iron 100 change-oil
+    columns iron
+    jump 3
+    scatter 3
+    shortest 50
+    2026-03-01 0 change
+    2026-04-01 30 sample 1
+    2026-05-01 130 sample 3
+    2026-06-01 180 sample 6
+    2026-07-01 230 sample 10
+    2026-08-01 260 sample 12
+    """
+  expect report_on(book, :every_sample) == """
+    Tractor: NORMAL
+      Sampled on 2026-04-01 at 30 h, with 30 h on the oil.
+
+      ppm   reading  fresh oil  corrected  per 100 h  usual  since  trend
+      iron        1          0          1          -      -  -      too early to say
+
+    Tractor: NORMAL
+      Sampled on 2026-05-01 at 130 h, with 130 h on the oil.
+
+      ppm   reading  fresh oil  corrected  per 100 h  usual  since  trend
+      iron        3          0          3          2      -  30 h   too early to say
+
+    Tractor: NORMAL
+      Sampled on 2026-06-01 at 180 h, with 180 h on the oil.
+
+      ppm   reading  fresh oil  corrected  per 100 h  usual  since  trend
+      iron        6          0          6          6      2  130 h  steady
+
+    Tractor: NORMAL
+      Sampled on 2026-07-01 at 230 h, with 230 h on the oil.
+
+      ppm   reading  fresh oil  corrected  per 100 h  usual  since  trend
+      iron       10          0         10          8      2  180 h  up, within scatter
+
+    Tractor: RESAMPLE
+      Sampled on 2026-08-01 at 260 h, with 260 h on the oil.
+      - iron is gaining 7.5 ppm per 100 h, against a usual 2 (resample)
+
+      ppm   reading  fresh oil  corrected  per 100 h  usual  since  trend
+      iron       12          0         12        7.5      2  180 h  rising
+
+    """
 }
