@@ -384,8 +384,7 @@ pub fn Fill.measure(
     undiluted: Concentration.units(max(filled_with.units + most - shortfall, level.units)),
     is_undiluted_a_bound: most > corrected,
     is_new_oil: @started_fresh and hours - @started < shortest,
-    wear: @latest_mark(substance, hours, shortest)
-      .map(mark => @wear(substance, mark, level, hours)),
+    wear: @rate_start(substance, hours, shortest).map(mark => @wear(substance, mark, level, hours)),
     checkpoint_wear: @checkpoint_wear(substance, level, hours, shortest),
     recent: @recent(substance, level, hours, shortest),
   }
@@ -584,7 +583,8 @@ fn Fill.unthinned(self, first: Mark, added: Excess, earlier: Unthinned) -> Int {
   max(still_shown + later_in_all, if_all_later)
 }
 
-fn Fill.latest_mark(self, substance: Str, hours: Hours, shortest: Interval) -> Mark? {
+// Where a sample's rate starts: the latest mark that's at least `shortest` old, or else the change.
+fn Fill.rate_start(self, substance: Str, hours: Hours, shortest: Interval) -> Mark? {
   claim if result is some(mark) { @started <= mark.hours <= hours - shortest }
   claim match @marks_of(substance).last_where(mark => hours - mark.hours >= shortest) {
     some(mark) => result == mark

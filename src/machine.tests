@@ -36,7 +36,7 @@ test "an oil change neither looks like a fall nor hides a rise" {
   expect machine.iron(625, 10) == :resample
 }
 
-test "a resample confirms a jump or clears it" {
+test "a resample confirms a rise or clears it" {
   (reading, verdict) = each((Ppm(62), Verdict.inspect), (Ppm(23), Verdict.normal))
   var machine = freshly_changed()
   expect machine.iron(100, 10) == :normal

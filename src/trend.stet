@@ -9,6 +9,9 @@ pub data Sensitivity {
   shortest: Interval = 20,  // the least running that a rate is measured over
 }
 
+// How far off one reading may be: the `scatter` setting, or a tenth of the reading if that's more.
+fn Sensitivity.allowance(self, level: Ppm) -> Ppm { max(@scatter, level.div(10, :down)) }
+
 pub type Trend =
   | unknown      // there's no rate, or too little history to compare it with
   | breaking_in  // new parts wear fast, so there's nothing to compare it with
@@ -175,67 +178,71 @@ fn History.trend_of_level(
   }
 
   level = measurement.reading.level()
-  scatter = max(sensitivity.scatter, level.div(10, :down))
+  allowance = sensitivity.allowance(level)
   if measurement.is_new_oil
       and period != :breaking_in
-      and @is_too_much_too_soon(level - measurement.fresh - scatter, sensitivity) {
+      and @is_too_much_too_soon(level - measurement.fresh - allowance, sensitivity) {
     return :high_for_new_oil
   }
 
-  if is_fall(measurement, scatter) { return :fell }
+  if is_fall(measurement, allowance) { return :fell }
   if period == :breaking_in { return :breaking_in }
 
-  by_rate = @rate_trend(measurement, sensitivity, scatter, period)
+  by_rate = @rate_trend(measurement, sensitivity, allowance, period)
   recent = measurement.recent else return by_rate
 
   // A rate over many hours can average away what happened in the last few.
-  is_sudden = @is_too_much_too_soon(recent.gain - scatter, sensitivity)
+  is_sudden = @is_too_much_too_soon(recent.gain - allowance, sensitivity)
   if is_sudden and by_rate is :unknown | :steady | :unclear { :jumped } else { by_rate }
 }
 
-fn is_fall(measurement: Measurement, scatter: Ppm) -> Bool {
-  (measurement.wear is some(wear) and not wear.is_since_change and wear.gain < -scatter)
-    or (measurement.recent is some(recent) and recent.gain < -scatter)
+fn is_fall(measurement: Measurement, allowance: Ppm) -> Bool {
+  (measurement.wear is some(wear) and not wear.is_since_change and wear.gain < -allowance)
+    or (measurement.recent is some(recent) and recent.gain < -allowance)
 }
 
 fn History.rate_trend(
   self,
   measurement: Measurement,
   sensitivity: Sensitivity,
-  scatter: Ppm,
+  allowance: Ppm,
   period: Period,
 ) -> Trend {
   wear = measurement.wear else return :unknown
   usual = @usual() else return :unknown
-  if not is_jump(wear.rate, usual, sensitivity.jump) { return :steady }
-  if @is_too_short_to_judge(wear, usual, sensitivity.scatter) { return :unknown }
-  if not is_beyond_scatter(wear, usual, scatter) { return :unclear }
+  if not is_too_fast(wear.rate, usual, sensitivity.jump) { return :steady }
+  if @is_too_short_to_judge(wear, usual, sensitivity) { return :unknown }
+  if not is_beyond_allowance(wear, usual, allowance) { return :unclear }
   if period == :spans_repair { return :up_across_repair }
   if @rise is not none { :still_rising } else { :rising }
 }
 
 // A usual rate from a few hours has their scatter in it, which grows in proportion over a long run.
-fn History.is_too_short_to_judge(self, wear: Wear, usual: Rate, scatter: Ppm) -> Bool {
+// That error is in the earlier readings, so this stretches the setting. The allowance would bring
+// in a tenth of the new reading, and so excuse more the higher that reads.
+fn History.is_too_short_to_judge(self, wear: Wear, usual: Rate, sensitivity: Sensitivity) -> Bool {
   if wear.hours_run.units <= 2 * @all_hours { return false }
-  excess = i128(wear.gain.units) * Hours(100).units - i128(usual.units) * wear.hours_kept.units
-  excess * @all_hours <= i128(scatter.units) * Hours(100).units * wear.hours_run.units
+  beyond_usual =
+    i128(wear.gain.units) * Hours(100).units - i128(usual.units) * wear.hours_kept.units
+  beyond_usual * @all_hours
+    <= i128(sensitivity.scatter.units) * Hours(100).units * wear.hours_run.units
 }
 
 // Allows all the wear that would be steady over the shortest interval, or none if there's no
 // history.
-fn History.is_too_much_too_soon(self, excess: Concentration, sensitivity: Sensitivity) -> Bool {
-  usual = @usual() else return excess > 0
-  i128(excess.units) * Hours(100).units * Factor(1).units
+fn History.is_too_much_too_soon(self, gain: Concentration, sensitivity: Sensitivity) -> Bool {
+  usual = @usual() else return gain > 0
+  i128(gain.units) * Hours(100).units * Factor(1).units
     > i128(usual.units) * sensitivity.jump.units * sensitivity.shortest.units
 }
 
-fn is_jump(rate: Rate, usual: Rate, jump: Factor) -> Bool {
-  i128(rate.units) * Factor(1).units > i128(usual.units) * jump.units
+fn is_too_fast(rate: Rate, usual: Rate, factor: Factor) -> Bool {
+  i128(rate.units) * Factor(1).units > i128(usual.units) * factor.units
 }
 
-// Whether the reading is more than `scatter` above where the usual rate would have taken it.
-fn is_beyond_scatter(wear: Wear, usual: Rate, scatter: Ppm) -> Bool {
-  i128((wear.gain - scatter).units) * Hours(100).units > i128(usual.units) * wear.hours_kept.units
+// Whether the reading is more than its allowance above where the usual rate would have taken it.
+fn is_beyond_allowance(wear: Wear, usual: Rate, allowance: Ppm) -> Bool {
+  i128((wear.gain - allowance).units) * Hours(100).units > i128(usual.units) * wear.hours_kept.units
 }
 
 // Whether this has the rates of `before`, and that of `wear` too if there is one. A negative one

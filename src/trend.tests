@@ -29,7 +29,7 @@ test "a rate is rising once it's more than twice the usual one" {
   expect history_of([10]).trend_between(10, 30.01) == :rising
 }
 
-test "a jump that scatter could explain is unclear" {
+test "a rise that scatter could explain is unclear" {
   expect history_of([1]).trend_between(1, 7) == :unclear
   expect history_of([1]).trend_between(1, 7.01) == :rising
 

@@ -2,7 +2,7 @@
 # Runs the built program, $PROGRAM, on far more than a farm's lifetime of samples.
 set -eu
 
-# 20 machines, each with 500 samples of 24 metals that wear steadily. Only the last sample jumps.
+# 20 machines, each with 500 samples of 24 metals that wear steadily. Only the last sample rises.
 awk 'BEGIN {
   for (metal = 1; metal <= 24; metal++) metals = metals " metal" metal
   print "oil plain"
