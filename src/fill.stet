@@ -231,7 +231,7 @@ pub fn Fill.measure(
   proved require @has_nothing_after(hours)
   claim never panics
 
-  // The reading keeps its sign, and every figure is worked out from its level.
+  // The reading keeps its qualifier, and every figure is worked out from its level.
   claim result.reading == reading
   spec ppm = reading.level()
 

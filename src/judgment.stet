@@ -21,7 +21,7 @@ pub spec fn Evidence.has_rate_if_rising(self) -> Bool {
 pub type Reason =
   | over_limit(Ppm)
   | over_limit_undiluted(Ppm)  // only top-ups keep the reading within the limit
-  | maybe_over_limit(Ppm)      // the reading has a sign, and could be on either side of the limit
+  | maybe_over_limit(Ppm)      // a "<N" or a ">N" could be on either side of the limit
   | over_rate_limit(Rate)
   | over_rate_limit_since_checkpoint(Rate)  // though the sample's own rate isn't
   | rising

@@ -90,8 +90,8 @@ pub fn Line.reading(edit self) -> Reading {
   }
 }
 
-fn number_after(sign: Str, word: Str) -> Concentration? {
-  Concentration.read(try word.strip_prefix(sign))
+fn number_after(qualifier: Str, word: Str) -> Concentration? {
+  Concentration.read(try word.strip_prefix(qualifier))
 }
 
 fn Line.next_starts_with(self, prefix: Str) -> Bool {

@@ -1,4 +1,5 @@
-// A laboratory's result for one substance, as its sheet gives it.
+// A laboratory's result for one substance, as its sheet gives it. The < or > that may come before
+// its number is called its qualifier.
 import ./units { Ppm }
 
 // No oil has less than none of a substance, or more than a million ppm.
@@ -13,7 +14,7 @@ pub type Reading =
 // One sample's results, by the name of the substance.
 pub type Readings = Map<Text, Reading>
 
-// The level that corrected levels, rates and trends are worked out from. It has lost the sign, so
+// The level that corrected levels, rates and trends are worked out from. It has no qualifier, so
 // it isn't for showing, or for comparing with a limit.
 pub fn Reading.level(self) -> Ppm {
   claim if self is :exactly(ppm) { result == ppm }

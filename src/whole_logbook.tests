@@ -183,13 +183,13 @@ fn expect_reported(judgment: Judgment, section: Str) {
   }
 
   for substance, shown in judgment.evidence {
-    (sign, ppm): (Str, Ppm) = match shown.measurement.reading {
+    (qualifier, ppm): (Str, Ppm) = match shown.measurement.reading {
       :exactly(number) => ("", number)
       :less_than(number) => ("<", number)
       :more_than(number) => (">", number)
     }
 
-    written = "{sign}{ppm.text().without_trailing_zeros()}"
+    written = "{qualifier}{ppm.text().without_trailing_zeros()}"
     row = lines.first_where(line => line.starts_with("  {substance} "))
       else panic("a row is missing")
     expect row.words().list()[1] == written
@@ -201,7 +201,7 @@ fn expect_reported(judgment: Judgment, section: Str) {
   }
 }
 
-test "a logbook is judged as its machines would be, and the report omits no reason or sign" (
+test "a logbook is judged as its machines would be, and the report omits no reason or qualifier" (
   tractor: Plan,
   combine: Plan,
 ) {
@@ -250,15 +250,15 @@ test "a report has INSPECT in it until shop work follows the sample that called 
     == (not unanswered.is_empty() or judgments.last()?.verdict == :inspect)
 }
 
-type ResultSign = less_than | more_than
+type Qualifier = less_than | more_than
 
 // The same entry, with 0 for "<N", or else with N for ">N".
-fn Event.retyped(self, sign: ResultSign) -> Event {
+fn Event.retyped(self, qualifier: Qualifier) -> Event {
   :sample(results, has_new_columns) = self else return self
   var plain = copy results
   for at, given in results {
-    if sign == :less_than and given is some(:less_than(_)) { plain[at] = LabResult.plain(0) }
-    if sign == :more_than and given is some(:more_than(level)) {
+    if qualifier == :less_than and given is some(:less_than(_)) { plain[at] = LabResult.plain(0) }
+    if qualifier == :more_than and given is some(:more_than(level)) {
       plain[at] = LabResult.plain(level)
     }
   }
@@ -273,19 +273,19 @@ fn Setting.heeds_less_than(self) -> Bool {
 test "apart from absolute limits and a pattern's under, too little to detect is judged as 0" (
   plan: Plan,
 ) {
-  signed = Plan {
+  qualified = Plan {
     ..plan,
     above: plan.above.filter(setting => not setting.heeds_less_than()),
     below: plan.below.filter(setting => not setting.heeds_less_than()),
   }
 
   retyped = Plan {
-    ..signed,
+    ..qualified,
     events: plan.events.map(((shift, event)) => (shift, event.retyped(:less_than))),
   }
 
   var lines = List<Text>()
-  var judgments = signed.write("signed", edit lines)
+  var judgments = qualified.write("qualified", edit lines)
   for edit judgment in judgments {
     for _, edit shown in judgment.evidence {
       if shown.measurement.reading is :less_than(_) { shown.measurement.reading = :exactly(0) }
@@ -309,15 +309,15 @@ test "more than the instrument reads has its number's figures, and any alarming 
   results: [LabResult?; 3],
 ) {
   sample = Event.sample(results, false)
-  signed = plan.judge_next(shift, sample)
+  qualified = plan.judge_next(shift, sample)
   for substance, plain in plan.judge_next(shift, sample.retyped(:more_than)).evidence {
-    reading = signed.evidence[substance].measurement.reading
+    reading = qualified.evidence[substance].measurement.reading
     var expected = copy plain
     expected.measurement.reading = reading
     if reading is :more_than(_) and plain.trend is :steady | :unknown | :unclear | :breaking_in {
       expected.trend = :off_the_scale
     }
 
-    expect signed.evidence[substance] == expected
+    expect qualified.evidence[substance] == expected
   }
 }

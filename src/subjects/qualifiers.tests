@@ -1,5 +1,5 @@
-// Results such as "<1" and ">500". whole_logbook.tests also compares its generated logbooks with
-// the same ones retyped as plain numbers.
+// Results with a qualifier, such as "<1" and ">500". whole_logbook.tests also compares its
+// generated logbooks with the same ones retyped as plain numbers.
 import ../fill { Oil }
 import ../helpers/calendar { stamp }
 import ../helpers/reports { answer, answers, refusal_of, report_on }
@@ -13,7 +13,7 @@ import ../units { Concentration, Ppm, Rate }
 
 const heading = "oil shop iron 1 sodium 4\nmachine Tractor: holds 28 of shop\n"
 
-test "too little to detect counts as measured, and is shown with its sign" {
+test "too little to detect counts as measured, and is shown with its qualifier" {
   lines = """
     limit iron 100 change-oil
     limit lead 30 inspect
@@ -114,7 +114,7 @@ test "a pattern's signs are worked out from a result's number" {
     """
 }
 
-test "every reason that gives the reading has its sign" {
+test "every reason that gives the reading has its qualifier" {
   (entries, reason) = each(
     ("100 sample >100", ">100 ppm, above its limit of 100 (change oil)"),
     ("100 sample >60", ">60 ppm, which could be above its limit of 100 (resample)"),
@@ -134,13 +134,13 @@ test "every reason that gives the reading has its sign" {
   expect lines.filter(line => line.starts_with("- ")) == reasons
 }
 
-test "a result that's high for new oil has its sign" {
+test "a result that's high for new oil has its qualifier" {
   expect answer("0 change, 5 sample >100").has(
     "- iron reads >100 ppm in new oil, so check that it was sampled after the change (resample)"
   )
 }
 
-test "the least and the most that can follow a sign are read" {
+test "the least and the most that can follow a qualifier are read" {
   written = each("<0.01", "<1000000", ">0", ">999999.99")
   expect answer("100 sample {written}").any(line => line.starts_with("iron {written} "))
 }
@@ -159,7 +159,7 @@ fn mistake_in(line: Str) -> Text {
   refusal_of(heading + before + line)
 }
 
-test "a sign needs a number right after it that can be true" {
+test "a qualifier needs a number right after it that can be true" {
   (range, word) = each(
     ("0.01 to 1000000 right after <", each("<", "<0", "<0.00", "<=1", "<-1", "<0.001", "<1000001")),
     ("0 to 999999.99 right after >", each(">", ">1000000", ">>5", "><5", ">-")),
@@ -169,11 +169,11 @@ test "a sign needs a number right after it that can be true" {
 }
 
 // Unicode makes one character of the two, such as "not less than".
-test "a sign with a stroke through it is a mistake" {
+test "a qualifier with a stroke through it is a mistake" {
   expect mistake_in("2026-07-01 4200 sample 21 {each("<", ">")}\u{338}1").starts_with("line 7: ")
 }
 
-test "a sign is a mistake before a space, or outside a sample's results" {
+test "a qualifier is a mistake before a space, or outside a sample's results" {
   line = each(
     "2026-07-01 4200 sample ? 1",
     "oil other iron ?1",
@@ -209,7 +209,7 @@ fn judgments_of(results: [Reading]) -> List<Judgment> {
   judgments
 }
 
-test "a result with a sign comes back with it, and counts as 0 or its number, later on too" {
+test "a result with a qualifier comes back with it, and counts as 0 or its number, later on too" {
   (reading, corrected, next_rate) =
     each((Reading.less_than(8), Ppm(0), Rate(12)), (Reading.more_than(8), Ppm(8), Rate(4)))
   iron =
