@@ -315,9 +315,7 @@ fn appears(sign: Sign, evidence: Map<Text, Evidence>) -> Bool {
   shown = evidence.get(sign.substance) else return false
   Measurement { reading, corrected, .. } = shown.measurement
   match sign.condition {
-    // A corrected level of 0 may stand for a shortfall, which a little more wouldn't make up.
-    :over(level) =>
-      corrected > level or (reading is :more_than(_) and corrected == level and corrected > 0)
+    :over(level) => corrected > level or shown.is_over_by_qualifier(level)
     :under(level) => match reading {
       :exactly(_) => corrected < level
       :less_than(_) => corrected < level and shown.ceiling is some(most) and most <= level
@@ -326,6 +324,12 @@ fn appears(sign: Sign, evidence: Map<Text, Evidence>) -> Bool {
     :faster_than(rate) => shown.measurement.wear is some(wear) and wear.rate > rate
     :rising => shown.trend is :rising | :still_rising
   }
+}
+
+// Whether this is a ">N" whose N is corrected to exactly `level`, so that the truth is over it. A
+// corrected level of 0 may stand for a shortfall, which a little more wouldn't make up.
+pub fn Evidence.is_over_by_qualifier(self, level: Ppm) -> Bool {
+  @measurement.reading is :more_than(_) and @measurement.corrected == level and level > 0
 }
 
 fn most_serious(actions: [Action]) -> Verdict {

@@ -360,18 +360,27 @@ fn Machine.evidence(self, substance: Str, reading: Reading, hours: Hours) -> Evi
   measurement = @fill.measure(substance, reading, hours, @profile.sensitivity.shortest)
   history = @histories.get(substance) else History.new()
   period = @repairs.period_from(measurement.wear?.since else hours)
-  ceiling: Concentration? = match reading {
-    :less_than(ppm) if @profile.has_under_sign(substance) => @fill.ceiling(substance, ppm, hours)
-    else => none
-  }
-
   Evidence {
     measurement,
     usual: history.usual(),
     trend: history.trend(measurement, @profile.sensitivity, period),
     period,
-    ceiling,
+    ceiling: @ceiling_if_needed(substance, reading, hours),
   }
+}
+
+// Only a pattern's `under` asks how much a "<N" could be, since all else takes it as 0. Finding out
+// goes through the fill's top-ups several more times, so it's skipped where nothing would read it.
+fn Machine.ceiling_if_needed(
+  self,
+  substance: Str,
+  reading: Reading,
+  hours: Hours,
+) -> Concentration? {
+  proved require @latest.hours <= hours
+
+  :less_than(bound) = reading else return none
+  if @profile.has_under_sign(substance) { @fill.ceiling(substance, bound, hours) } else { none }
 }
 
 // If a pattern's `under` is about a "<N", its ceiling is what a plain N would be corrected to. It

@@ -65,9 +65,8 @@ fn sample_lines(name: Str, sample: JudgedSample) -> List<Text> {
   }
 
   for finding in judgment.findings.sorted_by(each_finding => -each_finding.action.severity) {
-    lines.push(
-      "  - {finding.substance} {finding_words(finding, judgment)} ({finding.action.words})"
-    )
+    words = finding_words(finding, judgment.evidence)
+    lines.push("  - {finding.substance} {words} ({finding.action.words})")
   }
 
   if judgment.evidence.is_empty() { return lines }
@@ -76,49 +75,58 @@ fn sample_lines(name: Str, sample: JudgedSample) -> List<Text> {
 }
 
 fn sign_words(sign: Sign, shown: Evidence) -> Text {
-  corrected = "is {number(shown.measurement.corrected)} ppm once corrected"
+  corrected = "{number(shown.measurement.corrected)} ppm once corrected"
   match sign.condition {
-    :over(level) if level == shown.measurement.corrected =>
-      "is more than {number(level)} ppm once corrected, which is over {number(level)}"
-    :over(level) => "{corrected}, which is over {number(level)}"
-    :under(level) => "{corrected}, which is under {number(level)}"
+    :over(level) if shown.is_over_by_qualifier(level) =>
+      "is more than {corrected}, which is over {number(level)}"
+    :over(level) => "is {corrected}, which is over {number(level)}"
+    :under(level) => "is {corrected}, which is under {number(level)}"
     :faster_than(rate) => "{gaining(shown)}, which is faster than {number(rate)}"
     :rising => rising(shown)
   }
 }
 
-fn finding_words(finding: Finding, judgment: Judgment) -> Text {
-  if finding.reason is :not_measured { return "is watched, but wasn't measured" }
-  shown = judgment.evidence[finding.substance]
-  reads = "reads {reading_text(shown.measurement.reading)} ppm"
+// A substance that wasn't measured has no evidence, so each of the other reasons looks up its own.
+fn finding_words(finding: Finding, evidence: Map<Text, Evidence>) -> Text {
+  substance = finding.substance
   match finding.reason {
-    :over_limit(limit) => "{reads}, above its limit of {number(limit)}"
-    :over_limit_undiluted(limit) => {
-      undiluted = number(shown.measurement.undiluted)
-      verb = if shown.measurement.is_undiluted_a_bound { "could be up to" } else { "would be" }
-      "{reads}, but without top-ups {verb} {undiluted}, above its limit of {number(limit)}"
-    }
-    :maybe_over_limit(limit) => "{reads}, which could be above its limit of {number(limit)}"
-    :over_rate_limit(limit) => "{gaining(shown)}, above its limit of {number(limit)}"
-    :over_rate_limit_since_checkpoint(limit) => {
-      wear = shown.measurement.checkpoint_wear else panic("a rate was judged, so there is one")
-      gained = "has gained {number(wear.rate)} ppm per 100 h since {number(wear.since)} h"
-      "{gained}, above its limit of {number(limit)}"
-    }
-    :rising => rising(shown)
-    :still_rising => "{rising(shown)}, and was rising before too"
-    :up_across_repair => "{rising(shown)}, counting hours before the repair"
-    :high_for_new_oil => "{reads} in new oil, so check that it was sampled after the change"
-    :jumped => {
-      recent = shown.measurement.recent else panic("a jump is from a recent sample")
-      gained = "gained {number(recent.gain)} ppm since the sample at {number(recent.since)} h"
-      allowance = if shown.usual is none { "scatter" } else { "its usual wear" }
-      "{gained}, which is more than {allowance} explains"
-    }
+    :over_limit(limit) => "{reads(evidence[substance])}, {above(limit)}"
+    :over_limit_undiluted(limit) => "{without_top_ups(evidence[substance])}, {above(limit)}"
+    :maybe_over_limit(limit) => "{reads(evidence[substance])}, which could be {above(limit)}"
+    :over_rate_limit(limit) => "{gaining(evidence[substance])}, {above(limit)}"
+    :over_rate_limit_since_checkpoint(limit) =>
+      "{gained_since_checkpoint(evidence[substance])}, {above(limit)}"
+    :rising => rising(evidence[substance])
+    :still_rising => "{rising(evidence[substance])}, and was rising before too"
+    :up_across_repair => "{rising(evidence[substance])}, counting hours before the repair"
+    :high_for_new_oil =>
+      "{reads(evidence[substance])} in new oil, so check that it was sampled after the change"
+    :jumped => jumped(evidence[substance])
     :fell => "fell more than top-ups explain, so check the label and for a missing entry"
-    :off_the_scale => "{reads}, so its wear can't be measured"
-    :not_measured => panic("that was answered above")
+    :off_the_scale => "{reads(evidence[substance])}, so its wear can't be measured"
+    :not_measured => "is watched, but wasn't measured"
   }
+}
+
+fn above<D: Decimal>(limit: D) -> Text { "above its limit of {number(limit)}" }
+
+fn reads(shown: Evidence) -> Text { "reads {reading_text(shown.measurement.reading)} ppm" }
+
+fn without_top_ups(shown: Evidence) -> Text {
+  verb = if shown.measurement.is_undiluted_a_bound { "could be up to" } else { "would be" }
+  "{reads(shown)}, but without top-ups {verb} {number(shown.measurement.undiluted)}"
+}
+
+fn gained_since_checkpoint(shown: Evidence) -> Text {
+  wear = shown.measurement.checkpoint_wear else panic("a rate was judged, so there is one")
+  "has gained {number(wear.rate)} ppm per 100 h since {number(wear.since)} h"
+}
+
+fn jumped(shown: Evidence) -> Text {
+  recent = shown.measurement.recent else panic("a jump is from a recent sample")
+  gained = "gained {number(recent.gain)} ppm since the sample at {number(recent.since)} h"
+  explanation = if shown.usual is none { "scatter" } else { "its usual wear" }
+  "{gained}, which is more than {explanation} explains"
 }
 
 fn gaining(shown: Evidence) -> Text {
