@@ -1,10 +1,11 @@
 // One fill of oil, from one oil change to the next. All arithmetic on concentrations is here, and a
 // Fill knows nothing of the one before it, so none of it can reach across a change.
 //
-// The sump is taken to be well mixed. A top-up replaces lost oil, which took its share of every
-// substance with it. Wear is taken to be steady between the two readings that are being compared.
+// Wear is taken to be steady between the two readings that are being compared.
 import ./reading { Reading }
 import ./units { Concentration, Contents, Hours, Interval, Ppm, PpmChange, Rate, Volume }
+
+part fill/dilution, fill/unknown_age
 
 pub data Oil { name: Text, contents: Contents = Map() }
 
@@ -390,19 +391,6 @@ pub fn Fill.measure(
   }
 }
 
-spec fn TopUp.brings(self, substance: Str) -> Ppm { @oil.contents.get(substance) else 0 }
-
-// How much of the running between two meter readings has its wear left in the sump, if this is the
-// only top-up. It's in ten-thousandths of an hour, rounded up.
-spec fn TopUp.leaves(self, from: Hours, to: Hours, capacity: Volume) -> Int {
-  (to.units - from.units) * 100 - (@hours.units - from.units) * 100 * @amount.units / capacity.units
-}
-
-// The share of the sump's oil that this top-up leaves, rounded up.
-spec fn TopUp.share_left(self, capacity: Volume) -> Int {
-  whole - whole * @amount.units / capacity.units
-}
-
 // Whether this wear fits a level that went from `start` to `reading` over these top-ups. With none,
 // it's the plain rise. Top-ups of oil that's no richer than `start` never make a rise look gentler.
 spec fn Wear.fits(
@@ -472,24 +460,6 @@ fn Fill.corrected(self, substance: Str, now: Mark, added: Excess, earlier: Unthi
   Int(total.clamp(added, in_full(added, @top_ups, @capacity)))
 }
 
-// Returns a level that no reading of up to `bound` would be corrected above, apart from rounding.
-pub fn Fill.ceiling(self, substance: Str, bound: Ppm, hours: Hours) -> Concentration {
-  proved require @has_nothing_after(hours)
-
-  now = @mark_now(bound, hours)
-  added = @excess(substance, now)
-  at_bound = @corrected(substance, now, added, @earlier_wear(substance, bound, hours).0)
-  first = @origin(substance, now)
-  if first.top_ups_before == 0 { return Concentration.units(at_bound) }
-
-  // A lower reading puts more of the first sample's wear before those top-ups, and so may be
-  // corrected to more. That goes no further than a reading that has gained nothing since.
-  unworn = min(diluted(first.ppm, substance, @top_ups[first.top_ups_before..], @capacity), bound)
-  (earlier, _) = @earlier_wear(substance, unworn, hours)
-  at_peak = @corrected(substance, @mark_now(unworn, hours), added, earlier)
-  Concentration.units(max(at_bound, at_peak))
-}
-
 fn Fill.tally_to(self, substance: Str, now: Mark) -> Tally {
   proved require @has_nothing_after(now.hours), now.top_ups_before == @top_ups.size
   claim result.is_in_range()
@@ -531,56 +501,6 @@ fn Fill.step(self, substance: Str, from: Mark, reading: Ppm, hours: Hours) -> i1
   run = (hours.units - from.hours.units) * fine
   kept = hours_kept(from.hours, hours, top_ups, @capacity)
   if kept == 0 { gain } else { i128(gain) * run / kept }
-}
-
-// Returns the least and the most that the machine can have added to this oil before its records
-// began. That's what the first sample held, less the wear since the records began.
-fn Fill.earlier_wear(self, substance: Str, reading: Ppm, hours: Hours) -> (Unthinned, Unthinned) {
-  proved require @has_nothing_after(hours)
-
-  if @started_fresh { return (0, 0) }
-  first = @origin(substance, @mark_now(reading, hours))
-  before = @top_ups[..first.top_ups_before]
-  after = @top_ups[first.top_ups_before..]
-  held = @excess(substance, first)
-  most = in_full(held, before, @capacity)
-  if first.hours == @started { return (most, most) }
-
-  // Stretching a rate over more hours than it was measured over would magnify the scatter.
-  if hours - first.hours < first.hours - @started { return (0, most) }
-  gain = max(@gain(substance, first, reading).units, 0)
-  on_record = divide_rounded(
-    gain * hours_kept(@started, first.hours, before, @capacity),
-    hours_kept(first.hours, hours, after, @capacity),
-  )
-  earlier = in_full(max(held - on_record, 0), before, @capacity)
-  (earlier, earlier)
-}
-
-// Returns what the excess of `added` in this oil's first reading would be with no top-ups. The oil
-// held `earlier` when its records began, which every top-up has thinned. The rest came steadily.
-fn Fill.unthinned(self, first: Mark, added: Excess, earlier: Unthinned) -> Int {
-  proved require first.hours >= @started, first.is_among(@top_ups)
-  claim result >= added
-  claim if first.top_ups_before == 0 { result == added }
-  claim every top_up in @top_ups[..first.top_ups_before] {
-    (2 * result + 1) * top_up.leaves(@started, first.hours, @capacity)
-      >= 2 * added * (first.hours.units - @started.units) * 100
-  }
-
-  top_ups = @top_ups[..first.top_ups_before]
-  run = (first.hours.units - @started.units) * fine
-  kept = hours_kept(@started, first.hours, top_ups, @capacity)
-  if_all_later = if kept == 0 { added } else { divide_rounded(added * run, kept) }
-  if earlier == 0 { return if_all_later }
-
-  // If the reading has fallen, it may not hold all the earlier wear.
-  still_shown = min(earlier, in_full(added, top_ups, @capacity))
-  later = max(added - divide_rounded(still_shown * share_kept(top_ups, @capacity), whole), 0)
-  later_in_all = if kept == 0 { later } else { divide_rounded(later * run, kept) }
-
-  // Earlier wear is thinned the most, so only rounding could make the first of these the smaller.
-  max(still_shown + later_in_all, if_all_later)
 }
 
 // Where a sample's rate starts: the latest mark that's at least `shortest` old, or else the change.
@@ -647,94 +567,4 @@ fn Fill.wear(self, substance: Str, mark: Mark, reading: Ppm, hours: Hours) -> We
     hours_kept: Hours.units(divide_rounded(kept, fine)),
     rate: Rate.units(divide_rounded(gain.units * Hours(100).units * fine, kept)),
   }
-}
-
-// Top-ups are worked through with two more decimal places, so that their rounding doesn't add up.
-const fine = 100
-
-type Fine = Int where 0 <= it <= 100_000_000 * fine
-
-// Returns what a concentration becomes after these top-ups, if the machine adds nothing.
-fn diluted(start: Ppm, substance: Str, top_ups: [TopUp], capacity: Volume) -> Ppm {
-  proved require every top_up in top_ups { top_up.amount < capacity }
-  claim if top_ups.is_empty() { result == start }
-  claim result >= start or any top_up in top_ups { result >= top_up.brings(substance) }
-  claim result <= start or any top_up in top_ups { result <= top_up.brings(substance) }
-
-  Concentration.units(divide_rounded(finely_diluted(start, substance, top_ups, capacity), fine))
-}
-
-// The same, in ten-thousandths.
-fn finely_diluted(start: Ppm, substance: Str, top_ups: [TopUp], capacity: Volume) -> Fine {
-  proved require every top_up in top_ups { top_up.amount < capacity }
-
-  var level: Fine = start.units * fine
-  for top_up in top_ups {
-    stayed = level * (capacity.units - top_up.amount.units)
-    poured = top_up.oil.content(substance).units * fine * top_up.amount.units
-    level = divide_rounded(stayed + poured, capacity.units)
-  }
-
-  level
-}
-
-// Returns how many hours' worth of the wear between two meter readings is still in the sump. It's
-// rounded up, so it's only zero if no time has passed.
-fn hours_kept(from: Hours, to: Hours, top_ups: [TopUp], capacity: Volume) -> Fine {
-  proved require from <= to, are_in_order(top_ups, from)
-  proved require every top_up in top_ups { top_up.hours <= to and top_up.amount < capacity }
-  claim (result == 0) == (to == from)
-  claim result <= (to.units - from.units) * fine
-  claim every top_up in top_ups { result <= top_up.leaves(from, to, capacity) }
-  claim if top_ups is [top_up] { result == top_up.leaves(from, to, capacity) }
-  claim if top_ups.is_empty() { result == (to.units - from.units) * fine }
-
-  var kept: Fine = 0, at = from
-  for index, top_up in top_ups {
-    invariant kept <= (at.units - from.units) * fine
-    invariant every done in top_ups[..index] { kept <= done.leaves(from, at, capacity) }
-
-    before: Fine = kept + (top_up.hours.units - at.units) * fine
-    kept = (before * (capacity.units - top_up.amount.units)).ceil_div(capacity.units)
-    at = top_up.hours
-  }
-
-  kept + (to.units - at.units) * fine
-}
-
-// All of a sump's oil, for shares of it.
-const whole = 10_000_000_000
-
-type Share = Int where 1 <= it <= whole
-
-// Returns how much of the oil from before these top-ups is still in the sump, rounded up.
-fn share_kept(top_ups: [TopUp], capacity: Volume) -> Share {
-  proved require every top_up in top_ups { top_up.amount < capacity }
-  claim if top_ups.is_empty() { result == whole }
-  claim every top_up in top_ups { result <= top_up.share_left(capacity) }
-
-  var share: Share = whole
-  for top_up in top_ups {
-    share = (share * (capacity.units - top_up.amount.units)).ceil_div(capacity.units)
-  }
-
-  share
-}
-
-// Returns what an excess was before these top-ups, if it came before all of them.
-fn in_full(excess: Excess, top_ups: [TopUp], capacity: Volume) -> Unthinned {
-  proved require every top_up in top_ups { top_up.amount < capacity }
-  claim if top_ups.is_empty() { result == excess }
-  claim every top_up in top_ups {
-    (2 * result + 1) * top_up.share_left(capacity) >= 2 * excess * whole
-  }
-
-  divide_rounded(excess * whole, share_kept(top_ups, capacity))
-}
-
-// Rounds to the nearest whole number, and a half upward.
-fn divide_rounded(dividend: Int, divisor: Int) -> Int {
-  require divisor > 0
-
-  (2 * dividend + divisor).floor_div(2 * divisor)
 }

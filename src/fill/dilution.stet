@@ -1,0 +1,108 @@
+// The arithmetic of top-ups, which needs none of a fill's records.
+//
+// The sump is taken to be well mixed. A top-up replaces lost oil, which took its share of every
+// substance with it.
+part of fill
+
+// Top-ups are worked through with two more decimal places, so that their rounding doesn't add up.
+const fine = 100
+
+type Fine = Int where 0 <= it <= 100_000_000 * fine
+
+spec fn TopUp.brings(self, substance: Str) -> Ppm { @oil.contents.get(substance) else 0 }
+
+// Returns what a concentration becomes after these top-ups, if the machine adds nothing.
+fn diluted(start: Ppm, substance: Str, top_ups: [TopUp], capacity: Volume) -> Ppm {
+  proved require every top_up in top_ups { top_up.amount < capacity }
+  claim if top_ups.is_empty() { result == start }
+  claim result >= start or any top_up in top_ups { result >= top_up.brings(substance) }
+  claim result <= start or any top_up in top_ups { result <= top_up.brings(substance) }
+
+  Concentration.units(divide_rounded(finely_diluted(start, substance, top_ups, capacity), fine))
+}
+
+// The same, in ten-thousandths.
+fn finely_diluted(start: Ppm, substance: Str, top_ups: [TopUp], capacity: Volume) -> Fine {
+  proved require every top_up in top_ups { top_up.amount < capacity }
+
+  var level: Fine = start.units * fine
+  for top_up in top_ups {
+    stayed = level * (capacity.units - top_up.amount.units)
+    poured = top_up.oil.content(substance).units * fine * top_up.amount.units
+    level = divide_rounded(stayed + poured, capacity.units)
+  }
+
+  level
+}
+
+// How much of the running between two meter readings has its wear left in the sump, if this is the
+// only top-up. It's in ten-thousandths of an hour, rounded up.
+spec fn TopUp.leaves(self, from: Hours, to: Hours, capacity: Volume) -> Int {
+  (to.units - from.units) * 100 - (@hours.units - from.units) * 100 * @amount.units / capacity.units
+}
+
+// Returns how many hours' worth of the wear between two meter readings is still in the sump. It's
+// rounded up, so it's only zero if no time has passed.
+fn hours_kept(from: Hours, to: Hours, top_ups: [TopUp], capacity: Volume) -> Fine {
+  proved require from <= to, are_in_order(top_ups, from)
+  proved require every top_up in top_ups { top_up.hours <= to and top_up.amount < capacity }
+  claim (result == 0) == (to == from)
+  claim result <= (to.units - from.units) * fine
+  claim every top_up in top_ups { result <= top_up.leaves(from, to, capacity) }
+  claim if top_ups is [top_up] { result == top_up.leaves(from, to, capacity) }
+  claim if top_ups.is_empty() { result == (to.units - from.units) * fine }
+
+  var kept: Fine = 0, at = from
+  for index, top_up in top_ups {
+    invariant kept <= (at.units - from.units) * fine
+    invariant every done in top_ups[..index] { kept <= done.leaves(from, at, capacity) }
+
+    before: Fine = kept + (top_up.hours.units - at.units) * fine
+    kept = (before * (capacity.units - top_up.amount.units)).ceil_div(capacity.units)
+    at = top_up.hours
+  }
+
+  kept + (to.units - at.units) * fine
+}
+
+// All of a sump's oil, for shares of it.
+const whole = 10_000_000_000
+
+type Share = Int where 1 <= it <= whole
+
+// The share of the sump's oil that this top-up leaves, rounded up.
+spec fn TopUp.share_left(self, capacity: Volume) -> Int {
+  whole - whole * @amount.units / capacity.units
+}
+
+// Returns how much of the oil from before these top-ups is still in the sump, rounded up.
+fn share_kept(top_ups: [TopUp], capacity: Volume) -> Share {
+  proved require every top_up in top_ups { top_up.amount < capacity }
+  claim if top_ups.is_empty() { result == whole }
+  claim every top_up in top_ups { result <= top_up.share_left(capacity) }
+
+  var share: Share = whole
+  for top_up in top_ups {
+    share = (share * (capacity.units - top_up.amount.units)).ceil_div(capacity.units)
+  }
+
+  share
+}
+
+// Returns what an excess was before these top-ups, if it came before all of them.
+fn in_full(excess: Excess, top_ups: [TopUp], capacity: Volume) -> Unthinned {
+  proved require every top_up in top_ups { top_up.amount < capacity }
+  claim if top_ups.is_empty() { result == excess }
+  claim every top_up in top_ups {
+    (2 * result + 1) * top_up.share_left(capacity) >= 2 * excess * whole
+  }
+
+  divide_rounded(excess * whole, share_kept(top_ups, capacity))
+}
+
+// Rounds to the nearest whole number, and a half upward.
+fn divide_rounded(dividend: Int, divisor: Int) -> Int {
+  require divisor > 0
+
+  (2 * dividend + divisor).floor_div(2 * divisor)
+}
