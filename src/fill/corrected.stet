@@ -3,51 +3,55 @@ part of fill
 
 // What the machine added to a sump, in hundredths, as it's read and with top-ups undone.
 type Excess = Int where 0 <= it <= 100_000_000
-type Unthinned = Int where 0 <= it <= 100_000_000 * whole
+type BeforeTopUps = Int where 0 <= it <= 100_000_000 * whole
 
-// How far a mark is above what the oils had brought by then. A shortfall is negative.
-fn Fill.above_fresh(self, substance: Str, mark: Mark) -> PpmChange {
+// The "fresh oil" figure: what this fill and its top-ups had brought with them by a mark.
+fn Fill.fresh_at(self, substance: Str, mark: Mark) -> Ppm {
   proved require mark.top_ups_before <= @top_ups.size
-  claim if mark.top_ups_before == 0 { result == mark.ppm - (@oil.contents.get(substance) else 0) }
+  claim if mark.top_ups_before == 0 { result == (@oil.contents.get(substance) else 0) }
 
-  mark.ppm - diluted(@oil.content(substance), substance, @top_ups[..mark.top_ups_before], @capacity)
+  diluted(@oil.content(substance), substance, @top_ups[..mark.top_ups_before], @capacity)
 }
 
-fn Fill.excess(self, substance: Str, mark: Mark) -> Excess {
-  proved require mark.top_ups_before <= @top_ups.size
+// A reading's excess is how far it's above its "fresh oil" figure.
+fn Mark.excess_over(self, fresh: Ppm) -> Excess { max(@ppm.units - fresh.units, 0) }
 
-  max(@above_fresh(substance, mark).units, 0)
-}
+fn Mark.shortfall_from(self, fresh: Ppm) -> Int { max(fresh.units - @ppm.units, 0) }
 
-// Returns what a reading's excess of `added` would be with no top-ups, if the oil held `earlier`
-// when its records began.
-fn Fill.corrected(self, substance: Str, now: Mark, added: Excess, earlier: Unthinned) -> Int {
+// Returns what a reading's excess would be with no top-ups, if the oil held `earlier` of wear when
+// its records began.
+fn Fill.corrected(self, substance: Str, now: Mark, excess: Excess, earlier: BeforeTopUps) -> Int {
   proved require @has_nothing_after(now.hours), now.top_ups_before == @top_ups.size
 
-  if not @tallies.has(substance) { return @unthinned(now, added, earlier) }
+  if not @tallies.has(substance) { return @first_corrected(now, excess, earlier) }
   origin = @origin(substance, now)
-  at_first = @above_fresh(substance, origin).units
-  held = if at_first < 0 { at_first } else { @unthinned(origin, at_first, earlier) }
-  total = held + (@tally_to(substance, now).added + fine / 2).floor_div(fine)
-  Int(total.clamp(added, in_full(added, @top_ups, @capacity)))
+  fresh = @fresh_at(substance, origin)
+  at_origin = if origin.ppm < fresh {
+    -origin.shortfall_from(fresh)
+  } else {
+    @first_corrected(origin, origin.excess_over(fresh), earlier)
+  }
+
+  total = at_origin + (@tally_to(substance, now).steps + fine / 2).floor_div(fine)
+  Int(total.clamp(excess, before_top_ups(excess, @top_ups, @capacity)))
 }
 
 // What the machine added to this oil from its change, or else its first sample, up to a reading.
 // It's the sum of the steps from each reading to the next, in ten-thousandths.
-pub data Tally { last: Mark, added: i128 }
+pub data Tally { last: Mark, steps: i128 }
 
 // Only top-ups can take a tally far from its reading, which is why it can't overflow.
 spec fn Tally.is_in_range(self) -> Bool {
   reach = (@last.top_ups_before + 1) * 2 * max_step
-  -reach <= @added - @last.ppm.units * fine <= reach
+  -reach <= @steps - @last.ppm.units * fine <= reach
 }
 
 fn Fill.tally_to(self, substance: Str, now: Mark) -> Tally {
   proved require @has_nothing_after(now.hours), now.top_ups_before == @top_ups.size
   claim result.is_in_range()
 
-  before = @tallies.get(substance) else Tally { last: @origin(substance, now), added: 0 }
-  Tally { last: now, added: before.added + @step(substance, before.last, now.ppm, now.hours) }
+  before = @tallies.get(substance) else Tally { last: @origin(substance, now), steps: 0 }
+  Tally { last: now, steps: before.steps + @step(substance, before.last, now.ppm, now.hours) }
 }
 
 // Whether this fill's tally is that of `before`, with one more step that ends at `mark`.
@@ -58,7 +62,7 @@ pub spec fn Fill.adds_step(self, before: Fill, substance: Str, mark: Mark) -> Bo
   before.has_nothing_after(mark.hours)
     and mark.top_ups_before == before.top_ups.size
     and tally.last == mark
-    and tally.added == (earlier?.added else 0) + before.step(substance, from, mark.ppm, mark.hours)
+    and tally.steps == (earlier?.steps else 0) + before.step(substance, from, mark.ppm, mark.hours)
 }
 
 // The largest gain, if top-ups left the least of the longest run's wear.

@@ -90,7 +90,7 @@ fn share_kept(top_ups: [TopUp], capacity: Volume) -> Share {
 }
 
 // Returns what an excess was before these top-ups, if it came before all of them.
-fn in_full(excess: Excess, top_ups: [TopUp], capacity: Volume) -> Unthinned {
+fn before_top_ups(excess: Excess, top_ups: [TopUp], capacity: Volume) -> BeforeTopUps {
   proved require every top_up in top_ups { top_up.amount < capacity }
   claim if top_ups.is_empty() { result == excess }
   claim every top_up in top_ups {

@@ -116,14 +116,14 @@ pub fn Fill.measure(
   // began with, even a shortfall, and every step since, as far as that lies between the excess and
   // its undoing in full. If oil of unknown age was topped up before its first sample, it may be
   // more.
-  spec excess = max(ppm.units - result.fresh.units, 0)
+  spec least = max(ppm.units - result.fresh.units, 0)
   claim if @tallies.get(substance) is some(tally) {
     origin = @origin(substance, @mark_now(ppm, hours))
-    steps = tally.added + @step(substance, tally.last, ppm, hours)
-    total = @above_fresh(substance, origin).units + (steps + 50).floor_div(100)
-    bounded = min(max(total, excess), in_full(excess, @top_ups, @capacity))
+    steps = tally.steps + @step(substance, tally.last, ppm, hours)
+    total = origin.ppm.units - @fresh_at(substance, origin).units + (steps + 50).floor_div(100)
+    bounded = min(max(total, least), before_top_ups(least, @top_ups, @capacity))
     result.corrected.units >= bounded
-      and result.corrected.units <= in_full(excess, @top_ups, @capacity)
+      and result.corrected.units <= before_top_ups(least, @top_ups, @capacity)
       and (if origin.top_ups_before == 0 { result.corrected.units == bounded })
   }
 
@@ -154,20 +154,20 @@ pub fn Fill.measure(
 
   level = reading.level()
   filled_with = @oil.content(substance)
-  fresh = diluted(filled_with, substance, @top_ups, @capacity)
-  added = max(level.units - fresh.units, 0)
-  shortfall = max(fresh.units - level.units, 0)
   now = @mark_now(level, hours)
+  fresh = @fresh_at(substance, now)
+  excess = now.excess_over(fresh)
+  shortfall = now.shortfall_from(fresh)
   (least_earlier, most_earlier) = @earlier_wear(substance, level, hours)
-  corrected = @corrected(substance, now, added, least_earlier)
+  corrected = @corrected(substance, now, excess, least_earlier)
   most = if most_earlier == least_earlier {
     corrected
   } else {
-    max(@corrected(substance, now, added, most_earlier), corrected)
+    max(@corrected(substance, now, excess, most_earlier), corrected)
   }
 
   prove if is_first and not @started_fresh and @marks_of(substance).is_empty() {
-    most >= in_full(added, @top_ups, @capacity)
+    most >= before_top_ups(excess, @top_ups, @capacity)
   }
 
   Measurement {

@@ -81,13 +81,13 @@ spec fn Wear.fits(
   run = hours.units - @since.units
 
   // How far the rate is above that of the plain rise, scaled so that `run` is half a hundredth.
-  excess = 2 * (@rate.units * run - rise * 10_000)
+  faster_by = 2 * (@rate.units * run - rise * 10_000)
   if top_ups.is_empty() {
-    @gain.units == rise and @hours_kept.units == run and -run < excess <= run
+    @gain.units == rise and @hours_kept.units == run and -run < faster_by <= run
   } else {
     @hours_kept.units <= run
       and (if rise >= 0 and (every top_up in top_ups { top_up.brings(substance) <= start }) {
-        @gain.units >= rise and -run < excess
+        @gain.units >= rise and -run < faster_by
       })
   }
 }

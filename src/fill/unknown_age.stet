@@ -4,15 +4,20 @@ part of fill
 
 // Returns the least and the most that the machine can have added to this oil before its records
 // began. That's what the first sample held, less the wear since the records began.
-fn Fill.earlier_wear(self, substance: Str, reading: Ppm, hours: Hours) -> (Unthinned, Unthinned) {
+fn Fill.earlier_wear(
+  self,
+  substance: Str,
+  reading: Ppm,
+  hours: Hours,
+) -> (BeforeTopUps, BeforeTopUps) {
   proved require @has_nothing_after(hours)
 
   if @started_fresh { return (0, 0) }
   first = @origin(substance, @mark_now(reading, hours))
   before = @top_ups[..first.top_ups_before]
   after = @top_ups[first.top_ups_before..]
-  held = @excess(substance, first)
-  most = in_full(held, before, @capacity)
+  excess = first.excess_over(@fresh_at(substance, first))
+  most = before_top_ups(excess, before, @capacity)
   if first.hours == @started { return (most, most) }
 
   // Stretching a rate over more hours than it was measured over would magnify the scatter.
@@ -22,30 +27,30 @@ fn Fill.earlier_wear(self, substance: Str, reading: Ppm, hours: Hours) -> (Unthi
     gain * hours_kept(@started, first.hours, before, @capacity),
     hours_kept(first.hours, hours, after, @capacity),
   )
-  earlier = in_full(max(held - on_record, 0), before, @capacity)
+  earlier = before_top_ups(max(excess - on_record, 0), before, @capacity)
   (earlier, earlier)
 }
 
-// Returns what the excess of `added` in this oil's first reading would be with no top-ups. The oil
+// Returns what the excess in this oil's first reading would be with no top-ups. The oil
 // held `earlier` when its records began, which every top-up has thinned. The rest came steadily.
-fn Fill.unthinned(self, first: Mark, added: Excess, earlier: Unthinned) -> Int {
+fn Fill.first_corrected(self, first: Mark, excess: Excess, earlier: BeforeTopUps) -> Int {
   proved require first.hours >= @started, first.is_among(@top_ups)
-  claim result >= added
-  claim if first.top_ups_before == 0 { result == added }
+  claim result >= excess
+  claim if first.top_ups_before == 0 { result == excess }
   claim every top_up in @top_ups[..first.top_ups_before] {
     (2 * result + 1) * top_up.leaves(@started, first.hours, @capacity)
-      >= 2 * added * (first.hours.units - @started.units) * 100
+      >= 2 * excess * (first.hours.units - @started.units) * 100
   }
 
   top_ups = @top_ups[..first.top_ups_before]
   run = (first.hours.units - @started.units) * fine
   kept = hours_kept(@started, first.hours, top_ups, @capacity)
-  if_all_later = if kept == 0 { added } else { divide_rounded(added * run, kept) }
+  if_all_later = if kept == 0 { excess } else { divide_rounded(excess * run, kept) }
   if earlier == 0 { return if_all_later }
 
   // If the reading has fallen, it may not hold all the earlier wear.
-  still_shown = min(earlier, in_full(added, top_ups, @capacity))
-  later = max(added - divide_rounded(still_shown * share_kept(top_ups, @capacity), whole), 0)
+  still_shown = min(earlier, before_top_ups(excess, top_ups, @capacity))
+  later = max(excess - divide_rounded(still_shown * share_kept(top_ups, @capacity), whole), 0)
   later_in_all = if kept == 0 { later } else { divide_rounded(later * run, kept) }
 
   // Earlier wear is thinned the most, so only rounding could make the first of these the smaller.
@@ -57,8 +62,8 @@ pub fn Fill.ceiling(self, substance: Str, bound: Ppm, hours: Hours) -> Concentra
   proved require @has_nothing_after(hours)
 
   now = @mark_now(bound, hours)
-  added = @excess(substance, now)
-  at_bound = @corrected(substance, now, added, @earlier_wear(substance, bound, hours).0)
+  excess = now.excess_over(@fresh_at(substance, now))
+  at_bound = @corrected(substance, now, excess, @earlier_wear(substance, bound, hours).0)
   first = @origin(substance, now)
   if first.top_ups_before == 0 { return Concentration.units(at_bound) }
 
@@ -66,6 +71,6 @@ pub fn Fill.ceiling(self, substance: Str, bound: Ppm, hours: Hours) -> Concentra
   // corrected to more. That goes no further than a reading that has gained nothing since.
   unworn = min(diluted(first.ppm, substance, @top_ups[first.top_ups_before..], @capacity), bound)
   (earlier, _) = @earlier_wear(substance, unworn, hours)
-  at_peak = @corrected(substance, @mark_now(unworn, hours), added, earlier)
+  at_peak = @corrected(substance, @mark_now(unworn, hours), excess, earlier)
   Concentration.units(max(at_bound, at_peak))
 }
