@@ -6,7 +6,7 @@
 import ./reading { Reading }
 import ./units { Concentration, Contents, Hours, Interval, Ppm, PpmChange, Rate, Volume }
 
-part fill/measurement, fill/corrected, fill/rates, fill/unknown_age, fill/dilution
+part fill/measurement, fill/corrected, fill/rates, fill/unknown_age, fill/dilution, fill/precision
 
 pub data Oil { name: Text, contents: Contents = Map() }
 

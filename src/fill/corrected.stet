@@ -1,10 +1,6 @@
 // Corrected levels: what the machine added to the oil, including what top-ups thinned away.
 part of fill
 
-// What the machine added to a sump, in hundredths, as it's read and with top-ups undone.
-type Excess = Int where 0 <= it <= 100_000_000
-type BeforeTopUps = Int where 0 <= it <= 100_000_000 * whole
-
 // The "fresh oil" figure: what this fill and its top-ups had brought with them by a mark.
 fn Fill.fresh_at(self, substance: Str, mark: Mark) -> Ppm {
   proved require mark.top_ups_before <= @top_ups.size
@@ -14,13 +10,19 @@ fn Fill.fresh_at(self, substance: Str, mark: Mark) -> Ppm {
 }
 
 // A reading's excess is how far it's above its "fresh oil" figure.
-fn Mark.excess_over(self, fresh: Ppm) -> Excess { max(@ppm.units - fresh.units, 0) }
+fn Mark.excess_over(self, fresh: Ppm) -> Ppm { max(@ppm - fresh, 0) }
 
-fn Mark.shortfall_from(self, fresh: Ppm) -> Int { max(fresh.units - @ppm.units, 0) }
+fn Mark.shortfall_from(self, fresh: Ppm) -> Ppm { max(fresh - @ppm, 0) }
 
 // Returns what a reading's excess would be with no top-ups, if the oil held `earlier` of wear when
 // its records began.
-fn Fill.corrected(self, substance: Str, now: Mark, excess: Excess, earlier: BeforeTopUps) -> Int {
+fn Fill.corrected(
+  self,
+  substance: Str,
+  now: Mark,
+  excess: Ppm,
+  earlier: BeforeTopUps,
+) -> Concentration {
   proved require @has_nothing_after(now.hours), now.top_ups_before == @top_ups.size
 
   if not @tallies.has(substance) { return @first_corrected(now, excess, earlier) }
@@ -32,18 +34,18 @@ fn Fill.corrected(self, substance: Str, now: Mark, excess: Excess, earlier: Befo
     @first_corrected(origin, origin.excess_over(fresh), earlier)
   }
 
-  total = at_origin + (@tally_to(substance, now).steps + fine / 2).floor_div(fine)
-  Int(total.clamp(excess, before_top_ups(excess, @top_ups, @capacity)))
+  total = step_sum(at_origin) + @tally_to(substance, now).steps
+  total.rounded_within(excess, before_top_ups(excess, @top_ups, @capacity))
 }
 
 // What the machine added to this oil from its change, or else its first sample, up to a reading.
-// It's the sum of the steps from each reading to the next, in ten-thousandths.
-pub data Tally { last: Mark, steps: i128 }
+// It's the sum of the steps from each reading to the next.
+pub data Tally { last: Mark, steps: StepSum }
 
 // Only top-ups can take a tally far from its reading, which is why it can't overflow.
 spec fn Tally.is_in_range(self) -> Bool {
   reach = (@last.top_ups_before + 1) * 2 * max_step
-  -reach <= @steps - @last.ppm.units * fine <= reach
+  -reach <= i128(@steps) - @last.ppm.units * fine <= reach
 }
 
 fn Fill.tally_to(self, substance: Str, now: Mark) -> Tally {
@@ -68,34 +70,35 @@ pub spec fn Fill.adds_step(self, before: Fill, substance: Str, mark: Mark) -> Bo
 // The largest gain, if top-ups left the least of the longest run's wear.
 const max_step: i128 = 100_000_000_000_000_000_000
 
-// The gain since a mark, corrected as steady wear for the top-ups in between. It's in
-// ten-thousandths, so that the rounding of many steps doesn't add up.
-fn Fill.step(self, substance: Str, from: Mark, reading: Ppm, hours: Hours) -> i128 {
+// The gain since a mark, corrected as steady wear for the top-ups in between.
+fn Fill.step(self, substance: Str, from: Mark, reading: Ppm, hours: Hours) -> StepSum {
   proved require @has_nothing_after(hours), from.hours <= hours, from.is_among(@top_ups)
-  claim -max_step <= result <= max_step
-  claim if from.top_ups_before == @top_ups.size { result == (reading.units - from.ppm.units) * 100 }
+  claim -max_step <= i128(result) <= max_step
+  claim if from.top_ups_before == @top_ups.size {
+    i128(result) == (reading.units - from.ppm.units) * 100
+  }
 
   // A gain is scaled up by at least what each top-up would call for by itself, and if there's only
   // one, by just that.
   spec poured = @top_ups[from.top_ups_before..]
-  spec gained = reading.units * 100 - finely_diluted(from.ppm, substance, poured, @capacity)
+  spec gained = reading.units * 100 - finely_diluted(from.ppm, substance, poured, @capacity).units
   spec worn = gained * (hours.units - from.hours.units) * 100
   claim if gained >= 0 {
-    result >= gained and every top_up in poured {
-      (result + 1) * top_up.leaves(from.hours, hours, @capacity) >= worn
+    i128(result) >= gained and every top_up in poured {
+      (i128(result) + 1) * top_up.leaves(from.hours, hours, @capacity) >= worn
     }
   }
 
   claim if hours == from.hours {
-    result == gained
+    i128(result) == gained
   } else if poured is [top_up] {
     left = top_up.leaves(from.hours, hours, @capacity)
-    (result - 1) * left < worn < (result + 1) * left
+    (i128(result) - 1) * left < worn < (i128(result) + 1) * left
   }
 
   top_ups = @top_ups[from.top_ups_before..]
-  gain = reading.units * fine - finely_diluted(from.ppm, substance, top_ups, @capacity)
-  run = (hours.units - from.hours.units) * fine
+  gain = fine_ppm(reading) - finely_diluted(from.ppm, substance, top_ups, @capacity)
+  run = fine_hours(hours - from.hours)
   kept = hours_kept(from.hours, hours, top_ups, @capacity)
-  if kept == 0 { gain } else { i128(gain) * run / kept }
+  StepSum(if kept == 0 { i128(gain.units) } else { i128(gain.units) * run.units / kept.units })
 }

@@ -4,11 +4,6 @@
 // substance with it.
 part of fill
 
-// Top-ups are worked through with two more decimal places, so that their rounding doesn't add up.
-const fine = 100
-
-type Fine = Int where 0 <= it <= 100_000_000 * fine
-
 spec fn TopUp.brings(self, substance: Str) -> Ppm { @oil.contents.get(substance) else 0 }
 
 // Returns what a concentration becomes after these top-ups, if the machine adds nothing.
@@ -18,18 +13,18 @@ fn diluted(start: Ppm, substance: Str, top_ups: [TopUp], capacity: Volume) -> Pp
   claim result >= start or any top_up in top_ups { result >= top_up.brings(substance) }
   claim result <= start or any top_up in top_ups { result <= top_up.brings(substance) }
 
-  Concentration.units(divide_rounded(finely_diluted(start, substance, top_ups, capacity), fine))
+  rounded_ppm(finely_diluted(start, substance, top_ups, capacity))
 }
 
-// The same, in ten-thousandths.
-fn finely_diluted(start: Ppm, substance: Str, top_ups: [TopUp], capacity: Volume) -> Fine {
+// The same, before it's rounded.
+fn finely_diluted(start: Ppm, substance: Str, top_ups: [TopUp], capacity: Volume) -> FinePpm {
   proved require every top_up in top_ups { top_up.amount < capacity }
 
-  var level: Fine = start.units * fine
+  var level: FinePpm = fine_ppm(start)
   for top_up in top_ups {
-    stayed = level * (capacity.units - top_up.amount.units)
-    poured = top_up.oil.content(substance).units * fine * top_up.amount.units
-    level = divide_rounded(stayed + poured, capacity.units)
+    stayed = level.units * (capacity.units - top_up.amount.units)
+    poured = fine_ppm(top_up.oil.content(substance)).units * top_up.amount.units
+    level = FineConcentration.units(divide_rounded(stayed + poured, capacity.units))
   }
 
   level
@@ -43,26 +38,34 @@ spec fn TopUp.leaves(self, from: Hours, to: Hours, capacity: Volume) -> Int {
 
 // Returns how many hours' worth of the wear between two meter readings is still in the sump. It's
 // rounded up, so it's only zero if no time has passed.
-fn hours_kept(from: Hours, to: Hours, top_ups: [TopUp], capacity: Volume) -> Fine {
+fn hours_kept(from: Hours, to: Hours, top_ups: [TopUp], capacity: Volume) -> FineHours {
   proved require from <= to, are_in_order(top_ups, from)
   proved require every top_up in top_ups { top_up.hours <= to and top_up.amount < capacity }
   claim (result == 0) == (to == from)
-  claim result <= (to.units - from.units) * fine
-  claim every top_up in top_ups { result <= top_up.leaves(from, to, capacity) }
-  claim if top_ups is [top_up] { result == top_up.leaves(from, to, capacity) }
-  claim if top_ups.is_empty() { result == (to.units - from.units) * fine }
+  claim result.units <= (to.units - from.units) * fine
+  claim every top_up in top_ups { result.units <= top_up.leaves(from, to, capacity) }
+  claim if top_ups is [top_up] { result.units == top_up.leaves(from, to, capacity) }
+  claim if top_ups.is_empty() { result.units == (to.units - from.units) * fine }
 
-  var kept: Fine = 0, at = from
+  var kept: FineHours = 0, at = from
   for index, top_up in top_ups {
-    invariant kept <= (at.units - from.units) * fine
-    invariant every done in top_ups[..index] { kept <= done.leaves(from, at, capacity) }
+    invariant kept.units <= (at.units - from.units) * fine
+    invariant every done in top_ups[..index] { kept.units <= done.leaves(from, at, capacity) }
 
-    before: Fine = kept + (top_up.hours.units - at.units) * fine
-    kept = (before * (capacity.units - top_up.amount.units)).ceil_div(capacity.units)
+    before: FineHours = kept + fine_hours(top_up.hours - at)
+    stayed = before.units * (capacity.units - top_up.amount.units)
+    kept = FineTime.units(stayed.ceil_div(capacity.units))
     at = top_up.hours
   }
 
-  kept + (to.units - at.units) * fine
+  kept + fine_hours(to - at)
+}
+
+// Returns what steady wear adds in `hours`, if it adds `gain` in `measured_over`. A gain that took
+// no hours can't be scaled, so it's returned as it is.
+fn steady_wear(hours: FineHours, gain: Ppm, measured_over: FineHours) -> Concentration {
+  if measured_over == 0 { return gain }
+  Concentration.units(divide_rounded(gain.units * hours.units, measured_over.units))
 }
 
 // All of a sump's oil, for shares of it.
@@ -89,20 +92,16 @@ fn share_kept(top_ups: [TopUp], capacity: Volume) -> Share {
   share
 }
 
+// The most is a million ppm, after top-ups that left the least share.
+type BeforeTopUps = Concentration where 0 <= it <= 10_000_000_000_000_000
+
 // Returns what an excess was before these top-ups, if it came before all of them.
-fn before_top_ups(excess: Excess, top_ups: [TopUp], capacity: Volume) -> BeforeTopUps {
+fn before_top_ups(excess: Ppm, top_ups: [TopUp], capacity: Volume) -> BeforeTopUps {
   proved require every top_up in top_ups { top_up.amount < capacity }
   claim if top_ups.is_empty() { result == excess }
   claim every top_up in top_ups {
-    (2 * result + 1) * top_up.share_left(capacity) >= 2 * excess * whole
+    (2 * result.units + 1) * top_up.share_left(capacity) >= 2 * excess.units * whole
   }
 
-  divide_rounded(excess * whole, share_kept(top_ups, capacity))
-}
-
-// Rounds to the nearest whole number, and a half upward.
-fn divide_rounded(dividend: Int, divisor: Int) -> Int {
-  require divisor > 0
-
-  (2 * dividend + divisor).floor_div(2 * divisor)
+  Concentration.units(divide_rounded(excess.units * whole, share_kept(top_ups, capacity)))
 }

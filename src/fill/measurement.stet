@@ -116,14 +116,14 @@ pub fn Fill.measure(
   // began with, even a shortfall, and every step since, as far as that lies between the excess and
   // its undoing in full. If oil of unknown age was topped up before its first sample, it may be
   // more.
-  spec least = max(ppm.units - result.fresh.units, 0)
+  spec least = max(ppm - result.fresh, 0)
   claim if @tallies.get(substance) is some(tally) {
     origin = @origin(substance, @mark_now(ppm, hours))
-    steps = tally.steps + @step(substance, tally.last, ppm, hours)
+    steps = i128(tally.steps) + i128(@step(substance, tally.last, ppm, hours))
     total = origin.ppm.units - @fresh_at(substance, origin).units + (steps + 50).floor_div(100)
-    bounded = min(max(total, least), before_top_ups(least, @top_ups, @capacity))
+    bounded = min(max(total, least.units), before_top_ups(least, @top_ups, @capacity).units)
     result.corrected.units >= bounded
-      and result.corrected.units <= before_top_ups(least, @top_ups, @capacity)
+      and result.corrected.units <= before_top_ups(least, @top_ups, @capacity).units
       and (if origin.top_ups_before == 0 { result.corrected.units == bounded })
   }
 
@@ -153,11 +153,9 @@ pub fn Fill.measure(
   }
 
   level = reading.level()
-  filled_with = @oil.content(substance)
   now = @mark_now(level, hours)
   fresh = @fresh_at(substance, now)
   excess = now.excess_over(fresh)
-  shortfall = now.shortfall_from(fresh)
   (least_earlier, most_earlier) = @earlier_wear(substance, level, hours)
   corrected = @corrected(substance, now, excess, least_earlier)
   most = if most_earlier == least_earlier {
@@ -173,8 +171,8 @@ pub fn Fill.measure(
   Measurement {
     reading,
     fresh,
-    corrected: Concentration.units(corrected),
-    undiluted: Concentration.units(max(filled_with.units + most - shortfall, level.units)),
+    corrected,
+    undiluted: max(@oil.content(substance) + most - now.shortfall_from(fresh), level),
     is_undiluted_a_bound: most > corrected,
     is_new_oil: @started_fresh and hours - @started < shortest,
     wear: @rate_start(substance, hours, shortest).map(mark => @wear(substance, mark, level, hours)),

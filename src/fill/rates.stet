@@ -62,8 +62,8 @@ fn Fill.wear(self, substance: Str, mark: Mark, reading: Ppm, hours: Hours) -> We
     is_since_fall: mark.had_fallen,
     gain,
     hours_run: hours - mark.hours,
-    hours_kept: Hours.units(divide_rounded(kept, fine)),
-    rate: Rate.units(divide_rounded(gain.units * Hours(100).units * fine, kept)),
+    hours_kept: rounded_hours(kept),
+    rate: Rate.units(divide_rounded(gain.units * fine_hours(100).units, kept.units)),
   }
 }
 

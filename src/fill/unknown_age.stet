@@ -22,10 +22,11 @@ fn Fill.earlier_wear(
 
   // Stretching a rate over more hours than it was measured over would magnify the scatter.
   if hours - first.hours < first.hours - @started { return (0, most) }
-  gain = max(@gain(substance, first, reading).units, 0)
-  on_record = divide_rounded(
-    gain * hours_kept(@started, first.hours, before, @capacity),
-    hours_kept(first.hours, hours, after, @capacity),
+  gain = max(@gain(substance, first, reading), 0)
+  on_record = steady_wear(
+    hours_kept(@started, first.hours, before, @capacity),
+    gain,
+    measured_over: hours_kept(first.hours, hours, after, @capacity),
   )
   earlier = before_top_ups(max(excess - on_record, 0), before, @capacity)
   (earlier, earlier)
@@ -33,28 +34,29 @@ fn Fill.earlier_wear(
 
 // Returns what the excess in this oil's first reading would be with no top-ups. The oil
 // held `earlier` when its records began, which every top-up has thinned. The rest came steadily.
-fn Fill.first_corrected(self, first: Mark, excess: Excess, earlier: BeforeTopUps) -> Int {
+fn Fill.first_corrected(self, first: Mark, excess: Ppm, earlier: BeforeTopUps) -> Concentration {
   proved require first.hours >= @started, first.is_among(@top_ups)
   claim result >= excess
   claim if first.top_ups_before == 0 { result == excess }
   claim every top_up in @top_ups[..first.top_ups_before] {
-    (2 * result + 1) * top_up.leaves(@started, first.hours, @capacity)
-      >= 2 * excess * (first.hours.units - @started.units) * 100
+    (2 * result.units + 1) * top_up.leaves(@started, first.hours, @capacity)
+      >= 2 * excess.units * (first.hours.units - @started.units) * 100
   }
 
   top_ups = @top_ups[..first.top_ups_before]
-  run = (first.hours.units - @started.units) * fine
+  run = fine_hours(first.hours - @started)
   kept = hours_kept(@started, first.hours, top_ups, @capacity)
-  if_all_later = if kept == 0 { excess } else { divide_rounded(excess * run, kept) }
+  if_all_later = steady_wear(run, excess, measured_over: kept)
   if earlier == 0 { return if_all_later }
 
   // If the reading has fallen, it may not hold all the earlier wear.
   still_shown = min(earlier, before_top_ups(excess, top_ups, @capacity))
-  later = max(excess - divide_rounded(still_shown * share_kept(top_ups, @capacity), whole), 0)
-  later_in_all = if kept == 0 { later } else { divide_rounded(later * run, kept) }
+  share = share_kept(top_ups, @capacity)
+  thinned_to = Concentration.units(divide_rounded(still_shown.units * share, whole))
+  later = steady_wear(run, max(excess - thinned_to, 0), measured_over: kept)
 
   // Earlier wear is thinned the most, so only rounding could make the first of these the smaller.
-  max(still_shown + later_in_all, if_all_later)
+  max(still_shown + later, if_all_later)
 }
 
 // Returns a level that no reading of up to `bound` would be corrected above, apart from rounding.
@@ -65,12 +67,13 @@ pub fn Fill.ceiling(self, substance: Str, bound: Ppm, hours: Hours) -> Concentra
   excess = now.excess_over(@fresh_at(substance, now))
   at_bound = @corrected(substance, now, excess, @earlier_wear(substance, bound, hours).0)
   first = @origin(substance, now)
-  if first.top_ups_before == 0 { return Concentration.units(at_bound) }
+  if first.top_ups_before == 0 { return at_bound }
 
   // A lower reading puts more of the first sample's wear before those top-ups, and so may be
-  // corrected to more. That goes no further than a reading that has gained nothing since.
+  // corrected to more. That goes no further than a reading that has gained nothing since. It's
+  // given the excess of `bound`, since no lower reading has higher bounds on its corrected level.
   unworn = min(diluted(first.ppm, substance, @top_ups[first.top_ups_before..], @capacity), bound)
   (earlier, _) = @earlier_wear(substance, unworn, hours)
   at_peak = @corrected(substance, @mark_now(unworn, hours), excess, earlier)
-  Concentration.units(max(at_bound, at_peak))
+  max(at_bound, at_peak)
 }
