@@ -27,7 +27,7 @@ pub data Mark {
 // What later samples may make of a reading.
 pub type Standing =
   | trusted
-  | doubtful  // it counts toward their corrected levels, but no rate starts from it
+  | doubtful  // it adds a step and may be a checkpoint, but no sample's own rate starts from it
   | fallen    // it may be the wrong bottle, so it only starts rates, until a reading doesn't fall
 
 pub type Fill {
@@ -118,22 +118,32 @@ pub fn Fill.top_up(edit self, hours: Hours, amount: Volume, take oil: Oil) {
   @top_ups.push(TopUp { hours, amount, oil })
 }
 
-// Keeps a reading for later samples of this oil to be measured from.
+// Keeps a reading for later samples of this oil to be measured from, as its standing allows.
 pub fn Fill.record(
   edit self,
   substance: Str,
   reading: Ppm,
   hours: Hours,
+  shortest: Interval,
   standing: Standing = :trusted,
 ) {
   require hours >= @started
   proved require @has_nothing_after(hours)
 
   mark = Mark { ..@mark_now(reading, hours), had_fallen: standing == :fallen }
-  if standing != :fallen { @tallies[substance] = @tally_to(substance, mark) }
+  if standing == :fallen {
+    @marks.get_or_insert(substance, []).push(mark)
+    return
+  }
+
+  @tallies[substance] = @tally_to(substance, mark)
+
+  is_too_soon = @checkpoint(substance) is some(last) and hours - last.hours < shortest
+  if not is_too_soon { @checkpoints[substance] = mark }
+
   edit marks = @marks.get_or_insert(substance, [])
-  if standing != :fallen { drop_falls(edit marks) }
-  if standing != :doubtful { marks.push(mark) }
+  drop_falls(edit marks)
+  if standing == :trusted { marks.push(mark) }
 }
 
 fn drop_falls(edit marks: List<Mark>) {
@@ -156,20 +166,6 @@ pub fn Fill.checkpoint(self, substance: Str) -> Mark? {
 
   if @checkpoints.get(substance) is some(mark) { return mark }
   if @started_fresh { @fresh_mark(substance) } else { none }
-}
-
-// Makes a reading the latest checkpoint, unless it's too soon after the last.
-pub fn Fill.advance_checkpoint(
-  edit self,
-  substance: Str,
-  reading: Ppm,
-  hours: Hours,
-  shortest: Interval,
-) {
-  proved require @has_nothing_after(hours)
-
-  if @checkpoint(substance) is some(last) and hours - last.hours < shortest { return }
-  @checkpoints[substance] = @mark_now(reading, hours)
 }
 
 fn Fill.mark_now(self, reading: Ppm, hours: Hours) -> Mark {

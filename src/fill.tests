@@ -75,9 +75,9 @@ test "the first sample's wear is measured from the fresh oil" {
 
 test "later wear is measured from the latest marked reading" {
   var fill = Fill.new(20, oil_with(0), 1000)
-  fill.record("iron", 10, 1100)
-  fill.record("iron", 20, 1200)
-  fill.record("copper", 5, 1220)
+  fill.record("iron", 10, 1100, shortest: 20)
+  fill.record("iron", 20, 1200, shortest: 20)
+  fill.record("copper", 5, 1220, shortest: 20)
   expect fill.iron_wear(50, 1250) == Wear {
     since: 1200,
     is_since_change: false,
@@ -91,7 +91,7 @@ test "later wear is measured from the latest marked reading" {
 test "a reading that top-ups held level still shows wear" {
   var fill = Fill.new(20, oil_with(0), 1000)
   fill.top_up(1050, 5, oil_with(0))
-  fill.record("iron", 30, 1100)
+  fill.record("iron", 30, 1100, shortest: 20)
   fill.top_up(1150, 10, oil_with(0))
   expect fill.iron_wear(30, 1200) == Wear {
     since: 1100,
@@ -106,8 +106,8 @@ test "a reading that top-ups held level still shows wear" {
 test "a top-up at a sample's hour counts only if it came after the sample" {
   var before = Fill.new(20, oil_with(0), 1000), after = Fill.new(20, oil_with(0), 1000)
   before.top_up(1100, 10, oil_with(0))
-  before.record("iron", 20, 1100)
-  after.record("iron", 20, 1100)
+  before.record("iron", 20, 1100, shortest: 20)
+  after.record("iron", 20, 1100, shortest: 20)
   after.top_up(1100, 10, oil_with(0))
   expect before.iron_wear(30, 1200)?.rate == 10
   expect after.iron_wear(30, 1200)?.rate == 20
@@ -117,7 +117,7 @@ test "a reading that's too recent is passed over" {
   var fill = Fill.new(20, oil_with(0), 1000)
   expect fill.iron_wear(5, 1019.99) is none
   expect fill.iron_wear(5, 1020)?.since == 1000
-  fill.record("iron", 10, 1100)
+  fill.record("iron", 10, 1100, shortest: 20)
   expect fill.iron_wear(12, 1119.99)?.since == 1000
   expect fill.iron_wear(12, 1120)?.since == 1100
 }
@@ -125,6 +125,6 @@ test "a reading that's too recent is passed over" {
 test "oil of unknown age has no wear rate until its second sample" {
   var fill = Fill.new(20, oil_with(0), 1000, started_fresh: false)
   expect fill.iron_wear(80, 1100) is none
-  fill.record("iron", 80, 1100)
+  fill.record("iron", 80, 1100, shortest: 20)
   expect fill.iron_wear(85, 1200)?.rate == 5
 }

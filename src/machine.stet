@@ -1,7 +1,7 @@
 // The library's entry point. Tell a Machine what happened to it, in order, and it judges each
 // sample. A tractor's engine and its hydraulics have their own oil, so they're two Machines.
 import time
-import ./fill { Fill, Mark, Oil, TopUp }
+import ./fill { Fill, Mark, Measurement, Oil, TopUp }
 import ./judgment { Evidence, Judgment, judge }
 import ./profile { Profile }
 import ./reading { Reading, Readings, thousandths }
@@ -332,22 +332,15 @@ fn Machine.learn(edit self, judgment: Judgment, substance: Text, shown: Evidence
     @history(substance).usual() == (old self).history(substance).usual()
   }
 
-  standing = shown.trend.standing(shown.measurement.wear, shown.period)
-  level = shown.measurement.reading.level()
-  @fill.record(substance, level, @latest.hours, standing)
-  if standing != :fallen {
-    @fill.advance_checkpoint(substance, level, @latest.hours, @profile.sensitivity.shortest)
-  }
+  Measurement { reading, wear, .. } = shown.measurement
+  shortest = @profile.sensitivity.shortest
+  standing = shown.trend.standing(wear, shown.period)
+  @fill.record(substance, reading.level(), @latest.hours, shortest, standing)
 
   edit history = @histories.get_or_insert(substance, History.new())
-  history.note_trend(shown.trend, shown.measurement.wear)
-
-  // If suspect rates counted, a failure that went on long enough would become the usual.
-  if shown.measurement.wear is some(wear)
-      and shown.period == :ordinary
-      and not judgment.suspects(substance)
-      and not wear.is_washed_out(@profile.sensitivity.shortest) {
-    history.add_healthy_rate(wear.rate, wear.hours_run)
+  history.note_trend(shown.trend, wear)
+  if judgment.wear_to_learn(substance, shortest) is some(healthy) {
+    history.add_healthy_rate(healthy.rate, healthy.hours_run)
   }
 }
 

@@ -9,7 +9,7 @@ fn history_of(rates: [Rate]) -> History {
 // The trend between two readings that are 100 hours apart.
 fn History.trend_between(self, earlier: Ppm, later: Ppm) -> Trend {
   var fill = Fill.new(20, Oil { name: "plain" }, 0)
-  fill.record("iron", earlier, 100)
+  fill.record("iron", earlier, 100, shortest: 20)
   @trend(fill.measure("iron", :exactly(later), 200, 20), Sensitivity {})
 }
 
