@@ -9,6 +9,8 @@ import ./shop { Repairs, Work }
 import ./trend { History }
 import ./units { Concentration, Hours, Volume }
 
+part machine/evidence, machine/learning
+
 // When something happened, by the calendar and by the hour meter.
 pub data Stamp { date: time.Date, hours: Hours }
 
@@ -289,106 +291,6 @@ pub fn Machine.add_sample(edit self, when: Stamp, readings: Readings) -> Judgmen
   judgment
 }
 
-// Adds the latest sample to what's known of the fill and the machine.
-fn Machine.learn_from(edit self, judgment: Judgment) {
-  proved require every _, shown in judgment.evidence { shown.has_rate_if_rising() }
-  claim every substance: Text { @has_learned(old self, judgment, substance) }
-  claim @latest == old @latest and @repairs == old @repairs
-  claim @fill.began_as(old @fill) and identical(@fill.top_ups, old @fill.top_ups)
-
-  // A failure that goes on can't teach the machine that it's usual.
-  claim every substance, shown in judgment.evidence {
-    if shown.trend is :rising | :still_rising {
-      @history(substance).usual() == (old self).history(substance).usual()
-    }
-  }
-
-  for substance, shown in judgment.evidence {
-    invariant @latest == old @latest and @repairs == old @repairs
-    invariant @fill.began_as(old @fill) and identical(@fill.top_ups, old @fill.top_ups)
-    invariant every name: Text {
-      if _rest.has(name) {
-        @knows_same(old self, name)
-      } else {
-        @has_learned(old self, judgment, name)
-      }
-    }
-
-    invariant every name, other in judgment.evidence {
-      if other.trend is :rising | :still_rising {
-        @history(name).usual() == (old self).history(name).usual()
-      }
-    }
-
-    @learn(judgment, substance, shown)
-  }
-}
-
-fn Machine.learn(edit self, judgment: Judgment, substance: Text, shown: Evidence) {
-  proved require judgment.evidence.get(substance) == shown, shown.has_rate_if_rising()
-  claim @has_learned(old self, judgment, substance)
-  claim every other: Text { other == substance or @knows_same(old self, other) }
-  claim if shown.trend is :rising | :still_rising {
-    @history(substance).usual() == (old self).history(substance).usual()
-  }
-
-  Measurement { reading, wear, .. } = shown.measurement
-  shortest = @profile.sensitivity.shortest
-  standing = shown.trend.standing(wear, shown.period)
-  @fill.record(substance, reading.level(), @latest.hours, shortest, standing)
-
-  edit history = @histories.get_or_insert(substance, History.new())
-  history.note_trend(shown.trend, wear)
-  if judgment.wear_to_learn(substance, shortest) is some(healthy) {
-    history.add_healthy_rate(healthy.rate, healthy.hours_run)
-  }
-}
-
-fn Machine.evidence(self, substance: Str, reading: Reading, hours: Hours) -> Evidence {
-  proved require @latest.hours <= hours
-  claim @has_true_ceiling(substance, result, hours)
-  claim if result.trend is :rising | :still_rising { result.period == :ordinary }
-  claim if reading is :more_than(_) { result.trend is not :steady | :unknown }
-
-  measurement = @fill.measure(substance, reading, hours, @profile.sensitivity.shortest)
-  history = @histories.get(substance) else History.new()
-  period = @repairs.period_from(measurement.wear?.since else hours)
-  Evidence {
-    measurement,
-    usual: history.usual(),
-    trend: history.trend(measurement, @profile.sensitivity, period),
-    period,
-    ceiling: @ceiling_if_needed(substance, reading, hours),
-  }
-}
-
-// Only a pattern's `under` asks how much a "<N" could be, since all else takes it as 0. Finding out
-// goes through the fill's top-ups several more times, so it's skipped where nothing would read it.
-fn Machine.ceiling_if_needed(
-  self,
-  substance: Str,
-  reading: Reading,
-  hours: Hours,
-) -> Concentration? {
-  proved require @latest.hours <= hours
-
-  :less_than(bound) = reading else return none
-  if @profile.has_under_sign(substance) { @fill.ceiling(substance, bound, hours) } else { none }
-}
-
-// If a pattern's `under` is about a "<N", its ceiling is what a plain N would be corrected to. It
-// may only be more if oil of unknown age was topped up before its first sample.
-spec fn Machine.has_true_ceiling(self, substance: Str, shown: Evidence, hours: Hours) -> Bool {
-  if hours < @latest.hours { return false }
-  :less_than(ppm) = shown.measurement.reading else return true
-  plain = @fill.measure(substance, :exactly(ppm), hours, @profile.sensitivity.shortest).corrected
-  may_be_more = not @fill.started_fresh
-    and (@fill.marks_of(substance).first()?.top_ups_before else @fill.top_ups.size) > 0
-  if @profile.has_under_sign(substance) {
-    shown.ceiling is some(ceiling) and ceiling >= plain and (ceiling == plain or may_be_more)
-  }
-}
-
 spec fn Machine.history(self, substance: Text) -> History {
   @histories.get(substance) else History.new()
 }
@@ -398,48 +300,6 @@ spec fn Machine.has_same_past(self, other: Machine) -> Bool {
   identical(@histories, other.histories)
     and @repairs == other.repairs
     and @open_inspect == other.open_inspect
-}
-
-spec fn Machine.knows_same(self, before: Machine, substance: Text) -> Bool {
-  @history(substance) == before.history(substance)
-    and @fill.marks_of(substance) == before.fill.marks_of(substance)
-    and @fill.tallies.get(substance) == before.fill.tallies.get(substance)
-    and @fill.checkpoint(substance) == before.fill.checkpoint(substance)
-}
-
-// Whether this machine is `before` plus just what the latest sample showed of a substance.
-spec fn Machine.has_learned(self, before: Machine, judgment: Judgment, substance: Text) -> Bool {
-  (history, old_history) = (@history(substance), before.history(substance))
-  (marks, old_marks) = (@fill.marks_of(substance), before.fill.marks_of(substance))
-  shown = judgment.evidence.get(substance) else return @knows_same(before, substance)
-  mark = Mark {
-    hours: @latest.hours,
-    ppm: shown.measurement.reading.level(),
-    top_ups_before: @fill.top_ups.size,
-    is_fresh_oil: false,
-    had_fallen: shown.trend == :fell,
-  }
-
-  unfallen = old_marks.filter(earlier => not earlier.had_fallen)
-  is_start = shown.trend is :unknown | :breaking_in | :steady | :off_the_scale
-    or shown.period == :spans_repair
-    or (shown.measurement.wear is some(wear) and wear.is_since_fall)
-  old_checkpoint = before.fill.checkpoint(substance)
-  is_checkpoint = shown.trend != :fell
-    and (if old_checkpoint is some(last) {
-      mark.hours - last.hours >= @profile.sensitivity.shortest
-    })
-
-  history.adds_rate(old_history, judgment.healthy_wear(substance, @profile))
-    and history.remembers(old_history, shown.trend, shown.measurement.wear)
-    and @fill.checkpoint(substance) == (if is_checkpoint { mark } else { old_checkpoint })
-    and if shown.trend == :fell {
-      marks == old_marks + [mark]
-        and @fill.tallies.get(substance) == before.fill.tallies.get(substance)
-    } else {
-      marks == (if is_start { unfallen + [mark] } else { unfallen })
-        and @fill.adds_step(before.fill, substance, mark)
-    }
 }
 
 // An extra digit in the hours would make any wear look gentle, so the calendar has to allow them.
