@@ -53,12 +53,31 @@ fn hours_kept(from: Hours, to: Hours, top_ups: [TopUp], capacity: Volume) -> Fin
     invariant every done in top_ups[..index] { kept.units <= done.leaves(from, at, capacity) }
 
     before: FineHours = kept + fine_hours(top_up.hours - at)
-    stayed = before.units * (capacity.units - top_up.amount.units)
-    kept = FineTime.units(stayed.ceil_div(capacity.units))
+    kept = top_up.hours_left(before, capacity)
+    prove kept.units <= top_up.leaves(from, top_up.hours, capacity) by {
+      more_leaves_more(top_up, before.units, (top_up.hours.units - from.units) * 100, capacity)
+    }
+
     at = top_up.hours
   }
 
   kept + fine_hours(to - at)
+}
+
+// Returns how much of these hours' worth of wear this top-up leaves, rounded up.
+fn TopUp.hours_left(self, before: FineHours, capacity: Volume) -> FineHours {
+  proved require @amount < capacity
+  claim result <= before and (result == 0) == (before == 0)
+  claim result.units == before.units - before.units * @amount.units / capacity.units
+
+  FineTime.units((before.units * (capacity.units - @amount.units)).ceil_div(capacity.units))
+}
+
+// The more wear there was before a top-up, the more it leaves.
+proof fn more_leaves_more(top_up: TopUp, less: Int, more: Int, capacity: Volume) {
+  require 0 <= less <= more, top_up.amount < capacity
+  claim less - less * top_up.amount.units / capacity.units
+    <= more - more * top_up.amount.units / capacity.units
 }
 
 // Returns what steady wear adds in `hours`, if it adds `gain` in `measured_over`. A gain that took
