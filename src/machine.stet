@@ -9,7 +9,7 @@ import ./shop { Repairs, Work }
 import ./trend { History }
 import ./units { Concentration, Hours, Volume }
 
-part machine/evidence, machine/learning
+part machine/evidence, machine/learning, machine/sample_rules
 
 // When something happened, by the calendar and by the hour meter.
 pub data Stamp { date: time.Date, hours: Hours }
@@ -127,14 +127,45 @@ pub fn Machine.add_shop_work(edit self, when: Stamp, work: Work) {
   for _, edit history in @histories { history.note_work(work) }
 }
 
-// Judges a sample, and adds it to the machine's history.
+// Judges a sample, and adds it to the machine's history. SPEC.md's three rules are claimed first.
 pub fn Machine.add_sample(edit self, when: Stamp, readings: Readings) -> Judgment {
-  claim never panics
-  claim succeeds == (can_follow(old @latest, when) and not @profile.watches_nothing())
-  claim if fails { identical(self, old self) }
-  claim if succeeds { @latest == when }
-  claim @fill.began_as(old @fill) and identical(@fill.top_ups, old @fill.top_ups)
-  claim @repairs == old @repairs
+  // A reading above an absolute limit is never excused by a gentle trend.
+  claim if succeeds { result.respects_limits(@profile) }
+  claim if succeeds and result.verdict == :normal { are_surely_within_limits(readings, @profile) }
+
+  // Concentration changes are never calculated across an oil change.
+  claim if succeeds { (old self).measures_within_fill(result, when.hours) }
+
+  // A cause is named only when all its required signs appear in the same sample.
+  claim if succeeds { shows_just(readings, result) }
+  claim if succeeds { result.names_causes_rightly(@profile) }
+  claim if succeeds { (old self).leaves_no_under_open(result, when.hours) }
+  claim if succeeds {
+    every substance, shown in result.evidence {
+      (old self).has_true_ceiling(substance, shown, when.hours)
+    }
+  }
+
+  // The verdict is the most serious that the evidence calls for, and its reasons are the true ones.
+  claim if succeeds { result.respects_rate_limits(@profile) }
+  claim if succeeds { result.respects_trends(@profile) }
+  claim if succeeds { result.reports_gaps(@profile) }
+  claim if succeeds { result.invents_no_finding(@profile) }
+  claim if succeeds { result.omits_no_finding(@profile) }
+  claim if succeeds { result.follows_from_reasons() }
+  claim if succeeds and result.is_clean(@profile) { result.verdict == :normal }
+
+  // Each substance is compared with its own earlier samples, and never with this one.
+  claim if succeeds { (old self).compares_with_history(result) }
+  claim if succeeds { has_true_periods(result, @repairs, when.hours) }
+
+  // The machine learns what the sample showed, and takes no doubtful wear for healthy.
+  claim if succeeds {
+    every substance: Text { @has_learned(old self, result, substance) }
+  }
+
+  claim if succeeds { @learns_no_repair_wear(old self, result) }
+  claim if succeeds { @doubts_wear_off_the_scale(old self, result) }
 
   // No sample closes an INSPECT, or takes the place of an earlier one.
   claim if old @open_inspect is none and succeeds and result.verdict == :inspect {
@@ -143,127 +174,13 @@ pub fn Machine.add_sample(edit self, when: Stamp, readings: Readings) -> Judgmen
     @open_inspect == old @open_inspect
   }
 
-  // The evidence is this sample's readings, all of them, measured against this fill alone.
-  claim if succeeds {
-    every substance, _ in result.evidence { readings.has(substance) }
-  }
-
-  claim if succeeds {
-    every substance, reading in readings {
-      result.evidence.get(substance) is some(shown) and shown.measurement.reading == reading
-    }
-  }
-
-  claim if succeeds {
-    every substance, shown in result.evidence {
-      shown.measurement == (old @fill).measure(
-        substance, shown.measurement.reading, when.hours, @profile.sensitivity.shortest,
-      )
-    }
-  }
-
-  claim if succeeds {
-    every substance, shown in result.evidence {
-      (old self).has_true_ceiling(substance, shown, when.hours)
-    }
-  }
-
-  // Each substance is compared with its own earlier samples, and never with this one.
-  claim if succeeds {
-    every substance, shown in result.evidence {
-      shown.usual == (old self).history(substance).usual()
-        and shown.trend == (old self).history(substance)
-          .trend(shown.measurement, @profile.sensitivity, shown.period)
-    }
-  }
-
-  claim if succeeds {
-    every _, shown in result.evidence {
-      shown.period == match shown.measurement.wear {
-        some(wear) if wear.since < @repairs.break_in_end => :breaking_in
-        none if when.hours < @repairs.break_in_end => :breaking_in
-        some(wear) if wear.since < @repairs.latest => :spans_repair
-        else => :ordinary
-      }
-    }
-  }
-
-  // A rate that spans a repair or starts during break-in doesn't join the usual ones. Nor is it
-  // remembered as a rise, which an inspection could make the usual later.
-  claim if succeeds {
-    every substance, shown in result.evidence {
-      if shown.measurement.wear is some(wear)
-          and (wear.since < @repairs.latest or wear.since < @repairs.break_in_end) {
-        @history(substance).has_no_new_rate((old self).history(substance))
-      }
-    }
-  }
-
-  // A machine with a reading above one of its limits is never called normal.
-  claim if succeeds {
-    every limit in @profile.limits {
-      if readings.get(limit.substance) is some(reading) and reading.is_above(limit.ppm) {
-        result.verdict != :normal
-      }
-    }
-  }
-
-  // Nor is one whose oil might really be above a limit, for all that the laboratory could tell.
-  claim if succeeds and result.verdict == :normal {
-    every limit in @profile.limits {
-      readings.get(limit.substance) is some(reading) and every truth: Int {
-        if reading.allows(truth) { truth <= thousandths(limit.ppm) }
-      }
-    }
-  }
-
-  // Wear beyond what the instrument reads is never taken for healthy. The sample isn't normal if
-  // that substance is watched, nothing is learned, and only a fall clears a rise.
-  claim if succeeds {
-    every substance, shown in result.evidence {
-      if shown.measurement.reading is :more_than(_) {
-        (history, before) = (@history(substance), (old self).history(substance))
-        (if @profile.watches(substance) { result.verdict != :normal })
-          and history.adds_rate(before, none)
-          and (if before.has_rise() and shown.trend != :fell { history.has_rise() })
-      }
-    }
-  }
-
-  // No cause is named on an `under` from a ">N", or from a "<N" whose N would be above it.
-  claim if succeeds {
-    every cause in result.causes {
-      every sign in cause.signs {
-        if sign.condition is :under(figure) {
-          result.evidence.get(sign.substance) is some(shown) and match shown.measurement.reading {
-            :exactly(_) => true
-            :less_than(ppm) => figure
-              >= (old @fill).measure(
-                sign.substance,
-                :exactly(ppm),
-                when.hours,
-                @profile.sensitivity.shortest,
-              ).corrected
-            :more_than(_) => false
-          }
-        }
-      }
-    }
-  }
-
-  claim if succeeds { result.respects_limits(@profile) }
-  claim if succeeds { result.respects_rate_limits(@profile) }
-  claim if succeeds { result.respects_trends(@profile) }
-  claim if succeeds { result.invents_no_finding(@profile) }
-  claim if succeeds { result.omits_no_finding(@profile) }
-  claim if succeeds { result.names_causes_rightly(@profile) }
-  claim if succeeds { result.reports_gaps(@profile) }
-  claim if succeeds { result.follows_from_reasons() }
-  claim if succeeds and result.is_clean(@profile) { result.verdict == :normal }
-
-  claim if succeeds {
-    every substance: Text { @has_learned(old self, result, substance) }
-  }
+  // It's accepted or refused as any entry is, and leaves the other entries' records alone.
+  claim never panics
+  claim succeeds == (can_follow(old @latest, when) and not @profile.watches_nothing())
+  claim if fails { identical(self, old self) }
+  claim if succeeds { @latest == when }
+  claim @fill.began_as(old @fill) and identical(@fill.top_ups, old @fill.top_ups)
+  claim @repairs == old @repairs
 
   check_order(@latest, when)
   if @profile.watches_nothing() { fail Refusal.nothing_watched }
@@ -284,6 +201,7 @@ pub fn Machine.add_sample(edit self, when: Stamp, readings: Readings) -> Judgmen
   }
 
   judgment = judge(@profile, evidence)
+  prove if judgment.verdict == :normal { are_surely_within_limits(readings, @profile) }
 
   @latest = when
   @learn_from(judgment)
