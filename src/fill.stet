@@ -130,6 +130,13 @@ pub fn Fill.record(
   require hours >= @started
   proved require @has_nothing_after(hours)
 
+  // It becomes the latest checkpoint, unless it fell or is too soon after the last.
+  claim @checkpoint(substance) == match (old self).checkpoint(substance) {
+    before if standing == :fallen => before
+    some(last) if hours - last.hours < shortest => last
+    else => @mark_now(reading, hours)
+  }
+
   mark = Mark { ..@mark_now(reading, hours), had_fallen: standing == :fallen }
   if standing == :fallen {
     @marks.get_or_insert(substance, []).push(mark)

@@ -3,7 +3,7 @@ import ./fill { Measurement, Wear }
 import ./profile { Action, Limit, Pattern, Profile, RateLimit, Sign, Verdict }
 import ./shop { Period }
 import ./trend { Trend }
-import ./units { Concentration, Interval, Ppm, Rate }
+import ./units { Concentration, Ppm, Rate }
 
 // What one sample shows of one substance.
 pub data Evidence {
@@ -68,19 +68,21 @@ pub fn judge(profile: Profile, take evidence: Map<Text, Evidence>) -> Judgment {
 
 // The substance's wear, if its rate should join the usual ones. If doubtful rates did, a failure
 // that went on long enough would become the usual.
-pub fn Judgment.wear_to_learn(self, substance: Str, shortest: Interval) -> Wear? {
+pub fn Judgment.wear_to_learn(self, substance: Text, profile: Profile) -> Wear? {
+  claim result == @healthy_wear(substance, profile)
+
   shown = try @evidence.get(substance)
   wear = try shown.measurement.wear
   is_doubtful = shown.trend is not :unknown | :steady
     or shown.period != :ordinary
-    or wear.is_washed_out(shortest)
+    or wear.is_washed_out(profile.sensitivity.shortest)
     or @findings.any(finding => finding.substance == substance)
     or @causes.any(cause => cause.signs.any(sign => sign.substance == substance))
   if is_doubtful { none } else { wear }
 }
 
-// The substance's wear, if it has a rate that raised no doubt. The claims check `wear_to_learn`
-// against this, so neither may call the other.
+// The substance's wear, if it has a rate that raised no doubt. This checks `wear_to_learn`, so the
+// two share no code.
 pub spec fn Judgment.healthy_wear(self, substance: Text, profile: Profile) -> Wear? {
   shown = try @evidence.get(substance)
   wear = try shown.measurement.wear

@@ -45,13 +45,12 @@ fn Machine.learn(edit self, judgment: Judgment, substance: Text, shown: Evidence
   }
 
   Measurement { reading, wear, .. } = shown.measurement
-  shortest = @profile.sensitivity.shortest
   standing = shown.trend.standing(wear, shown.period)
-  @fill.record(substance, reading.level(), @latest.hours, shortest, standing)
+  @fill.record(substance, reading.level(), @latest.hours, @profile.sensitivity.shortest, standing)
 
   edit history = @histories.get_or_insert(substance, History.new())
   history.note_trend(shown.trend, wear)
-  if judgment.wear_to_learn(substance, shortest) is some(healthy) {
+  if judgment.wear_to_learn(substance, @profile) is some(healthy) {
     history.add_healthy_rate(healthy.rate, healthy.hours_run)
   }
 }
