@@ -75,8 +75,6 @@ These are the rules that neither SPEC.md nor README.md gives.
 - A first sample's shortfall isn't scaled up for top-ups before it.
 
 ### Rates and trends
-- Rates from before an oil change count as history. Each is measured within one fill of oil, and only
-  the finished rates are compared.
 - One earlier rate is enough for a usual rate. A negative rate counts as 0. Each rate weighs all the
   hours that it spans, even if another spans them too.
 - A rate that top-ups thinned too much to be learned is still shown and judged.
@@ -84,10 +82,10 @@ These are the rules that neither SPEC.md nor README.md gives.
   and its trend is shown as "too early to say".
 - A short history stretches only the `scatter` setting, unrounded, and only for the trend by rate. The
   tenth of a reading isn't stretched, and nor are the checks for a fall, a jump or high new oil.
-- New oil reads high if it's above the fresh oil by more than the scatter plus what `jump` times the
+- New oil reads high if it's above the fresh oil by more than its allowance plus what `jump` times the
   usual rate would add in `shortest` hours.
 - A sample within `shortest` hours of the last trusted reading fell if it's lower than that by more
-  than the scatter. It jumped if it's higher by more than new oil may be. A jump isn't a pattern's
+  than its allowance. It jumped if it's higher by more than new oil may be. A jump isn't a pattern's
   `rising`.
 
 ### Shop work
