@@ -76,9 +76,10 @@ the library's `Machine`, for any limits and any entries. Later sections give the
 - **With top-ups, the figures are within bounds.** The "fresh oil" figure lies between those of the oils
   in the sump, and the figure without top-ups is never below the reading. A top-up never makes a rise
   look gentler than it reads, unless its oil holds more than the level that the rate starts from.
-- **The corrected level is the sum of its steps,** held within its two bounds. On oil of unknown age that
-  was topped up before its first sample, it's only proved to be at least that. A step's gain is scaled up
-  exactly for a single top-up, and for several by at least what any one of them calls for.
+- **No top-up is overlooked.** In an oil's first sample, the corrected level makes up for at least the
+  steady wear that any one top-up thinned away. A later one is the sum of its steps, held within its two
+  bounds, or at least that if oil of unknown age was topped up before its first sample. A step's gain is
+  scaled up exactly for a single top-up, and for several by at least what any one of them calls for.
 
 These things are **only tested**, mostly on simulated sumps whose true wear is known:
 
