@@ -388,6 +388,21 @@ test "that tie is of the corrected level, and doesn't count at 0" {
   expect not is_met("over 0", "0 change, 100 sample >{each(10, 18)}", iron_in_oil: 18)
 }
 
+fn corrected_in(summary: [Text]) -> Concentration {
+  row = summary.last_where(line => line.starts_with("iron ")) else panic("iron has a row")
+  Concentration.read(row.words().list()[3]) else panic("that's a number")
+}
+
+// A long search found these. With the pattern there's no usual rate, so 13 is a jump, and 2 no
+// fall.
+test "too little to detect is under a figure by the corrected levels of its own machine" {
+  entries = "0 change, 20 sample 7, 20 sample 13, 20 sample 2, 20 top-up 5, 20 sample"
+  expect corrected_in(answer("{entries} 7", settings: "watch iron")) == 8.52
+  expect corrected_in(answer_if("under 8.51", "{entries} 7")) == 7.36
+  expect corrected_in(answer_if("under 8.51", "{entries} 8")) == 8.36
+  expect is_met("under 8.51", "{entries} <8")
+}
+
 type Shift = Int where 0 <= it <= 120
 type Quarts = Int where 1 <= it <= 14
 type Level = Int where 0 <= it <= 60
@@ -416,16 +431,21 @@ test "a result isn't under a figure if a level that it allows would be over it" 
     entries.push("{hours} sample {level}")
   }
 
-  row = answer(entries.join(", "), settings: "watch iron", iron_in_oil: iron_in_oil)
-      .first_where(line => line.starts_with("iron "))
-    else panic("iron has a row")
-  corrected = Concentration.read(row.words().list()[3]) else panic("that's a number")
+  truthful = entries.join(", ")
+  corrected = corrected_in(answer(truthful, settings: "watch iron", iron_in_oil: iron_in_oil))
 
   // Wear from before the records is rounded, and four top-ups can magnify that 16 times.
   margin: Concentration = if is_changed or spells[0].0.is_empty() { 0.01 } else { 0.2 }
   figure = max(corrected - margin, 0)
+
+  // A cause that's named keeps its sample's rate from being learned, which can change which later
+  // readings fell. So the level that counts is that of a machine with this very pattern.
+  with_pattern = corrected_in(answer_if("under {figure}", truthful, iron_in_oil))
+  is_over = max(with_pattern - margin, 0) >= figure
   for written in ["<{truth + gap}", ">{max(truth - gap, 0)}"] {
     entries[entries.size - 1] = "{hours} sample {written}"
-    expect not is_met("under {figure}", entries.join(", "), iron_in_oil)
+    if is_over {
+      expect not is_met("under {figure}", entries.join(", "), iron_in_oil)
+    }
   }
 }
